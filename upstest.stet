@@ -1,0 +1,3 @@
+// Schedules capacity tests and equalize charges for the parallel battery strings of one UPS.
+
+pub module
