@@ -1,0 +1,82 @@
+// Three healthy strings on float, of which two have to protect the load.
+fn quiet_plant() -> Plant {
+  names: List<Text> = ["A", "B", "C"]
+  var plant = Plant.new(names, 2, Clock.monotonic())
+  plant.poll([:mains_on] + names.flat_map(name => [Event.floating(name), :healthy(name)].list()))
+  plant
+}
+
+// Hears one answer from the controller, some time after the one before.
+fn Plant.poll(edit self, events: [Event], after: Duration = 1s) {
+  for event in events { @hear(event) }
+  now = @period_start + after
+  @catch_up(now, now)
+}
+
+test "nothing is assumed until the controller says it" {
+  var plant = Plant.new(["A", "B"], 1, Clock.monotonic())
+  expect plant.danger_without("A") == :controller_silent
+  plant.poll([])
+  expect plant.danger_without("A") == :no_mains
+  plant.poll([:mains_on, :floating("B")])
+  expect plant.danger_without("A") == :too_few_floating
+  plant.poll([:healthy("B")])
+  expect plant.danger_without("A") is none
+  plant.lose_touch()
+  expect plant.danger_without("A") == :controller_silent
+}
+
+test "a string only protects the load while it's floating and healthy" {
+  var plant = quiet_plant()
+  plant.poll([each(Event.off_float("B"), Event.unhealthy("B")), :floating("Z"), :healthy("Z")])
+  expect plant.danger_without("A") == :too_few_floating
+  expect plant.danger_without("B") is none
+}
+
+test "no string can be spared in an outage or a drill" {
+  var plant = quiet_plant()
+  plant.poll([each(Event.mains_failed, Event.drill_began)])
+  expect plant.danger_without("A") == :no_mains
+}
+
+test "an outage counts even if it's over by the next answer, and a drill doesn't" {
+  var plant = quiet_plant()
+  mark = plant.mark()
+  plant.poll([:drill_began, :mains_on])
+  expect not plant.recovery.has_unrecovered_outage(mark)
+  plant.poll([:mains_failed, :mains_on])
+  expect plant.recovery.has_unrecovered_outage(mark)
+}
+
+test "an outage that's still going on at the mark counts, even if a drill is reported in it" {
+  var plant = quiet_plant()
+  plant.poll([:mains_failed, :drill_began])
+  mark = plant.mark()
+  plant.poll([:mains_on])
+  expect plant.recovery.has_unrecovered_outage(mark)
+}
+
+test "one string's moment off float, or a drill, starts the 24 hours again" {
+  var plant = quiet_plant()
+  mark = plant.mark()
+  plant.poll([:mains_failed, :mains_on])
+  plant.poll([], 23h)
+  plant.poll([each(Event.off_float("C"), Event.drill_began), :floating("C"), :mains_on], 2h)
+  plant.poll([], 23h)
+  expect plant.recovery.has_unrecovered_outage(mark)
+  plant.poll([], 1h)
+  expect not plant.recovery.has_unrecovered_outage(mark)
+}
+
+test "the time that the controller takes to answer doesn't lengthen a float" {
+  var plant = quiet_plant()
+  mark = plant.mark()
+  start = plant.period_start
+  plant.hear(:mains_failed)
+  plant.hear(:mains_on)
+  plant.catch_up(start, start + 5s)
+  plant.catch_up(start + 24h + 4s, start + 24h + 9s)
+  expect plant.recovery.has_unrecovered_outage(mark)
+  plant.poll([])
+  expect not plant.recovery.has_unrecovered_outage(mark)
+}
