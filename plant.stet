@@ -1,4 +1,6 @@
-// What's known about the UPS and its strings. This module uses no ports.
+// What's known about the UPS and its strings, and the rules for taking one off float. This module
+// uses no ports.
+import ./job { Job }
 import ./recovery { Condition, Mark, Period, Recovery }
 
 // A change that the power controller reports. The texts are the names of strings.
@@ -12,18 +14,31 @@ pub type Event =
   | unhealthy(Text)
 
 // Why a booking can't start, or can't go on.
-pub table Obstacle  | description: Str {
-  controller_silent | "the power controller isn't answering"
-  no_mains          | "the mains isn't on"
-  too_few_floating  | "too few other strings are floating and healthy"
+pub table Obstacle    | description: Str {
+  controller_silent   | "the power controller isn't answering"
+  no_mains            | "the mains isn't on"
+  too_few_floating    | "too few other strings are floating and healthy"
+  string_busy         | "another booking has the string"
+  string_not_floating | "the string isn't floating"
 }
+
+pub type Verdict = start | wait(Obstacle) | drop
+
+// A string that a booking has taken. There's at most one of these for each string, and the only way
+// to be rid of it is `Plant.put_back`.
+pub unique type OffFloat { pub readonly job: Job } must finish
 
 type Mains = unknown | on | drill | failed
 
 // A string is neither floating nor healthy until the controller has said that it is.
-type BatteryString { is_reported_floating: Bool = false, is_reported_healthy: Bool = false }
+type BatteryString {
+  is_reported_floating: Bool = false,
+  is_reported_healthy: Bool = false,
+  is_taken: Bool = false,
+}
 
-fn BatteryString.is_floating(self) -> Bool { @is_reported_floating }
+// A string that's been taken doesn't count, though the controller may not have said so yet.
+fn BatteryString.is_floating(self) -> Bool { @is_reported_floating and not @is_taken }
 
 fn BatteryString.protects_load(self) -> Bool { @is_floating() and @is_reported_healthy }
 
@@ -91,4 +106,28 @@ pub fn Plant.danger_without(self, name: Str) -> Obstacle? {
   if @mains is not :on { return :no_mains }
   others = @strings.count((other, string) => other != name and string.protects_load())
   if others < @minimum_floating { :too_few_floating } else { none }
+}
+
+// Decides what happens to a job that's due. A test isn't dropped while the controller is silent,
+// since the strings may turn out to have recovered in the meantime.
+pub fn Plant.verdict(self, job: Job, booked: Mark) -> Verdict {
+  if not @is_in_touch { return :wait(:controller_silent) }
+  if job.kind is :capacity_test and @recovery.has_unrecovered_outage(booked) { return :drop }
+  string = @strings.get(job.string) else panic("only a configured string can be booked")
+  if string.is_taken { return :wait(:string_busy) }
+  if @danger_without(job.string) is some(danger) { return :wait(danger) }
+  if string.is_floating() { :start } else { :wait(:string_not_floating) }
+}
+
+pub fn Plant.take_off_float(edit self, job: Job, booked: Mark) -> OffFloat {
+  require @verdict(job, booked) is :start
+
+  @strings[job.string].is_taken = true
+  @period_condition = worse(@period_condition, :unsettled)
+  OffFloat { job }
+}
+
+pub fn Plant.put_back(edit self, take off_float: OffFloat) {
+  OffFloat { job } = take off_float
+  @strings[job.string].is_taken = false
 }

@@ -1,3 +1,5 @@
+import ./job { BookingId, Kind }
+
 // Three healthy strings on float, of which two have to protect the load.
 fn quiet_plant() -> Plant {
   names: List<Text> = ["A", "B", "C"]
@@ -79,4 +81,51 @@ test "the time that the controller takes to answer doesn't lengthen a float" {
   expect plant.recovery.has_unrecovered_outage(mark)
   plant.poll([])
   expect not plant.recovery.has_unrecovered_outage(mark)
+}
+
+fn job_for(string: Str, kind: Kind = :capacity_test) -> Job {
+  Job { id: BookingId(1), kind, string, due: Clock.now(), duration: 1h }
+}
+
+test "a string that's been taken can't be taken again, and doesn't protect the load" {
+  var plant = quiet_plant()
+  mark = plant.mark()
+  off_float = plant.take_off_float(job_for("A"), mark)
+  plant.poll([:floating("A")])
+  expect plant.verdict(job_for("A", each(Kind.all)), mark) == :wait(:string_busy)
+  expect plant.verdict(job_for("B"), mark) == :wait(:too_few_floating)
+  plant.put_back(off_float)
+  expect plant.verdict(job_for(each("A", "B")), mark) == :start
+}
+
+test "a booking's own string has to be floating, but needn't be healthy" {
+  var plant = quiet_plant()
+  plant.poll([:unhealthy("A")])
+  expect plant.verdict(job_for("A"), plant.mark()) == :start
+  plant.poll([:off_float("A")])
+  expect plant.verdict(job_for("A"), plant.mark()) == :wait(:string_not_floating)
+}
+
+test "an outage drops only tests, and only those that were booked before it ended" {
+  var plant = quiet_plant()
+  mark = plant.mark()
+  plant.poll([:mains_failed])
+  expect plant.verdict(job_for("A"), mark) == :drop
+  expect plant.verdict(job_for("A", :equalize_charge), mark) == :wait(:no_mains)
+  plant.poll([:mains_on])
+  expect plant.verdict(job_for("A"), mark) == :drop
+  expect plant.verdict(job_for("A", :equalize_charge), mark) == :start
+  expect plant.verdict(job_for("A"), plant.mark()) == :start
+  plant.lose_touch()
+  expect plant.verdict(job_for("A"), mark) == :wait(:controller_silent)
+}
+
+test "taking a string breaks the float, even if the controller never mentions it" {
+  var plant = quiet_plant()
+  mark = plant.mark()
+  plant.poll([:mains_failed, :mains_on])
+  off_float = plant.take_off_float(job_for("A", :equalize_charge), mark)
+  plant.put_back(off_float)
+  plant.poll([], 24h)
+  expect plant.verdict(job_for("B"), mark) == :drop
 }
