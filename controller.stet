@@ -1,0 +1,19 @@
+part of upstest
+
+// The UPS's power controller. A provider has to carry out commands in the order they were given, or
+// not at all, since an `isolate` that arrived after its `restore` would leave a string off float.
+pub port PowerController {
+  // Returns all the events so far, in order, apart from the first `count`, which will never be
+  // asked for again. So a lost answer loses no outage. The first events give the state at startup.
+  events_after(count: Size) within 10s -> events(List<Event>) | down
+
+  isolate(job: Job) within 30s -> done | refused(Text)
+
+  // These two return once the work has begun.
+  start_discharge(job: Job) within 30s -> done | refused(Text)
+  start_equalize(job: Job) within 30s -> done | refused(Text)
+
+  // Stops any discharge or charge, and puts the string back on float. It may be repeated, or be
+  // given a string that was never isolated.
+  restore(job: Job) within 30s -> done | refused(Text)
+}

@@ -1,0 +1,81 @@
+// Fakes for the tests of programs that use this package. A test that says `with upstest` gets a
+// controller with the strings A, B and C.
+
+with PowerController = replaceable(FakeController.new(["A", "B", "C"]))
+
+pub type StringState = floating | isolated | discharging | equalizing
+
+// A UPS that obeys each command at once. It doesn't model charge, so a string is reported floating
+// as soon as it's restored. To have it refuse a command, use that operation's `answer_next`.
+pub shared type FakeController {
+  pub readonly states: Map<Text, StringState>,
+  // Each command that it has been given, as in "isolate A".
+  pub readonly commands: List<Text> = [],
+  events: List<Event>,
+}
+
+// The mains is on, and every string is floating and healthy.
+pub fn FakeController.new(strings: [Text]) -> FakeController {
+  var events: List<Event> = [:mains_on]
+  for name in strings { events.extend([:floating(name), :healthy(name)]) }
+  states = Map<Text, StringState>.of(strings, name => (name, StringState.floating))
+  FakeController { states, events }
+}
+
+// Reports an event, as in `PowerController.report(:mains_failed)`.
+pub fn FakeController.report(edit self, take event: Event) { @events.push(event) }
+
+pub fn FakeController.is_all_floating(self) -> Bool {
+  @states.all((_, state) => state is :floating)
+}
+
+// Moves a string to another state, unless it isn't in the one that's needed for that.
+fn FakeController.obey(
+  edit self,
+  command: Str,
+  name: Str,
+  needs: StringState?,
+  to: StringState,
+) -> Bool {
+  @commands.push("{command} {name}")
+  state = @states.get(name) else return false
+  if needs is not none and needs != state { return false }
+  if state is :floating and to is not :floating { @events.push(:off_float(name)) }
+  if state is not :floating and to is :floating { @events.push(:floating(name)) }
+  @states[name] = to
+  true
+}
+
+pub FakeController is PowerController {
+  fn events_after(self, count: Size) -> PowerController.events_after {
+    :events(copy @events[count..])
+  }
+
+  fn isolate(edit self, job: Job) -> PowerController.isolate {
+    if @obey("isolate", job.string, :floating, :isolated) {
+      :done
+    } else {
+      :refused("not floating")
+    }
+  }
+
+  fn start_discharge(edit self, job: Job) -> PowerController.start_discharge {
+    if @obey("discharge", job.string, :isolated, :discharging) {
+      :done
+    } else {
+      :refused("not isolated")
+    }
+  }
+
+  fn start_equalize(edit self, job: Job) -> PowerController.start_equalize {
+    if @obey("equalize", job.string, :isolated, :equalizing) {
+      :done
+    } else {
+      :refused("not isolated")
+    }
+  }
+
+  fn restore(edit self, job: Job) -> PowerController.restore {
+    if @obey("restore", job.string, none, :floating) { :done } else { :refused("no such string") }
+  }
+}
