@@ -8,3 +8,9 @@ pub table Kind    | description: Str {
 }
 
 pub data Job { id: BookingId, kind: Kind, string: Text, due: Moment, duration: Duration }
+
+pub Job is Shown {
+  fn text(self) -> Text {
+    "booking {Int(@id)} ({@kind.description} of string {@string})"
+  }
+}

@@ -1,7 +1,8 @@
 // Fakes for the tests of programs that use this package. A test that says `with upstest` gets a
-// controller with the strings A, B and C.
+// controller with the strings A, B and C, and a logbook.
 
 with PowerController = replaceable(FakeController.new(["A", "B", "C"]))
+with Logbook = replaceable(FakeLogbook {})
 
 pub type StringState = floating | isolated | discharging | equalizing
 
@@ -78,4 +79,21 @@ pub FakeController is PowerController {
   fn restore(edit self, job: Job) -> PowerController.restore {
     if @obey("restore", job.string, none, :floating) { :done } else { :refused("no such string") }
   }
+}
+
+pub shared type FakeLogbook { pub entries: List<Entry> = [] }
+
+pub FakeLogbook is Logbook {
+  fn record(edit self, entry: Entry) { @entries.push(entry) }
+}
+
+// All that's been logged of one booking, in order.
+pub fn FakeLogbook.news(self, id: BookingId) -> List<News> {
+  @entries.filter(entry => entry.job.id == id).map(entry => entry.news)
+}
+
+// How a booking ended, or none if it hasn't.
+pub fn FakeLogbook.outcome(self, id: BookingId) -> Outcome? {
+  :ended(outcome) = try @news(id).last() else return none
+  outcome
 }

@@ -2,12 +2,14 @@
 
 pub module
 
-part controller
+part booking, controller, logbook, scheduler, settings
 
+import runs
 import ./job as jobs
-import ./plant
+import ./plant as plants { Plant }
+import ./recovery { Mark }
 
 pub type BookingId = jobs.BookingId
 pub type Kind = jobs.Kind
 pub type Job = jobs.Job
-pub type Event = plant.Event
+pub type Event = plants.Event

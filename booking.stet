@@ -1,0 +1,19 @@
+part of upstest
+
+pub data Booking {
+  kind: Kind,
+  string: Text,
+  due: Moment,         // It starts as soon as it may, from this time on.
+  duration: Duration,  // How long the discharge or the charge lasts.
+}
+
+pub type BookingError = unknown_string(Text) | no_duration
+
+pub BookingError is Shown {
+  fn text(self) -> Text {
+    match self {
+      :unknown_string(name) => "there's no string named {name}"
+      :no_duration => "a booking's duration has to be above zero"
+    }
+  }
+}

@@ -1,0 +1,33 @@
+part of upstest
+
+// Where the scheduler writes what happens to each booking.
+pub port Logbook {
+  record(entry: Entry)
+}
+
+pub data Entry { at: Moment, job: Job, news: News }
+
+pub type News = booked | ended(Outcome)
+
+pub type Outcome =
+  | shut_down  // `run` ended before the booking did.
+
+pub Entry is Shown {
+  fn text(self) -> Text {
+    news = match @news {
+      :booked => "booked for {@job.due}"
+      :ended(:shut_down) => "ended by the scheduler's shutdown"
+    }
+
+    "{@at} {@job}: {news}"
+  }
+}
+
+// A logbook that writes each entry as a line of the program's log.
+pub data PlainLog {}
+
+pub PlainLog is Logbook {
+  fn record(self, entry: Entry) uses Log { Log.line("{entry}") }
+}
+
+fn log(job: Job, news: News) { Logbook.record(Entry { at: Clock.now(), job, news }) }

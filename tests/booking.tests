@@ -1,0 +1,39 @@
+import upstest { Booking, BookingId, Logbook, Settings }
+import ./helpers { booking, keeping }
+
+with upstest
+
+test "settings that would be unsafe or useless are refused" {
+  expect upstest.run(keeping(each(-1, 0, 3)), (edit _) => {}) fails :minimum_out_of_range
+  twice = Settings { strings: ["A", "B", "A"], minimum_floating: 1 }
+  expect upstest.run(twice, (edit _) => {}) fails :duplicate_string("A")
+}
+
+test "a booking needs a known string and a duration" {
+  upstest.run(keeping(2), (edit scheduler) => {
+    expect scheduler.book(booking("Z")) fails :unknown_string("Z")
+    expect scheduler.book(Booking { ..booking("A"), duration: each(0s, -1s) }) fails :no_duration
+    expect scheduler.waiting_jobs().is_empty()
+  })
+
+  expect Logbook.entries.is_empty()
+}
+
+test "bookings wait in the order they fall due, and ties in the order they were booked" {
+  upstest.run(keeping(2), (edit scheduler) => {
+    now = Clock.now()
+    for (string, hours) in [("A", 2), ("B", 1), ("C", 2)] {
+      _ = scheduler.book(Booking { ..booking(string), due: now + hours * 1h })
+    }
+
+    expect scheduler.waiting_jobs().map(job => job.string) == ["B", "A", "C"]
+  })
+}
+
+test "a booking that's still waiting at the end is logged as shut down" {
+  id = upstest.run(keeping(2), (edit scheduler) => scheduler.book(booking("A", 1h)))
+  expect Logbook.news(id) == [:booked, :ended(:shut_down)]
+  expect "{Logbook.entries[1]}".ends_with(
+    "booking 1 (capacity test of string A): ended by the scheduler's shutdown"
+  )
+}

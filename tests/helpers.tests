@@ -1,0 +1,11 @@
+import upstest { Booking, Kind, Settings }
+
+// For the fake controller's three strings.
+pub fn keeping(minimum_floating: Int) -> Settings {
+  Settings { strings: ["A", "B", "C"], minimum_floating }
+}
+
+// A booking that lasts for ten minutes.
+pub fn booking(string: Str, due_in: Duration = 0s, kind: Kind = :capacity_test) -> Booking {
+  Booking { kind, string, due: Clock.now() + due_in, duration: 10m }
+}
