@@ -5,6 +5,11 @@ pub data Booking {
   string: Text,
   due: Moment,         // It starts as soon as it may, from this time on.
   duration: Duration,  // How long the discharge or the charge lasts.
+  isolate: Action = job => isolate(job),
+  start: Action = job => start(job),
+  // This is run whenever `isolate` has been, even if that failed, and is repeated until it
+  // succeeds.
+  restore: Action = job => restore(job),
 }
 
 pub type BookingError = unknown_string(Text) | no_duration

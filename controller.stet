@@ -17,3 +17,39 @@ pub port PowerController {
   // given a string that was never isolated.
   restore(job: Job) within 30s -> done | refused(Text)
 }
+
+// These three are a booking's actions unless it has others, which may call them.
+pub fn isolate(job: Job) fails ActionFailed uses PowerController {
+  match PowerController.isolate(job) {
+    :done => {}
+    :refused(reason) => fail ActionFailed { reason }
+    :timed_out | :canceled | :malformed | :cut_short(_) => fail no_answer()
+  }
+}
+
+pub fn start(job: Job) fails ActionFailed uses PowerController {
+  match job.kind {
+    :capacity_test => match PowerController.start_discharge(job) {
+      :done => {}
+      :refused(reason) => fail ActionFailed { reason }
+      :timed_out | :canceled | :malformed | :cut_short(_) => fail no_answer()
+    }
+    :equalize_charge => match PowerController.start_equalize(job) {
+      :done => {}
+      :refused(reason) => fail ActionFailed { reason }
+      :timed_out | :canceled | :malformed | :cut_short(_) => fail no_answer()
+    }
+  }
+}
+
+pub fn restore(job: Job) fails ActionFailed uses PowerController {
+  match PowerController.restore(job) {
+    :done => {}
+    :refused(reason) => fail ActionFailed { reason }
+    :timed_out | :canceled | :malformed | :cut_short(_) => fail no_answer()
+  }
+}
+
+fn no_answer() -> ActionFailed {
+  ActionFailed { reason: "the power controller didn't confirm it" }
+}

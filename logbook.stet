@@ -7,15 +7,15 @@ pub port Logbook {
 
 pub data Entry { at: Moment, job: Job, news: News }
 
-pub type News = booked | ended(Outcome)
-
-pub type Outcome =
-  | shut_down  // `run` ended before the booking did.
+pub type News = booked | started | ended(Outcome)
 
 pub Entry is Shown {
   fn text(self) -> Text {
     news = match @news {
       :booked => "booked for {@job.due}"
+      :started => "started"
+      :ended(:completed) => "completed"
+      :ended(:failed(problem)) => "failed: {problem}"
       :ended(:shut_down) => "ended by the scheduler's shutdown"
     }
 

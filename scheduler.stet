@@ -7,13 +7,14 @@ pub unique type Scheduler {
   events_heard: Size = 0,
   last_id: Int = 0,
   waiting: List<Waiting> = [],  // In the order they fall due, and then the order they were booked.
+  started: List<Started> = [],
 }
 
-type Waiting { job: Job, booked: Mark }
+type Waiting { job: Job, booked: Mark, isolate: Action, start: Action, restore: Action }
 
 // Runs `body` with a new scheduler. However `body` returns or fails, every booking is then ended.
 pub fn run<R: Owned, E: Owned>(settings: Settings, body: scope fn(edit Scheduler) -> R fails E) -> R
-    fails E | SettingsError uses Clock, Logbook {
+    fails E | SettingsError uses Clock, Logbook, tasks {
   settings.validate()
   runs.keeping(() => {
     plant = Plant.new(settings.strings, settings.minimum_floating, Clock.monotonic())
@@ -29,18 +30,18 @@ pub fn run<R: Owned, E: Owned>(settings: Settings, body: scope fn(edit Scheduler
 }
 
 pub fn Scheduler.book(edit self, take booking: Booking) -> BookingId fails BookingError
-    uses Clock, Logbook, PowerController {
-  Booking { kind, string, due, duration } = take booking
+    uses Clock, Logbook, PowerController, tasks {
+  Booking { kind, string, due, duration, isolate, start, restore } = take booking
   if not @settings.strings.has(string) { fail :unknown_string(string) }
   if duration <= 0s { fail :no_duration }
 
   // Otherwise an outage that's already over would seem to have come after this booking.
-  @listen()
+  @tend()
 
   @last_id += 1
   job = Job { id: BookingId(@last_id), kind, string, due, duration }
   position = @waiting.partition_point(other => other.job.due <= due)
-  @waiting.insert(position, Waiting { job, booked: @plant.mark() })
+  @waiting.insert(position, Waiting { job, booked: @plant.mark(), isolate, start, restore })
   log(job, :booked)
   job.id
 }
@@ -48,18 +49,5 @@ pub fn Scheduler.book(edit self, take booking: Booking) -> BookingId fails Booki
 // The bookings that haven't started, earliest first.
 pub fn Scheduler.waiting_jobs(self) -> List<Job> { @waiting.map(waiting => waiting.job) }
 
-fn Scheduler.listen(edit self) {
-  asked_at = Clock.monotonic()
-  :events(events) = PowerController.events_after(@events_heard) else {
-    @plant.lose_touch()
-    return
-  }
-
-  for event in events { @plant.hear(event) }
-  @events_heard += events.size
-  @plant.catch_up(asked_at, Clock.monotonic())
-}
-
-fn Scheduler.close(take self) {
-  for waiting in @waiting { log(waiting.job, :ended(:shut_down)) }
-}
+// The bookings that have a string off float, in the order they started.
+pub fn Scheduler.started_jobs(self) -> List<Job> { @started.map(started => started.job()) }

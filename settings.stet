@@ -4,9 +4,12 @@ pub data Settings {
   strings: List<Text>,  // The names that the power controller uses.
   // How many other strings have to be floating and healthy during a booking.
   minimum_floating: Int,
+  poll_interval: Duration = 1s,
+  // An action that takes longer is interrupted, and has failed.
+  action_limit: Duration = 1m,
 }
 
-pub type SettingsError = duplicate_string(Text) | minimum_out_of_range
+pub type SettingsError = duplicate_string(Text) | minimum_out_of_range | time_not_positive
 
 pub SettingsError is Shown {
   fn text(self) -> Text {
@@ -14,6 +17,7 @@ pub SettingsError is Shown {
       :duplicate_string(name) => "the string {name} is listed twice"
       :minimum_out_of_range =>
         "minimum_floating has to be at least 1, and less than the number of strings"
+      :time_not_positive => "poll_interval and action_limit have to be above zero"
     }
   }
 }
@@ -26,4 +30,5 @@ fn Settings.validate(self) fails SettingsError {
 
   // Any lower would leave the load unprotected, and with any higher no booking could ever start.
   if not (1 <= @minimum_floating < @strings.size) { fail :minimum_out_of_range }
+  if @poll_interval <= 0s or @action_limit <= 0s { fail :time_not_positive }
 }

@@ -2,14 +2,20 @@
 
 pub module
 
-part booking, controller, logbook, scheduler, settings
+part booking, controller, logbook, running, scheduler, settings
 
 import runs
+import tasks
+import ./action { attempt }
 import ./job as jobs
 import ./plant as plants { Plant }
 import ./recovery { Mark }
+import ./started as started_bookings { Started }
 
 pub type BookingId = jobs.BookingId
 pub type Kind = jobs.Kind
 pub type Job = jobs.Job
 pub type Event = plants.Event
+pub type Action = action.Action
+pub type ActionFailed = action.ActionFailed
+pub type Outcome = started_bookings.Outcome

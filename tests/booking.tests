@@ -7,6 +7,14 @@ test "settings that would be unsafe or useless are refused" {
   expect upstest.run(keeping(each(-1, 0, 3)), (edit _) => {}) fails :minimum_out_of_range
   twice = Settings { strings: ["A", "B", "A"], minimum_floating: 1 }
   expect upstest.run(twice, (edit _) => {}) fails :duplicate_string("A")
+  expect upstest.run(
+    Settings { ..keeping(1), poll_interval: 0s },
+    (edit _) => {},
+  ) fails :time_not_positive
+  expect upstest.run(
+    Settings { ..keeping(1), action_limit: 0s },
+    (edit _) => {},
+  ) fails :time_not_positive
 }
 
 test "a booking needs a known string and a duration" {

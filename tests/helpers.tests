@@ -2,7 +2,7 @@ import upstest { Booking, Kind, Settings }
 
 // For the fake controller's three strings.
 pub fn keeping(minimum_floating: Int) -> Settings {
-  Settings { strings: ["A", "B", "C"], minimum_floating }
+  Settings { strings: ["A", "B", "C"], minimum_floating, poll_interval: 1m }
 }
 
 // A booking that lasts for ten minutes.

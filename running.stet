@@ -1,0 +1,110 @@
+part of upstest
+
+// Hears from the controller, restores the strings of bookings that are over, and starts those that
+// may start. Nothing happens between steps, so call this or `run_for` all the time.
+pub fn Scheduler.step(edit self) uses Clock, Logbook, PowerController, tasks {
+  @tend()
+  while @start_next() { @tend() }
+}
+
+// Takes a step at each `poll_interval`, until the time is up.
+pub fn Scheduler.run_for(edit self, duration: Duration) fails Canceled
+    uses Clock, Logbook, PowerController, tasks {
+  end = Clock.monotonic() + duration
+  loop {
+    @step()
+    if tasks.is_canceled() { fail Canceled {} }
+    left = end - Clock.monotonic()
+    if left <= 0s { return }
+    _ = tasks.sleep(min(left, @settings.poll_interval))
+  }
+}
+
+// The task was canceled, or reached its deadline.
+pub data Canceled {}
+
+pub Canceled is Shown {
+  fn text(self) -> Text { "the scheduler was canceled" }
+}
+
+// Looks after the started bookings. Hearing comes last, so that what starts next has fresh news.
+fn Scheduler.tend(edit self) {
+  @listen()
+  if @restore_ending() { @listen() }
+}
+
+fn Scheduler.listen(edit self) {
+  asked_at = Clock.monotonic()
+  :events(events) = PowerController.events_after(@events_heard) else {
+    @plant.lose_touch()
+    return
+  }
+
+  for event in events { @plant.hear(event) }
+  @events_heard += events.size
+  @plant.catch_up(asked_at, Clock.monotonic())
+
+  for edit started in @started {
+    if started.stage is :running(since) and asked_at - since >= started.job().duration {
+      started.end(:completed)
+    }
+  }
+}
+
+// Starts the earliest booking that may start, and returns whether there was one.
+fn Scheduler.start_next(edit self) -> Bool {
+  if tasks.is_canceled() { return false }
+  now = Clock.now()
+  due = @waiting.partition_point(waiting => waiting.job.due <= now)
+  position = @waiting[..due].find_where(
+    waiting => @plant.verdict(waiting.job, waiting.booked) is :start
+  ) else return false
+  @start(@waiting.remove(position))
+  true
+}
+
+fn Scheduler.start(edit self, take waiting: Waiting) {
+  Waiting { job, booked, isolate, start, restore } = take waiting
+  newest = @started.size
+  @started.push(Started.new(@plant.take_off_float(job, booked), restore))
+  log(job, :started)
+
+  limit = @settings.action_limit
+  if attempt(isolate, job, limit) is some(problem) {
+    @started[newest].end(:failed("couldn't isolate: {problem}"))
+  } else if attempt(start, job, limit) is some(problem) {
+    @started[newest].end(:failed("couldn't start: {problem}"))
+  } else {
+    @started[newest].begin(Clock.monotonic())
+  }
+}
+
+// Restores the strings of the bookings that are ending, and returns whether there were any. They're
+// restored side by side, so that one which hangs doesn't keep the others off float.
+fn Scheduler.restore_ending(edit self) -> Bool {
+  if not @started.any(started => started.stage is :ending(_)) { return false }
+  limit = @settings.action_limit
+  tasks.each(edit @started, (_, edit started) => started.try_to_restore(limit))
+
+  for started in take replace(edit @started, []) {
+    if started.stage is :restored(outcome) {
+      log(started.job(), :ended(outcome))
+      started.finish(edit @plant)
+    } else {
+      @started.push(started)
+    }
+  }
+
+  true
+}
+
+fn Scheduler.close(take self) {
+  var scheduler = take self
+  for edit started in scheduler.started { started.end(:shut_down) }
+  while scheduler.restore_ending() { _ = tasks.sleep(scheduler.settings.poll_interval) }
+  for waiting in scheduler.waiting { log(waiting.job, :ended(:shut_down)) }
+
+  Scheduler { started, plant, .. } = take scheduler
+  var last_plant = plant
+  for each in take started { each.finish(edit last_plant) }
+}

@@ -1,0 +1,47 @@
+// A booking from when it takes its string off float until that's been restored.
+import ./action { Action, attempt }
+import ./job { Job }
+import ./plant { OffFloat, Plant }
+
+pub type Outcome =
+  | completed     // It ran for its whole duration. For a capacity test, that's a pass.
+  | failed(Text)  // The string couldn't be isolated, or the discharge or charge didn't start.
+  | shut_down     // `run` ended before the booking did.
+
+pub type Stage = preparing | running(MonotonicTime) | ending(Outcome) | restored(Outcome)
+
+// This has to be finished, as the OffFloat in it does.
+pub unique type Started {
+  off_float: OffFloat,
+  restore: Action,
+  pub readonly stage: Stage = :preparing,
+}
+
+pub fn Started.new(take off_float: OffFloat, take restore: Action) -> Started {
+  Started { off_float, restore }
+}
+
+pub fn Started.job(self) -> read Job { @off_float.job }
+
+pub fn Started.begin(edit self, now: MonotonicTime) {
+  if @stage is :preparing { @stage = :running(now) }
+}
+
+// Only the first reason for ending counts.
+pub fn Started.end(edit self, outcome: Outcome) {
+  if @stage is :preparing | :running(_) { @stage = :ending(outcome) }
+}
+
+// Runs the restore action of a booking that's ending, even if the task has been canceled.
+pub fn Started.try_to_restore(edit self, limit: Duration) {
+  :ending(outcome) = @stage else return
+  if as_cleanup(() => attempt(@restore, @job(), limit)) is none { @stage = :restored(outcome) }
+}
+
+// Lets other bookings have the string, and count on it.
+pub fn Started.finish(take self, edit plant: Plant) {
+  require @stage is :restored(_)
+
+  Started { off_float, .. } = take self
+  plant.put_back(off_float)
+}

@@ -1,0 +1,58 @@
+import tasks
+import upstest { Booking, Logbook, PowerController }
+import ./helpers { booking, keeping }
+
+with upstest
+
+test "a test waits until it's due, runs for its duration, and is restored" {
+  upstest.run(keeping(2), (edit scheduler) => {
+    id = scheduler.book(booking("A", 1h))
+    scheduler.run_for(59m)
+    expect PowerController.commands.is_empty()
+    scheduler.run_for(10m)
+    expect PowerController.states["A"] is :discharging
+    expect scheduler.started_jobs().map(job => job.id) == [id]
+    scheduler.run_for(3m)
+    expect PowerController.commands == ["isolate A", "discharge A", "restore A"]
+    expect Logbook.news(id) == [:booked, :started, :ended(:completed)]
+  })
+}
+
+test "a test and an equalize charge of one string take turns" {
+  upstest.run(keeping(1), (edit scheduler) => {
+    _ = scheduler.book(booking("A", kind: :equalize_charge))
+    _ = scheduler.book(booking("A"))
+    scheduler.run_for(1h)
+  })
+
+  expect PowerController.commands
+    == ["isolate A", "equalize A", "restore A", "isolate A", "discharge A", "restore A"]
+}
+
+test "as many strings go off float together as the minimum allows" {
+  minimum = each(1, 2)
+  upstest.run(keeping(minimum), (edit scheduler) => {
+    ids = ["A", "B", "C"].map(string => scheduler.book(booking(string)))
+    scheduler.step()
+    expect PowerController.states.count((_, state) => state is :floating) == minimum
+    scheduler.run_for(1h)
+    expect ids.all(id => Logbook.outcome(id) == :completed)
+  })
+}
+
+test "a booking's own actions are kept until it runs" {
+  upstest.run(keeping(2), (edit scheduler) => {
+    warm_up = 20s
+    _ = scheduler.book(Booking {
+      ..booking("B", 1h),
+      start: job => {
+        _ = tasks.sleep(warm_up)
+        _ = PowerController.start_equalize(job)
+      },
+    })
+
+    scheduler.run_for(2h)
+  })
+
+  expect PowerController.commands == ["isolate B", "equalize B", "restore B"]
+}
