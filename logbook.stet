@@ -16,6 +16,7 @@ pub Entry is Shown {
       :started => "started"
       :ended(:completed) => "completed"
       :ended(:failed(problem)) => "failed: {problem}"
+      :ended(:interrupted(danger)) => "interrupted: {danger.description}"
       :ended(:shut_down) => "ended by the scheduler's shutdown"
     }
 

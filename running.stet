@@ -37,16 +37,36 @@ fn Scheduler.listen(edit self) {
   asked_at = Clock.monotonic()
   :events(events) = PowerController.events_after(@events_heard) else {
     @plant.lose_touch()
+    outcome: Outcome = if tasks.is_canceled() {
+      :shut_down
+    } else {
+      :interrupted(:controller_silent)
+    }
+
+    for edit started in @started { started.end(outcome) }
     return
   }
 
-  for event in events { @plant.hear(event) }
+  // Each event is looked at, since even a danger that has passed spoils a test.
+  for event in events {
+    @plant.hear(event)
+    @interrupt_if_needed()
+  }
+
   @events_heard += events.size
   @plant.catch_up(asked_at, Clock.monotonic())
 
   for edit started in @started {
     if started.stage is :running(since) and asked_at - since >= started.job().duration {
       started.end(:completed)
+    }
+  }
+}
+
+fn Scheduler.interrupt_if_needed(edit self) {
+  for edit started in @started {
+    if @plant.danger_without(started.job().string) is some(danger) {
+      started.end(:interrupted(danger))
     }
   }
 }
@@ -72,7 +92,14 @@ fn Scheduler.start(edit self, take waiting: Waiting) {
   limit = @settings.action_limit
   if attempt(isolate, job, limit) is some(problem) {
     @started[newest].end(:failed("couldn't isolate: {problem}"))
-  } else if attempt(start, job, limit) is some(problem) {
+    return
+  }
+
+  // Isolating takes time, in which the load may have come to need the string.
+  @listen()
+  if @started[newest].stage is not :preparing { return }
+
+  if attempt(start, job, limit) is some(problem) {
     @started[newest].end(:failed("couldn't start: {problem}"))
   } else {
     @started[newest].begin(Clock.monotonic())

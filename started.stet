@@ -1,12 +1,14 @@
 // A booking from when it takes its string off float until that's been restored.
 import ./action { Action, attempt }
 import ./job { Job }
-import ./plant { OffFloat, Plant }
+import ./plant { Obstacle, OffFloat, Plant }
 
 pub type Outcome =
   | completed     // It ran for its whole duration. For a capacity test, that's a pass.
   | failed(Text)  // The string couldn't be isolated, or the discharge or charge didn't start.
-  | shut_down     // `run` ended before the booking did.
+  // The load may have needed the string back.
+  | interrupted(Obstacle)
+  | shut_down  // `run` ended, or its task was canceled, before the booking was over.
 
 pub type Stage = preparing | running(MonotonicTime) | ending(Outcome) | restored(Outcome)
 

@@ -19,3 +19,4 @@ pub type Event = plants.Event
 pub type Action = action.Action
 pub type ActionFailed = action.ActionFailed
 pub type Outcome = started_bookings.Outcome
+pub type Obstacle = plants.Obstacle

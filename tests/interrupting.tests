@@ -1,0 +1,58 @@
+import upstest { Booking, Event, Logbook, Obstacle, PowerController }
+import ./helpers { booking, keeping }
+
+with upstest
+
+test "a running booking is interrupted when the load may need its string, however briefly" {
+  (trouble, relief, danger) = each(
+    (Event.mains_failed, Event.mains_on, Obstacle.no_mains),
+    (:drill_began, :mains_on, :no_mains),
+    (:unhealthy("B"), :healthy("B"), :too_few_floating),
+    (:off_float("C"), :floating("C"), :too_few_floating),
+  )
+  upstest.run(keeping(2), (edit scheduler) => {
+    id = scheduler.book(booking("A", kind: each(upstest.Kind.all)))
+    scheduler.run_for(5m)
+    PowerController.report(trouble)
+    if each(true, false) { PowerController.report(relief) }
+    scheduler.step()
+    expect Logbook.outcome(id) == :interrupted(danger) and PowerController.is_all_floating()
+  })
+}
+
+test "a booking goes on while enough other strings protect the load" {
+  upstest.run(keeping(1), (edit scheduler) => {
+    id = scheduler.book(booking("A"))
+    scheduler.run_for(5m)
+    PowerController.report(:unhealthy("B"))
+    scheduler.run_for(10m)
+    expect Logbook.outcome(id) == :completed
+  })
+}
+
+test "an outage during isolation keeps the discharge from starting" {
+  upstest.run(keeping(2), (edit scheduler) => {
+    id = scheduler.book(Booking {
+      ..booking("A"),
+      isolate: job => {
+        upstest.isolate(job)
+        PowerController.report(:mains_failed)
+      },
+    })
+
+    scheduler.step()
+    expect PowerController.commands == ["isolate A", "restore A"]
+    expect Logbook.outcome(id) == :interrupted(:no_mains)
+  })
+}
+
+test "a string isn't left off float while the controller can't be heard" {
+  upstest.run(keeping(2), (edit scheduler) => {
+    id = scheduler.book(booking("A"))
+    scheduler.run_for(5m)
+    PowerController.events_after.answer_next(each(:down, :timed_out, :malformed))
+    scheduler.step()
+    expect Logbook.outcome(id) == :interrupted(:controller_silent)
+    expect PowerController.is_all_floating()
+  })
+}
