@@ -7,16 +7,18 @@ pub port Logbook {
 
 pub data Entry { at: Moment, job: Job, news: News }
 
-pub type News = booked | started | ended(Outcome)
+pub type News = booked | waiting(Obstacle) | started | ended(Outcome)
 
 pub Entry is Shown {
   fn text(self) -> Text {
     news = match @news {
       :booked => "booked for {@job.due}"
+      :waiting(obstacle) => "waiting: {obstacle.description}"
       :started => "started"
       :ended(:completed) => "completed"
       :ended(:failed(problem)) => "failed: {problem}"
       :ended(:interrupted(danger)) => "interrupted: {danger.description}"
+      :ended(:dropped) => "dropped: the strings haven't floated for 24 hours since an outage"
       :ended(:shut_down) => "ended by the scheduler's shutdown"
     }
 

@@ -71,20 +71,37 @@ fn Scheduler.interrupt_if_needed(edit self) {
   }
 }
 
-// Starts the earliest booking that may start, and returns whether there was one.
+// Goes through the bookings that are due until one starts, and returns whether one did.
 fn Scheduler.start_next(edit self) -> Bool {
   if tasks.is_canceled() { return false }
   now = Clock.now()
-  due = @waiting.partition_point(waiting => waiting.job.due <= now)
-  position = @waiting[..due].find_where(
-    waiting => @plant.verdict(waiting.job, waiting.booked) is :start
-  ) else return false
-  @start(@waiting.remove(position))
-  true
+  var position = 0
+  while position < @waiting.size and @waiting[position].job.due <= now {
+    decreases @waiting.size - position
+
+    match @plant.verdict(@waiting[position].job, @waiting[position].booked) {
+      :start => {
+        @start(@waiting.remove(position))
+        return true
+      }
+      :drop => log(@waiting.remove(position).job, :ended(:dropped))
+      :wait(obstacle) => {
+        @waiting[position].log_if_new(obstacle)
+        position += 1
+      }
+    }
+  }
+
+  false
+}
+
+fn Waiting.log_if_new(edit self, obstacle: Obstacle) {
+  if @logged_obstacle != obstacle { log(@job, :waiting(obstacle)) }
+  @logged_obstacle = obstacle
 }
 
 fn Scheduler.start(edit self, take waiting: Waiting) {
-  Waiting { job, booked, isolate, start, restore } = take waiting
+  Waiting { job, booked, isolate, start, restore, .. } = take waiting
   newest = @started.size
   @started.push(Started.new(@plant.take_off_float(job, booked), restore))
   log(job, :started)

@@ -10,7 +10,14 @@ pub unique type Scheduler {
   started: List<Started> = [],
 }
 
-type Waiting { job: Job, booked: Mark, isolate: Action, start: Action, restore: Action }
+type Waiting {
+  job: Job,
+  booked: Mark,
+  isolate: Action,
+  start: Action,
+  restore: Action,
+  logged_obstacle: Obstacle? = none,
+}
 
 // Runs `body` with a new scheduler. However `body` returns or fails, every booking is then ended.
 pub fn run<R: Owned, E: Owned>(settings: Settings, body: scope fn(edit Scheduler) -> R fails E) -> R

@@ -4,11 +4,11 @@ import ./job { Job }
 import ./plant { Obstacle, OffFloat, Plant }
 
 pub type Outcome =
-  | completed     // It ran for its whole duration. For a capacity test, that's a pass.
-  | failed(Text)  // The string couldn't be isolated, or the discharge or charge didn't start.
-  // The load may have needed the string back.
-  | interrupted(Obstacle)
-  | shut_down  // `run` ended, or its task was canceled, before the booking was over.
+  | completed  // It ran for its whole duration. For a capacity test, that's a pass.
+  | failed(Text)  // The string couldn't be isolated, or the work didn't start.
+  | interrupted(Obstacle)  // The load may have needed the string back.
+  | dropped  // The test never started, as the strings hadn't recovered from an outage.
+  | shut_down  // `run` ended first, or its task was canceled.
 
 pub type Stage = preparing | running(MonotonicTime) | ending(Outcome) | restored(Outcome)
 

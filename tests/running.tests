@@ -56,3 +56,19 @@ test "a booking's own actions are kept until it runs" {
 
   expect PowerController.commands == ["isolate B", "equalize B", "restore B"]
 }
+
+test "a booking that's held up says why, and doesn't hold up the others" {
+  upstest.run(keeping(1), (edit scheduler) => {
+    PowerController.report(:off_float("A"))
+    held = scheduler.book(booking("A"))
+    other = scheduler.book(booking("B", 1m))
+    scheduler.run_for(1h)
+    expect Logbook.outcome(other) == :completed
+    PowerController.report(:drill_began)
+    scheduler.run_for(1h)
+    expect Logbook.news(held) == [:booked, :waiting(:string_not_floating), :waiting(:no_mains)]
+    for event in [upstest.Event.mains_on, :floating("A")] { PowerController.report(event) }
+    scheduler.run_for(1h)
+    expect Logbook.outcome(held) == :completed
+  })
+}
