@@ -7,7 +7,13 @@ pub port Logbook {
 
 pub data Entry { at: Moment, job: Job, news: News }
 
-pub type News = booked | waiting(Obstacle) | started | ended(Outcome)
+pub type News =
+  | booked
+  | waiting(Obstacle)  // It's due, but can't start yet.
+  | started
+  | restore_failed(Text)  // It will be tried again.
+  | ended(Outcome)        // If it had started, its string has been restored.
+  | abandoned(Outcome)    // `run` ended, and couldn't restore its string.
 
 pub Entry is Shown {
   fn text(self) -> Text {
@@ -15,14 +21,22 @@ pub Entry is Shown {
       :booked => "booked for {@job.due}"
       :waiting(obstacle) => "waiting: {obstacle.description}"
       :started => "started"
-      :ended(:completed) => "completed"
-      :ended(:failed(problem)) => "failed: {problem}"
-      :ended(:interrupted(danger)) => "interrupted: {danger.description}"
-      :ended(:dropped) => "dropped: the strings haven't floated for 24 hours since an outage"
-      :ended(:shut_down) => "ended by the scheduler's shutdown"
+      :restore_failed(problem) => "couldn't restore the string: {problem}"
+      :ended(outcome) => describe(outcome)
+      :abandoned(outcome) => "{describe(outcome)}, and the string may still be off float"
     }
 
     "{@at} {@job}: {news}"
+  }
+}
+
+fn describe(outcome: Outcome) -> Text {
+  match outcome {
+    :completed => "completed"
+    :failed(problem) => "failed: {problem}"
+    :interrupted(danger) => "interrupted: {danger.description}"
+    :dropped => "dropped: the strings haven't floated for 24 hours since an outage"
+    :shut_down => "ended by the scheduler's shutdown"
   }
 }
 

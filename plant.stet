@@ -24,8 +24,8 @@ pub table Obstacle    | description: Str {
 
 pub type Verdict = start | wait(Obstacle) | drop
 
-// A string that a booking has taken. There's at most one of these for each string, and the only way
-// to be rid of it is `Plant.put_back`.
+// A string that a booking has taken. There's at most one of these for each string, and the string
+// can't be taken again until it's given to `Plant.put_back`.
 pub unique type OffFloat { pub readonly job: Job } must finish
 
 type Mains = unknown | on | drill | failed
@@ -130,4 +130,10 @@ pub fn Plant.take_off_float(edit self, job: Job, booked: Mark) -> OffFloat {
 pub fn Plant.put_back(edit self, take off_float: OffFloat) {
   OffFloat { job } = take off_float
   @strings[job.string].is_taken = false
+}
+
+// Leaves the string taken for good, and returns its name.
+pub fn OffFloat.abandon(take self) -> Text {
+  OffFloat { job } = take self
+  job.string
 }

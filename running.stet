@@ -128,7 +128,11 @@ fn Scheduler.start(edit self, take waiting: Waiting) {
 fn Scheduler.restore_ending(edit self) -> Bool {
   if not @started.any(started => started.stage is :ending(_)) { return false }
   limit = @settings.action_limit
-  tasks.each(edit @started, (_, edit started) => started.try_to_restore(limit))
+  tasks.each(edit @started, (_, edit started) => {
+    if started.try_to_restore(limit) is some(problem) {
+      log(started.job(), :restore_failed(problem))
+    }
+  })
 
   for started in take replace(edit @started, []) {
     if started.stage is :restored(outcome) {
@@ -140,15 +144,4 @@ fn Scheduler.restore_ending(edit self) -> Bool {
   }
 
   true
-}
-
-fn Scheduler.close(take self) {
-  var scheduler = take self
-  for edit started in scheduler.started { started.end(:shut_down) }
-  while scheduler.restore_ending() { _ = tasks.sleep(scheduler.settings.poll_interval) }
-  for waiting in scheduler.waiting { log(waiting.job, :ended(:shut_down)) }
-
-  Scheduler { started, plant, .. } = take scheduler
-  var last_plant = plant
-  for each in take started { each.finish(edit last_plant) }
 }

@@ -1,5 +1,7 @@
 part of upstest
 
+const shutdown_retry_interval = 1s
+
 // The bookings of one UPS. `run` makes one, and lends it to your code.
 pub unique type Scheduler {
   settings: Settings,
@@ -19,9 +21,19 @@ type Waiting {
   logged_obstacle: Obstacle? = none,
 }
 
-// Runs `body` with a new scheduler. However `body` returns or fails, every booking is then ended.
+// These strings may still be off float, and someone has to see to them.
+pub data NotRestored { strings: List<Text> }
+
+pub NotRestored is Shown {
+  fn text(self) -> Text {
+    "couldn't restore these strings to float: {@strings.join(", ")}"
+  }
+}
+
+// Runs `body` with a new scheduler. However `body` returns or fails, every booking is then ended,
+// and its string is restored. If one can't be, this fails with NotRestored, whatever `body` did.
 pub fn run<R: Owned, E: Owned>(settings: Settings, body: scope fn(edit Scheduler) -> R fails E) -> R
-    fails E | SettingsError uses Clock, Logbook, tasks {
+    fails E | SettingsError | NotRestored uses Clock, Logbook, tasks {
   settings.validate()
   runs.keeping(() => {
     plant = Plant.new(settings.strings, settings.minimum_floating, Clock.monotonic())
@@ -58,3 +70,31 @@ pub fn Scheduler.waiting_jobs(self) -> List<Job> { @waiting.map(waiting => waiti
 
 // The bookings that have a string off float, in the order they started.
 pub fn Scheduler.started_jobs(self) -> List<Job> { @started.map(started => started.job()) }
+
+fn Scheduler.close(take self) fails NotRestored {
+  var scheduler = take self
+  scheduler.restore_all()
+  Scheduler { waiting, started, .. } = take scheduler
+  for each in waiting { log(each.job, :ended(:shut_down)) }
+
+  var strings = List<Text>()
+  for each in take started {
+    :ending(outcome) =
+      each.stage else panic("every booking was ended, and this one wasn't restored")
+    log(each.job(), :abandoned(outcome))
+    strings.push(each.abandon())
+  }
+
+  if not strings.is_empty() { fail NotRestored { strings } }
+}
+
+// Ends the started bookings, and keeps trying to restore their strings for as long as it may.
+fn Scheduler.restore_all(edit self) {
+  for edit started in @started { started.end(:shut_down) }
+  deadline = Clock.monotonic() + @settings.shutdown_limit
+  loop {
+    _ = @restore_ending()
+    if @started.is_empty() or Clock.monotonic() >= deadline { return }
+    if as_cleanup(() => tasks.sleep(shutdown_retry_interval)) is not :woke { return }
+  }
+}

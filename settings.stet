@@ -7,6 +7,8 @@ pub data Settings {
   poll_interval: Duration = 1s,
   // An action that takes longer is interrupted, and has failed.
   action_limit: Duration = 1m,
+  // How long `run` goes on trying to restore strings at its end. A canceled task only gets 5 s.
+  shutdown_limit: Duration = 10m,
 }
 
 pub type SettingsError = duplicate_string(Text) | minimum_out_of_range | time_not_positive

@@ -17,6 +17,7 @@ pub unique type Started {
   off_float: OffFloat,
   restore: Action,
   pub readonly stage: Stage = :preparing,
+  last_problem: Text? = none,
 }
 
 pub fn Started.new(take off_float: OffFloat, take restore: Action) -> Started {
@@ -34,10 +35,18 @@ pub fn Started.end(edit self, outcome: Outcome) {
   if @stage is :preparing | :running(_) { @stage = :ending(outcome) }
 }
 
-// Runs the restore action of a booking that's ending, even if the task has been canceled.
-pub fn Started.try_to_restore(edit self, limit: Duration) {
-  :ending(outcome) = @stage else return
-  if as_cleanup(() => attempt(@restore, @job(), limit)) is none { @stage = :restored(outcome) }
+// Runs the restore action of a booking that's ending, even if the task has been canceled. Returns
+// what went wrong, unless that's the same as last time.
+pub fn Started.try_to_restore(edit self, limit: Duration) -> Text? {
+  :ending(outcome) = @stage else return none
+  problem = as_cleanup(() => attempt(@restore, @job(), limit)) else {
+    @stage = :restored(outcome)
+    return none
+  }
+
+  if @last_problem == problem { return none }
+  @last_problem = problem
+  problem
 }
 
 // Lets other bookings have the string, and count on it.
@@ -46,4 +55,10 @@ pub fn Started.finish(take self, edit plant: Plant) {
 
   Started { off_float, .. } = take self
   plant.put_back(off_float)
+}
+
+// Gives up on the string, which stays taken. Returns its name, which someone has to be told.
+pub fn Started.abandon(take self) -> Text {
+  Started { off_float, .. } = take self
+  off_float.abandon()
 }

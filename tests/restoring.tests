@@ -1,6 +1,6 @@
 import sim
 import tasks
-import upstest { Booking, BookingId, Logbook, PowerController }
+import upstest { ActionFailed, Booking, BookingId, Logbook, NotRestored, PowerController }
 import ./helpers { booking, keeping }
 
 with upstest
@@ -55,4 +55,54 @@ test "strings are restored when the task is canceled" {
 
   expect PowerController.commands.size == 6 and PowerController.is_all_floating()
   expect [1, 2, 3].all(id => Logbook.outcome(BookingId(id)) == :shut_down)
+}
+
+test "a restore is repeated until it works, and the string isn't counted on until then" {
+  for _ in 0..5 { PowerController.restore.answer_next(:refused("stuck")) }
+  upstest.run(keeping(2), (edit scheduler) => {
+    stuck = scheduler.book(booking("A"))
+    next = scheduler.book(booking("B"))
+    scheduler.run_for(13m)
+    expect Logbook.news(stuck) == [:booked, :started, :restore_failed("stuck")]
+    expect Logbook.news(next) == [:booked, :waiting(:too_few_floating)]
+    scheduler.run_for(1h)
+    expect Logbook.outcome(stuck) == :completed and Logbook.outcome(next) == :completed
+  })
+}
+
+test "a restore is repeated at the end, even in a canceled task" {
+  for _ in 0..3 { PowerController.restore.answer_next(:refused("stuck")) }
+  tasks.limit_waits(each(5m, forever), () => upstest.run(keeping(2), (edit scheduler) => {
+    _ = scheduler.book(booking("A"))
+    scheduler.step()
+    _ = tasks.sleep(6m)
+  }))
+
+  expect PowerController.is_all_floating() and Logbook.outcome(BookingId(1)) == :shut_down
+}
+
+test "a string that can't be restored is reported, ahead of the caller's own failure" {
+  expect tasks.limit_waits(each(5m, forever), () => upstest.run(keeping(1), (edit scheduler) => {
+    _ = scheduler.book(Booking {
+      ..booking("A"),
+      restore: _ => fail ActionFailed { reason: "stuck" },
+    })
+
+    _ = scheduler.book(booking("B"))
+    scheduler.step()
+    if each(true, false) { fail Broken {} }
+  })) fails NotRestored { strings: ["A"] }
+
+  expect Logbook.news(BookingId(1)).last() == :abandoned(:shut_down)
+  expect PowerController.states["B"] is :floating
+}
+
+test "a restore that hangs doesn't keep another string off float" {
+  expect tasks.limit_waits(5m, () => upstest.run(keeping(1), (edit scheduler) => {
+    _ = scheduler.book(Booking { ..booking("A"), restore: _ => { _ = tasks.sleep(forever) } })
+    _ = scheduler.book(booking("B"))
+    scheduler.run_for(forever)
+  })) fails NotRestored { strings: ["A"] }
+
+  expect PowerController.states["B"] is :floating
 }
