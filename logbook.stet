@@ -33,6 +33,7 @@ pub Entry is Shown {
 fn describe(outcome: Outcome) -> Text {
   match outcome {
     :completed => "completed"
+    :fell_short(lasted) => "fell short: the string was exhausted after {lasted}"
     :failed(problem) => "failed: {problem}"
     :interrupted(danger) => "interrupted: {danger.description}"
     :dropped => "dropped: the strings haven't floated for 24 hours since an outage"

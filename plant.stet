@@ -12,6 +12,7 @@ pub type Event =
   | off_float(Text)
   | healthy(Text)
   | unhealthy(Text)
+  | exhausted(Text)  // A discharge has brought it down to its end voltage.
 
 // Why a booking can't start, or can't go on.
 pub table Obstacle    | description: Str {
@@ -35,12 +36,15 @@ type BatteryString {
   is_reported_floating: Bool = false,
   is_reported_healthy: Bool = false,
   is_taken: Bool = false,
+  has_failed_test: Bool = false,
 }
 
 // A string that's been taken doesn't count, though the controller may not have said so yet.
 fn BatteryString.is_floating(self) -> Bool { @is_reported_floating and not @is_taken }
 
-fn BatteryString.protects_load(self) -> Bool { @is_floating() and @is_reported_healthy }
+fn BatteryString.protects_load(self) -> Bool {
+  @is_floating() and @is_reported_healthy and not @has_failed_test
+}
 
 pub type Plant {
   minimum_floating: Int,
@@ -69,6 +73,7 @@ pub fn Plant.hear(edit self, event: Event) {
     :healthy(name) | :unhealthy(name) => if edit @strings.get(name) is some(string) {
       string.is_reported_healthy = event is :healthy(_)
     }
+    :exhausted(_) => {}
   }
 
   @period_condition = worse(@period_condition, @condition())
@@ -84,6 +89,14 @@ pub fn Plant.catch_up(edit self, asked_at: MonotonicTime, answered_at: Monotonic
 }
 
 pub fn Plant.lose_touch(edit self) { @is_in_touch = false }
+
+// A string that fails a capacity test isn't healthy until it passes one, whatever the controller
+// says.
+pub fn Plant.record_test(edit self, name: Str, has_passed: Bool) {
+  @strings[name].has_failed_test = not has_passed
+}
+
+pub fn Plant.is_reported_floating(self, name: Str) -> Bool { @strings[name].is_reported_floating }
 
 pub fn Plant.mark(self) -> Mark { @recovery.mark() }
 

@@ -47,28 +47,15 @@ fn Scheduler.listen(edit self) {
     return
   }
 
-  // Each event is looked at, since even a danger that has passed spoils a test.
+  answered_at = Clock.monotonic()
   for event in events {
     @plant.hear(event)
-    @interrupt_if_needed()
+    for edit started in @started { started.hear(event, @plant, answered_at) }
   }
 
   @events_heard += events.size
-  @plant.catch_up(asked_at, Clock.monotonic())
-
-  for edit started in @started {
-    if started.stage is :running(since) and asked_at - since >= started.job().duration {
-      started.end(:completed)
-    }
-  }
-}
-
-fn Scheduler.interrupt_if_needed(edit self) {
-  for edit started in @started {
-    if @plant.danger_without(started.job().string) is some(danger) {
-      started.end(:interrupted(danger))
-    }
-  }
+  @plant.catch_up(asked_at, answered_at)
+  for edit started in @started { started.catch_up(@plant, asked_at) }
 }
 
 // Goes through the bookings that are due until one starts, and returns whether one did.

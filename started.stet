@@ -1,11 +1,12 @@
 // A booking from when it takes its string off float until that's been restored.
 import ./action { Action, attempt }
 import ./job { Job }
-import ./plant { Obstacle, OffFloat, Plant }
+import ./plant { Event, Obstacle, OffFloat, Plant }
 
 pub type Outcome =
   | completed  // It ran for its whole duration. For a capacity test, that's a pass.
-  | failed(Text)  // The string couldn't be isolated, or the work didn't start.
+  | fell_short(Duration)  // The string was exhausted after this long, so it failed its test.
+  | failed(Text)  // It couldn't be carried out, which says nothing of the string's capacity.
   | interrupted(Obstacle)  // The load may have needed the string back.
   | dropped  // The test never started, as the strings hadn't recovered from an outage.
   | shut_down  // `run` ended first, or its task was canceled.
@@ -35,6 +36,30 @@ pub fn Started.end(edit self, outcome: Outcome) {
   if @stage is :preparing | :running(_) { @stage = :ending(outcome) }
 }
 
+// Ends the booking if this event does. Even a danger that has since passed spoils a test.
+pub fn Started.hear(edit self, event: Event, plant: Plant, now: MonotonicTime) {
+  if @stage is :running(since)
+      and @job().kind is :capacity_test
+      and event == :exhausted(@job().string) {
+    @end(:fell_short(now - since))
+  }
+
+  if plant.danger_without(@job().string) is some(danger) { @end(:interrupted(danger)) }
+}
+
+// Ends the booking if its time is up. Every event from before `heard_until` has been heard.
+pub fn Started.catch_up(edit self, plant: Plant, heard_until: MonotonicTime) {
+  :running(since) = @stage else return
+  if heard_until - since < @job().duration { return }
+
+  // A string that wasn't discharging would last for any time, so that's no pass.
+  if @job().kind is :capacity_test and plant.is_reported_floating(@job().string) {
+    @end(:failed("the string was found on float at the end of its discharge"))
+  } else {
+    @end(:completed)
+  }
+}
+
 // Runs the restore action of a booking that's ending, even if the task has been canceled. Returns
 // what went wrong, unless that's the same as last time.
 pub fn Started.try_to_restore(edit self, limit: Duration) -> Text? {
@@ -52,6 +77,12 @@ pub fn Started.try_to_restore(edit self, limit: Duration) -> Text? {
 // Lets other bookings have the string, and count on it.
 pub fn Started.finish(take self, edit plant: Plant) {
   require @stage is :restored(_)
+
+  if @job().kind is :capacity_test
+      and @stage is :restored(outcome)
+      and outcome is :completed | :fell_short(_) {
+    plant.record_test(@job().string, has_passed: outcome is :completed)
+  }
 
   Started { off_float, .. } = take self
   plant.put_back(off_float)
