@@ -37,6 +37,7 @@ fn describe(outcome: Outcome) -> Text {
     :failed(problem) => "failed: {problem}"
     :interrupted(danger) => "interrupted: {danger.description}"
     :dropped => "dropped: the strings haven't floated for 24 hours since an outage"
+    :canceled => "canceled"
     :shut_down => "ended by the scheduler's shutdown"
   }
 }

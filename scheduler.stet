@@ -65,6 +65,20 @@ pub fn Scheduler.book(edit self, take booking: Booking) -> BookingId fails Booki
   job.id
 }
 
+// Withdraws a booking, or stops it and restores its string. Returns false if it was already over.
+pub fn Scheduler.cancel(edit self, id: BookingId) -> Bool uses Clock, Logbook, tasks {
+  if @waiting.find_where(waiting => waiting.job.id == id) is some(position) {
+    log(@waiting.remove(position).job, :ended(:canceled))
+    return true
+  }
+
+  position = @started.find_where(started => started.job().id == id) else return false
+  if @started[position].stage is :ending(_) { return false }
+  @started[position].end(:canceled)
+  _ = @restore_ending()
+  true
+}
+
 // The bookings that haven't started, earliest first.
 pub fn Scheduler.waiting_jobs(self) -> List<Job> { @waiting.map(waiting => waiting.job) }
 

@@ -9,6 +9,7 @@ pub type Outcome =
   | failed(Text)  // It couldn't be carried out, which says nothing of the string's capacity.
   | interrupted(Obstacle)  // The load may have needed the string back.
   | dropped  // The test never started, as the strings hadn't recovered from an outage.
+  | canceled  // Someone called `cancel`.
   | shut_down  // `run` ended first, or its task was canceled.
 
 pub type Stage = preparing | running(MonotonicTime) | ending(Outcome) | restored(Outcome)

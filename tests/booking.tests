@@ -1,4 +1,5 @@
-import upstest { Booking, BookingId, Logbook, Settings }
+import tasks
+import upstest { Booking, BookingId, Logbook, PowerController, Settings }
 import ./helpers { booking, keeping }
 
 with upstest
@@ -44,4 +45,34 @@ test "a booking that's still waiting at the end is logged as shut down" {
   expect "{Logbook.entries[1]}".ends_with(
     "booking 1 (capacity test of string A): ended by the scheduler's shutdown"
   )
+}
+
+test "canceling withdraws a waiting booking, and stops a running one" {
+  upstest.run(keeping(2), (edit scheduler) => {
+    running = scheduler.book(booking("A"))
+    waiting = scheduler.book(booking("B", 1h))
+    scheduler.run_for(5m)
+    for id in [running, waiting] {
+      expect scheduler.cancel(id) and Logbook.outcome(id) == :canceled
+      expect not scheduler.cancel(id)
+    }
+
+    scheduler.run_for(2h)
+    expect PowerController.commands == ["isolate A", "discharge A", "restore A"]
+  })
+}
+
+test "a booking that's only waiting to be restored keeps its result" {
+  PowerController.restore.answer_next(:refused("stuck"))
+  upstest.run(keeping(2), (edit scheduler) => {
+    id = scheduler.book(booking("A"))
+    while PowerController.restore.calls.is_empty() {
+      _ = tasks.sleep(1m)
+      scheduler.step()
+    }
+
+    expect not scheduler.cancel(id)
+    scheduler.step()
+    expect Logbook.outcome(id) == :completed
+  })
 }
