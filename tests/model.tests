@@ -1,0 +1,218 @@
+// Compares the scheduler with a slow model that keeps the whole history, and goes by the words of
+// SPEC.md and NOTES.md.
+import sim
+import tasks
+import upstest { Booking, BookingId, Event, Kind, Logbook, Outcome, PowerController, Scheduler }
+import ./helpers { keeping }
+
+with upstest
+
+const tick = 6h
+
+type Name = a | b | c
+type Ticks = Int where 1 <= it <= 6
+type Length = Int where 1 <= it <= 2
+type Minimum = Int where 1 <= it <= 2
+
+type Change =
+  | outage
+  | drill
+  | mains_on
+  | floating(Name, Bool)
+  | healthy(Name, Bool)
+  | exhausted(Name)
+
+type Step = book(Name, Kind, Ticks?, Length) | change(Change) | blip | wait(Ticks) | cancel_last
+type Steps = List<Step> where it.size <= 30
+
+fn Name.text(self) -> Text { @name.upper_ascii() }
+
+data ModelString { is_floating: Bool = true, is_healthy: Bool = true, has_failed: Bool = false }
+data Snapshot { at: Int, is_outage: Bool, is_all_floating: Bool }
+
+data ModelBooking {
+  string: Name,
+  kind: Kind,
+  due: Int,
+  length: Int,
+  booked_in: Int,  // The snapshot that was current.
+  started: Int? = none,
+  outcome: Text? = none,
+}
+
+fn ModelBooking.is_running(self) -> Bool { @started is not none and @outcome is none }
+
+data Model {
+  minimum: Int,
+  now: Int = 0,
+  is_outage: Bool = false,
+  is_drill: Bool = false,
+  strings: [ModelString; 3] = [ModelString {}; 3],
+  bookings: List<ModelBooking> = [],
+  history: List<Snapshot> = [Snapshot { at: 0, is_outage: false, is_all_floating: true }],
+}
+
+fn Model.indexes(self) -> List<Int> { List.filled_by(@bookings.size, i => i) }
+
+fn Model.is_busy(self, name: Name) -> Bool {
+  @bookings.any(b => b.is_running() and b.string == name)
+}
+
+fn Model.is_floating(self, name: Name) -> Bool {
+  @strings[Int(name)].is_floating and not @is_busy(name)
+}
+
+fn Model.can_spare(self, name: Name) -> Bool {
+  others = Name.all.count(other => {
+    string = @strings[Int(other)]
+    other != name and @is_floating(other) and string.is_healthy and not string.has_failed
+  })
+
+  not @is_outage and not @is_drill and others >= @minimum
+}
+
+fn Model.remember(edit self) {
+  is_all_floating = not @is_outage and not @is_drill and Name.all.all(name => @is_floating(name))
+  @history.push(Snapshot { at: @now, is_outage: @is_outage, is_all_floating })
+}
+
+fn Model.must_drop(self, booking: ModelBooking) -> Bool {
+  outage = @history.find_last_where(snapshot => snapshot.is_outage) else return false
+  if booking.kind is not :capacity_test or outage < booking.booked_in { return false }
+  for first in outage + 1..@history.size {
+    end = @history[first..].first_where(snapshot => not snapshot.is_all_floating)?.at else @now
+    if (end - @history[first].at) * tick >= 24h { return false }
+  }
+
+  true
+}
+
+fn Model.end(edit self, index: Int, outcome: Str) {
+  edit booking = @bookings[index]
+  edit string = @strings[Int(booking.string)]
+  if booking.is_running() { string.is_floating = true }
+  if booking.kind is :capacity_test and outcome is "completed" | "fell_short" {
+    string.has_failed = outcome == "fell_short"
+  }
+
+  booking.outcome = outcome
+  @remember()
+}
+
+fn Model.change(edit self, change: Change) {
+  match change {
+    :outage => @is_outage = true
+    :drill => @is_drill = true
+    :mains_on => {
+      @is_outage = false
+      @is_drill = false
+    }
+    :floating(name, is_floating) => @strings[Int(name)].is_floating = is_floating
+    :healthy(name, is_healthy) => @strings[Int(name)].is_healthy = is_healthy
+    :exhausted(name) => {
+      running =
+        @bookings.find_where(b => b.is_running() and b.string == name and b.kind is :capacity_test)
+      if running is some(index) { @end(index, "fell_short") }
+    }
+  }
+
+  @remember()
+  unsafe = @indexes().filter(i => @bookings[i].is_running() and not @can_spare(@bookings[i].string))
+  for index in unsafe { @end(index, "interrupted") }
+}
+
+fn Model.settle(edit self) {
+  for index, booking in copy @bookings {
+    if booking.is_running() and booking.started is some(start) and @now >= start + booking.length {
+      is_void = booking.kind is :capacity_test and @strings[Int(booking.string)].is_floating
+      @end(index, if is_void { "failed" } else { "completed" })
+    }
+  }
+
+  for index in @indexes().sorted_by(i => @bookings[i].due) {
+    booking = @bookings[index]
+    if booking.started is not none or booking.outcome is not none or booking.due > @now { continue }
+    if @must_drop(booking) {
+      @end(index, "dropped")
+    } else if @is_floating(booking.string) and @can_spare(booking.string) {
+      @bookings[index].started = @now
+      @strings[Int(booking.string)].is_floating = false
+      @remember()
+    }
+  }
+}
+
+table event_for(change: Change) -> Event {
+  :outage                => :mains_failed
+  :drill                 => :drill_began
+  :mains_on              => :mains_on
+  :floating(name, true)  => :floating(name.text())
+  :floating(name, false) => :off_float(name.text())
+  :healthy(name, true)   => :healthy(name.text())
+  :healthy(name, false)  => :unhealthy(name.text())
+  :exhausted(name)       => :exhausted(name.text())
+}
+
+fn change_both(edit model: Model, change: Change) {
+  model.change(change)
+  PowerController.report(event_for(change))
+}
+
+fn settle_and_compare(edit scheduler: Scheduler, edit model: Model) {
+  scheduler.step()
+  model.settle()
+  for index, booking in model.bookings {
+    id = BookingId(index + 1)
+    expect Logbook.outcome(id).map(outcome => Text(outcome.name)) == booking.outcome
+    expect Logbook.news(id).has(:started) == (booking.started is not none)
+  }
+
+  for name in Name.all {
+    expect (PowerController.states[name.text()] is not :floating) == model.is_busy(name)
+  }
+}
+
+test "the scheduler agrees with the model" (minimum: Minimum, steps: Steps) {
+  sim.set_max_delay(0ms)
+  start = Clock.now()
+  upstest.run(keeping(minimum), (edit scheduler) => {
+    var model = Model { minimum }
+    for step in steps {
+      match step {
+        :book(string, kind, due_in, length) => {
+          due = model.now + (due_in else 0)
+          _ = scheduler.book(Booking {
+            kind,
+            string: string.text(),
+            due: start + due * tick,
+            duration: length * tick,
+          })
+
+          model.bookings.push(ModelBooking {
+            string,
+            kind,
+            due,
+            length,
+            booked_in: model.history.size - 1,
+          })
+        }
+        :change(change) => change_both(edit model, change)
+        :blip => for change in [Change.outage, :mains_on] { change_both(edit model, change) }
+        :wait(ticks) => for _ in 0..ticks {
+          _ = tasks.sleep(tick)
+          model.now += 1
+          settle_and_compare(edit scheduler, edit model)
+        }
+        :cancel_last => {
+          is_open = model.bookings.last() is some(last) and last.outcome is none
+          expect scheduler.cancel(BookingId(model.bookings.size)) == is_open
+          if is_open { model.end(model.bookings.size - 1, "canceled") }
+        }
+      }
+
+      settle_and_compare(edit scheduler, edit model)
+    }
+  })
+
+  expect PowerController.is_all_floating()
+}
