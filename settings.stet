@@ -8,7 +8,7 @@ pub data Settings {
   // An action that takes longer is interrupted, and has failed.
   action_limit: Duration = 1m,
   // How long `run` goes on trying to restore strings at its end. A canceled task only gets 5 s.
-  shutdown_limit: Duration = 10m,
+  shutdown_limit: Duration = forever,
 }
 
 pub type SettingsError = duplicate_string(Text) | minimum_out_of_range | time_not_positive

@@ -1,13 +1,17 @@
 // Fakes for the tests of programs that use this package. A test that says `with upstest` gets a
 // controller with the strings A, B and C, and a logbook.
+import sim
 
 with PowerController = replaceable(FakeController.new(["A", "B", "C"]))
 with Logbook = replaceable(FakeLogbook {})
+
+const refusal = "the fake controller refused"
 
 pub type StringState = floating | isolated | discharging | equalizing
 
 // A UPS that obeys each command at once. It doesn't model charge, so a string is reported floating
 // as soon as it's restored. To have it refuse a command, use that operation's `answer_next`.
+// In a simulation, it also refuses commands and goes down by itself.
 pub shared type FakeController {
   pub readonly states: Map<Text, StringState>,
   // Each command that it has been given, as in "isolate A".
@@ -39,6 +43,7 @@ fn FakeController.obey(
   to: StringState,
 ) -> Bool {
   @commands.push("{command} {name}")
+  if sim.should_fail(command) { return false }
   state = @states.get(name) else return false
   if needs is not none and needs != state { return false }
   if state is :floating and to is not :floating { @events.push(:off_float(name)) }
@@ -49,35 +54,24 @@ fn FakeController.obey(
 
 pub FakeController is PowerController {
   fn events_after(self, count: Size) -> PowerController.events_after {
+    if sim.should_fail("events") { return :down }
     :events(copy @events[count..])
   }
 
   fn isolate(edit self, job: Job) -> PowerController.isolate {
-    if @obey("isolate", job.string, :floating, :isolated) {
-      :done
-    } else {
-      :refused("not floating")
-    }
+    if @obey("isolate", job.string, :floating, :isolated) { :done } else { :refused(refusal) }
   }
 
   fn start_discharge(edit self, job: Job) -> PowerController.start_discharge {
-    if @obey("discharge", job.string, :isolated, :discharging) {
-      :done
-    } else {
-      :refused("not isolated")
-    }
+    if @obey("discharge", job.string, :isolated, :discharging) { :done } else { :refused(refusal) }
   }
 
   fn start_equalize(edit self, job: Job) -> PowerController.start_equalize {
-    if @obey("equalize", job.string, :isolated, :equalizing) {
-      :done
-    } else {
-      :refused("not isolated")
-    }
+    if @obey("equalize", job.string, :isolated, :equalizing) { :done } else { :refused(refusal) }
   }
 
   fn restore(edit self, job: Job) -> PowerController.restore {
-    if @obey("restore", job.string, none, :floating) { :done } else { :refused("no such string") }
+    if @obey("restore", job.string, none, :floating) { :done } else { :refused(refusal) }
   }
 }
 

@@ -82,7 +82,8 @@ test "a restore is repeated at the end, even in a canceled task" {
 }
 
 test "a string that can't be restored is reported, ahead of the caller's own failure" {
-  expect tasks.limit_waits(each(5m, forever), () => upstest.run(keeping(1), (edit scheduler) => {
+  settings = upstest.Settings { ..keeping(1), shutdown_limit: 10m }
+  expect tasks.limit_waits(each(5m, forever), () => upstest.run(settings, (edit scheduler) => {
     _ = scheduler.book(Booking {
       ..booking("A"),
       restore: _ => fail ActionFailed { reason: "stuck" },

@@ -1,0 +1,44 @@
+// Whatever is lost or delayed on the way to the controller, the rules hold at the controller.
+import tasks
+import upstest { Booking, BookingId, Logbook, PowerController }
+import ./helpers { booking, keeping }
+
+with upstest
+
+// Two strings are never off float together, as one more would break a minimum of two.
+fn is_load_protected() -> Bool {
+  PowerController.states.count((_, state) => state is :floating) >= 2
+}
+
+fn work_through_an_outage() {
+  upstest.run(keeping(2), (edit scheduler) => {
+    _ = scheduler.book(Booking { ..booking("A"), duration: 1m })
+    _ = scheduler.book(booking("B", kind: :equalize_charge))
+    _ = scheduler.book(booking("B", 3m, :equalize_charge))
+    scheduler.run_for(2m)
+    _ = scheduler.book(booking("C"))
+    for event in [upstest.Event.mains_failed, :mains_on] { PowerController.report(event) }
+    scheduler.run_for(2m)
+  })
+}
+
+// A command that arrives after a later one is left out. The port's providers have to rule that out,
+// since the scheduler can't tell a late `isolate` from someone isolating the string by hand.
+test "under faults, the load is protected, and every booking ends once with its string on float" {
+  set_time_limit(120s)
+  always(is_load_protected, () => simulate(except: [:late_request], () => work_through_an_outage()))
+
+  expect PowerController.is_all_floating()
+  expect not PowerController.commands.has("isolate C")
+  for id in 1..=4 {
+    expect Logbook.news(BookingId(id)).count(news => news is :ended(_)) == 1
+  }
+}
+
+test "a cancel at any point leaves every string on float" {
+  _ = simulate(only: [], () => tasks.limit_waits(each(0..40) * 1ms, () => {
+    work_through_an_outage() catch upstest.Canceled(_) {}
+  }))
+
+  expect PowerController.is_all_floating()
+}
