@@ -16,12 +16,50 @@ pub type Recovery {
   // The number of the latest period with a real outage, until the strings have recovered from it.
   unrecovered_outage: Size? = none,
   floating_since: MonotonicTime? = none,
+  history: ProofOnly<List<Period>> = proof_only([]),
+}
+  claim @history.size == @periods
+  claim if @floating_since is some(since) {
+    any first in 0..@history.size {
+      is_float(@history, first, @history.size) and @history[first].start == since
+    }
+  } else {
+    @history.size == 0 or @history[@history.size - 1].condition is not :all_floating
+  }
+  claim if @unrecovered_outage is some(outage) {
+    outage < @history.size and is_unrecovered(@history, outage)
+  }
+  claim every outage in 0..@history.size {
+    if is_unrecovered(@history, outage) { @unrecovered_outage is some(latest) and latest >= outage }
+  }
+
+// Whether the strings began to float in period `first`, and did so without a break until `end`.
+spec fn is_float(history: [Period], first: Int, end: Int) -> Bool {
+  0 <= first < end <= history.size
+    and (first == 0 or history[first - 1].condition is not :all_floating)
+    and every i in first..end { history[i].condition is :all_floating }
+}
+
+spec fn is_day_of_float(history: [Period], first: Int, end: Int) -> Bool {
+  is_float(history, first, end) and history[end - 1].end - history[first].start >= 24h
+}
+
+// Whether this period had a real outage, and the strings haven't since floated for 24 unbroken
+// hours.
+spec fn is_unrecovered(history: [Period], outage: Int) -> Bool {
+  0 <= outage < history.size
+    and history[outage].condition is :real_outage
+    and every first in outage..history.size {
+      every end in first..=history.size { not is_day_of_float(history, first, end) }
+    }
 }
 
 pub fn Recovery.new() -> Recovery { Recovery {} }
 
 // Adds the next period. Each has to follow the one before, with nothing missed in between.
 pub fn Recovery.record(edit self, period: Period) {
+  claim @history == old @history + [period]
+
   match period.condition {
     :real_outage => {
       @unrecovered_outage = @periods
@@ -36,11 +74,14 @@ pub fn Recovery.record(edit self, period: Period) {
   }
 
   @periods += 1
+  @history = proof_only(@history + [period])
 }
 
 pub fn Recovery.mark(self) -> Mark { Mark { periods: @periods } }
 
 // Whether there's been a real outage since the mark, and no 24 unbroken hours of float after it.
 pub fn Recovery.has_unrecovered_outage(self, since: Mark) -> Bool {
+  claim result == any outage in since.periods..@history.size { is_unrecovered(@history, outage) }
+
   @unrecovered_outage is some(outage) and outage >= since.periods
 }
