@@ -1,5 +1,4 @@
 // Runs the actions that a booking holds, so that nothing they do can take the scheduler down.
-import runtime
 import tasks
 import ./job { Job }
 
@@ -12,19 +11,11 @@ pub fn attempt(action: Action, job: Job, limit: Duration) -> Text? {
   ending = tasks.within(limit, () => tasks.isolated(() => action(job))) catch e {
     return match e {
       ActionFailed(failed) => failed.reason
-      tasks.StopReport(report) => describe_stop(report)
+      tasks.StopReport(report) => "{report}"
     }
   }
 
   // An action that returns once its waits have been interrupted may have done only part of its
   // work.
   if ending is :cut_short(_) { "it was cut short" } else { none }
-}
-
-fn describe_stop(report: tasks.StopReport) -> Text {
-  if report.reason is :panic and runtime.last_stop() is some(stop) {
-    "it panicked at {stop.file}:{stop.line} {stop.message}".trim()
-  } else {
-    "{report}"
-  }
 }

@@ -23,5 +23,5 @@ test "an action that fails, hangs or panics is reported" {
   expect problem_with(:works) is none
   expect problem_with(:refuses) == "the breaker is stuck"
   expect problem_with(:hangs) == "it was cut short"
-  expect problem_with(:panics) is some(problem) and problem.contains("a bug in the action")
+  expect problem_with(:panics) == "the work panicked"
 }
