@@ -56,13 +56,51 @@ pub type Plant {
   period_start: MonotonicTime,
   period_condition: Condition = :unsettled,
 }
+  // No outage, and no break in the float, is missing from its period.
+  claim if @mains is :failed { @period_condition is :real_outage }
+  claim if @period_condition is :all_floating {
+    @mains is :on
+      and every _, string in @strings { string.is_reported_floating and not string.is_taken }
+  }
+  claim every method except [catch_up] {
+    if old @period_condition is :real_outage { @period_condition is :real_outage }
+      and if @period_condition is :all_floating { old @period_condition is :all_floating }
+  }
+  claim every method except [put_back] {
+    every name: Text {
+      if (old self).is_taken(name) { @is_taken(name) }
+    }
+  }
+  claim every method { @minimum_floating == old @minimum_floating }
+
+pub spec fn Plant.is_taken(self, name: Str) -> Bool {
+  @strings.get(name) is some(string) and string.is_taken
+}
+
+// How many strings other than this one are floating, healthy and free of any booking.
+spec fn Plant.others_on_guard(self, name: Str) -> Int {
+  @strings.count((other, string) => other != name and is_on_guard(string))
+}
+
+spec fn is_on_guard(string: BatteryString) -> Bool {
+  string.is_reported_floating
+    and string.is_reported_healthy
+    and not string.has_failed_test
+    and not string.is_taken
+}
 
 pub fn Plant.new(names: [Text], minimum_floating: Int, now: MonotonicTime) -> Plant {
+  claim result.minimum_floating == minimum_floating
+
   strings = Map<Text, BatteryString>.of(names, name => (name, BatteryString {}))
   Plant { minimum_floating, strings, recovery: Recovery.new(), period_start: now }
 }
 
 pub fn Plant.hear(edit self, event: Event) {
+  claim if event is :mains_failed { @mains is :failed }
+  claim (@mains is :on)
+    == (event is :mains_on or (old @mains is :on and event is not :mains_failed | :drill_began))
+
   match event {
     :mains_on => @mains = :on
     :mains_failed => @mains = :failed
@@ -76,7 +114,7 @@ pub fn Plant.hear(edit self, event: Event) {
     :exhausted(_) => {}
   }
 
-  @period_condition = worse(@period_condition, @condition())
+  @period_condition = worse(@period_condition, condition_of(@mains, @strings))
 }
 
 // Says that every event from before `asked_at` has been heard. The time until the answer came isn't
@@ -84,7 +122,7 @@ pub fn Plant.hear(edit self, event: Event) {
 pub fn Plant.catch_up(edit self, asked_at: MonotonicTime, answered_at: MonotonicTime) {
   @recovery.record(Period { start: @period_start, end: asked_at, condition: @period_condition })
   @period_start = answered_at
-  @period_condition = @condition()
+  @period_condition = condition_of(@mains, @strings)
   @is_in_touch = true
 }
 
@@ -100,9 +138,9 @@ pub fn Plant.is_reported_floating(self, name: Str) -> Bool { @strings[name].is_r
 
 pub fn Plant.mark(self) -> Mark { @recovery.mark() }
 
-fn Plant.condition(self) -> Condition {
-  if @mains is :failed { return :real_outage }
-  is_settled = @mains is :on and @strings.all((_, string) => string.is_floating())
+fn condition_of(mains: Mains, strings: Map<Text, BatteryString>) -> Condition {
+  if mains is :failed { return :real_outage }
+  is_settled = mains is :on and strings.all((_, string) => string.is_floating())
   if is_settled { :all_floating } else { :unsettled }
 }
 
@@ -115,6 +153,9 @@ table worse(a: Condition, b: Condition) -> Condition {
 
 // Why the load isn't safe without this string, if it isn't.
 pub fn Plant.danger_without(self, name: Str) -> Obstacle? {
+  claim (result is none)
+    == (@is_in_touch and @mains is :on and @others_on_guard(name) >= @minimum_floating)
+
   if not @is_in_touch { return :controller_silent }
   if @mains is not :on { return :no_mains }
   others = @strings.count((other, string) => other != name and string.protects_load())
@@ -124,6 +165,18 @@ pub fn Plant.danger_without(self, name: Str) -> Obstacle? {
 // Decides what happens to a job that's due. A test isn't dropped while the controller is silent,
 // since the strings may turn out to have recovered in the meantime.
 pub fn Plant.verdict(self, job: Job, booked: Mark) -> Verdict {
+  spec is_overtaken = job.kind is :capacity_test and @recovery.has_unrecovered_outage(booked)
+
+  claim (result is :drop) == (@is_in_touch and is_overtaken)
+  claim (result is :start)
+    == (@is_in_touch
+      and not is_overtaken
+      and @mains is :on
+      and @others_on_guard(job.string) >= @minimum_floating
+      and not @is_taken(job.string)
+      and @strings.get(job.string) is some(string)
+      and string.is_reported_floating)
+
   if not @is_in_touch { return :wait(:controller_silent) }
   if job.kind is :capacity_test and @recovery.has_unrecovered_outage(booked) { return :drop }
   string = @strings.get(job.string) else panic("only a configured string can be booked")
@@ -133,7 +186,12 @@ pub fn Plant.verdict(self, job: Job, booked: Mark) -> Verdict {
 }
 
 pub fn Plant.take_off_float(edit self, job: Job, booked: Mark) -> OffFloat {
-  require @verdict(job, booked) is :start
+  proved require @verdict(job, booked) is :start
+
+  claim result.job == job and @is_taken(job.string) and not (old self).is_taken(job.string)
+
+  // The load still has the mains, and enough strings behind it.
+  claim @mains is :on and @strings.count((_, string) => is_on_guard(string)) >= @minimum_floating
 
   @strings[job.string].is_taken = true
   @period_condition = worse(@period_condition, :unsettled)
@@ -141,6 +199,10 @@ pub fn Plant.take_off_float(edit self, job: Job, booked: Mark) -> OffFloat {
 }
 
 pub fn Plant.put_back(edit self, take off_float: OffFloat) {
+  claim every name: Text {
+    @is_taken(name) == ((old self).is_taken(name) and name != old off_float.job.string)
+  }
+
   OffFloat { job } = take off_float
   @strings[job.string].is_taken = false
 }

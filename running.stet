@@ -88,6 +88,10 @@ fn Waiting.log_if_new(edit self, obstacle: Obstacle) {
 }
 
 fn Scheduler.start(edit self, take waiting: Waiting) {
+  proved require @plant.verdict(waiting.job, waiting.booked) is :start
+
+  claim before attempt(_, _, _) { Plant.take_off_float returned _ }
+
   Waiting { job, booked, isolate, start, restore, .. } = take waiting
   newest = @started.size
   @started.push(Started.new(@plant.take_off_float(job, booked), restore))
@@ -121,13 +125,12 @@ fn Scheduler.restore_ending(edit self) -> Bool {
     }
   })
 
-  for started in take replace(edit @started, []) {
-    if started.stage is :restored(outcome) {
-      log(started.job(), :ended(outcome))
-      started.finish(edit @plant)
-    } else {
-      @started.push(started)
-    }
+  while @started.find_where(started => started.stage is :restored(_)) is some(position) {
+    decreases @started.size
+
+    job = copy @started[position].job()
+    outcome = @started.remove(position).finish(edit @plant)
+    log(job, :ended(outcome))
   }
 
   true

@@ -11,6 +11,12 @@ pub unique type Scheduler {
   waiting: List<Waiting> = [],  // In the order they fall due, and then the order they were booked.
   started: List<Started> = [],
 }
+  claim every each in @started { @plant.is_taken(each.job().string) }
+
+  // No string has two bookings at once.
+  claim every i in 0..@started.size {
+    every j in 0..i { @started[i].job().string != @started[j].job().string }
+  }
 
 type Waiting {
   job: Job,
@@ -86,6 +92,8 @@ pub fn Scheduler.waiting_jobs(self) -> List<Job> { @waiting.map(waiting => waiti
 pub fn Scheduler.started_jobs(self) -> List<Job> { @started.map(started => started.job()) }
 
 fn Scheduler.close(take self) fails NotRestored {
+  claim fails == (Started.abandon called)
+
   var scheduler = take self
   scheduler.restore_all()
   Scheduler { waiting, started, .. } = take scheduler

@@ -21,6 +21,10 @@ pub unique type Started {
   pub readonly stage: Stage = :preparing,
   last_problem: Text? = none,
 }
+  claim every method { @off_float.job == old @off_float.job }
+  claim every method except [try_to_restore] {
+    if @stage is :restored(_) { old @stage is :restored(_) }
+  }
 
 pub fn Started.new(take off_float: OffFloat, take restore: Action) -> Started {
   Started { off_float, restore }
@@ -64,6 +68,8 @@ pub fn Started.catch_up(edit self, plant: Plant, heard_until: MonotonicTime) {
 // Runs the restore action of a booking that's ending, even if the task has been canceled. Returns
 // what went wrong, unless that's the same as last time.
 pub fn Started.try_to_restore(edit self, limit: Duration) -> Text? {
+  claim (@stage is :restored(_)) == (old @stage is :restored(_) or attempt returned none)
+
   :ending(outcome) = @stage else return none
   problem = as_cleanup(() => attempt(@restore, @job(), limit)) else {
     @stage = :restored(outcome)
@@ -76,17 +82,17 @@ pub fn Started.try_to_restore(edit self, limit: Duration) -> Text? {
 }
 
 // Lets other bookings have the string, and count on it.
-pub fn Started.finish(take self, edit plant: Plant) {
-  require @stage is :restored(_)
+pub fn Started.finish(take self, edit plant: Plant) -> Outcome {
+  proved require @stage is :restored(_)
 
-  if @job().kind is :capacity_test
-      and @stage is :restored(outcome)
-      and outcome is :completed | :fell_short(_) {
-    plant.record_test(@job().string, has_passed: outcome is :completed)
+  Started { off_float, stage, .. } = take self
+  :restored(outcome) = stage else panic("only a restored booking is finished")
+  if off_float.job.kind is :capacity_test and outcome is :completed | :fell_short(_) {
+    plant.record_test(off_float.job.string, has_passed: outcome is :completed)
   }
 
-  Started { off_float, .. } = take self
   plant.put_back(off_float)
+  outcome
 }
 
 // Gives up on the string, which stays taken. Returns its name, which someone has to be told.
