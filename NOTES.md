@@ -4,6 +4,7 @@
 - **Should a test that's booked just after an outage wait for 24 hours of float too?** The spec only drops tests that were booked before the outage, so this one runs as soon as the strings are floating.
 - **What is a "real" outage?** Here it's any loss of mains, however short, that the controller doesn't report as a drill. One that's still going on when a test is booked counts as happening since.
 - **Which strings have to float for 24 hours?** Here it's all of them, over the same 24 hours. Those needn't be the latest 24: once the strings have recovered, only another real outage undoes that.
+- **Should bookings survive a restart?** Here they're only kept in memory. A test that's booked again after a restart counts as new, so an outage from before the restart won't drop it.
 
 ## Rules that must always hold
 1. The load is never left unprotected for maintenance: no booking starts while the mains is off, or while fewer than the minimum of other strings are floating and healthy.
@@ -11,3 +12,18 @@
 3. A string never has two bookings running at once, so never a test and an equalize charge.
 4. Every started booking ends with its string restored to float, even if the test itself fails.
 5. No booking vanishes: each ends once, and the log says how.
+
+## Other rules
+- The minimum is at least 1, and less than the number of strings.
+- The mains isn't on, and no string is floating or healthy, until the controller has said so. Events about strings that aren't in the settings are ignored.
+- A booking's own string has to be floating, but needn't be healthy.
+- Due bookings are tried earliest first, and ties in the order they were booked. One that can't start waits for as long as it takes, and doesn't hold up the others. Each change in its reason is logged.
+- A test is only dropped once it's due, and not while the controller is silent. An equalize charge is never dropped.
+- A test that's booked while the controller is silent counts any outage that hadn't been heard of yet.
+- A drill, a booking or any string going off float starts the 24 hours again. They're counted from when the scheduler heard that all was floating, and setting the clock doesn't change them, or a booking's duration.
+- A running booking is interrupted by an outage, a drill, too few other strings, or a single request for events that the controller doesn't answer. While an action is running, that has to wait.
+- A booking that's interrupted or fails isn't tried again.
+- A test passes if its string lasts for the whole duration. It falls short if the string is reported exhausted before the scheduler has ended it, and has no result if the string is found on float at the end.
+- A string that fell short isn't healthy until it passes a test, or the scheduler is restarted, whatever the controller says.
+- A restore that fails is logged, and repeated at each step. Until it works, the booking isn't over and its string doesn't count as floating.
+- At its end, `run` repeats a restore until it works. It only gives up at `shutdown_limit`, if that's set, or 5 s after its task is canceled, and then fails with `NotRestored`.

@@ -1,3 +1,81 @@
 # upstest
 
-A Stet package that schedules capacity tests and equalize charges for the parallel battery strings of one UPS.
+A Stet package that schedules capacity tests and equalize charges for the parallel battery strings of one UPS. It starts a booking only when the load can spare its string, drops a test that an outage has overtaken, puts each string back on float, and logs the result.
+
+Add it with `stet add PATH/TO/upstest acme/upstest`, and write `may use tasks, Log, Clock` under its entry in your package.stet.
+
+## Using it
+
+```stet
+import acme/upstest { Booking, Settings }
+
+pub fn maintain() {
+  settings = Settings { strings: ["A", "B", "C"], minimum_floating: 2 }
+  upstest.run(settings, (edit scheduler) => {
+    due = Clock.now() + 1h
+    _ = scheduler.book(Booking { kind: :capacity_test, string: "A", due, duration: 2h })
+    _ = scheduler.book(Booking { kind: :equalize_charge, string: "B", due, duration: 4h })
+    scheduler.run_for(8h)
+  })
+}
+```
+
+Call that with providers for two ports. demo/main.stet is a whole program that does, and `stet run demo/main.stet` runs it in a few seconds.
+
+- `PowerController` (controller.stet) is your hardware. It reports outages, drills and each string's float and health, and carries out commands. It has to carry them out in order, or not at all.
+- `Logbook` (logbook.stet) is told all that happens to each booking. `PlainLog {}` writes that to the program's log.
+
+| Call | What it does |
+|-|-|
+| `run(settings, body)` | Lends `body` a scheduler. When `body` returns or fails, it ends every booking and restores the strings. |
+| `book(booking)` | Adds a booking, and returns its id. |
+| `cancel(id)` | Withdraws a booking, or stops it and restores its string. |
+| `step()` | Hears from the controller, and ends and starts bookings. |
+| `run_for(duration)` | Takes a step every `poll_interval`, which is 1 s unless you set it. |
+| `waiting_jobs()`, `started_jobs()` | List the bookings that aren't over. |
+
+**Nothing happens between steps,** not even the end of a discharge. To take bookings from other tasks, loop: book whatever they've queued, and call `run_for(1s)`.
+
+A booking holds three actions, `isolate`, `start` and `restore`, which call the controller unless you give it others. Yours may use your own ports, and should return promptly, since the scheduler waits for each one. One that fails, panics or takes longer than `action_limit` has failed.
+
+```stet
+Booking {
+  kind: :capacity_test, string: "A", due, duration: 2h,
+  start: job => {
+    if LoadBank.connect(job.string) is not :done { fail upstest.ActionFailed { reason: "no load bank" } }
+    upstest.start(job)
+  },
+}
+```
+
+## Testing your program
+
+In a .tests file, `with upstest` provides a fake controller with the strings A, B and C, and a fake logbook (upstest.fakes). Time is simulated, so hours cost next to nothing.
+
+```stet
+import tasks
+import acme/upstest { BookingId, Logbook, PowerController }
+
+test "an outage drops the test, and the charge still runs" with upstest {
+  _ = tasks.all(() => maintain(), () => {
+    _ = tasks.sleep(30m)
+    PowerController.report(:mains_failed)
+    PowerController.report(:mains_on)
+  })
+
+  expect Logbook.outcome(BookingId(1)) == :dropped
+  expect Logbook.outcome(BookingId(2)) == :completed
+}
+```
+
+## What's proved, and what's tested
+
+These are proved, of what the scheduler has heard from the controller:
+- A booking takes its string only while the mains is on, and at least the minimum of other strings are floating, healthy and free of bookings. That the news is fresh, and that each string's reports are recorded correctly, is only tested.
+- A test doesn't take its string if there's been a real outage since it was booked, and no 24 unbroken hours of float after that. It's judged as dropped exactly then, provided the controller is answering. That's proved of the recorded periods of outage and float. Timing those, and placing a booking among them, are only tested.
+- A string never has two started bookings at once.
+- A started booking frees its string only after its restore action has reported success. The compiler refuses any path that loses a started booking, and the shutdown fails if it gives up on one. That the restore action is run, and repeated, is only tested.
+
+The rest is tested: the order of bookings, interruptions, results, cancels and the log. The tests include a comparison with a model, and simulations of a controller whose calls are lost, slow or refused.
+
+No string is restored if the process is killed, or if your own code panics outside an action. Each command carries its booking's duration, so give the hardware a timeout somewhat longer than that. NOTES.md has the rules in detail.
