@@ -17,7 +17,7 @@
 - The minimum is at least 1, and less than the number of strings.
 - The mains isn't on, and no string is floating or healthy, until the controller has said so. Events about strings that aren't in the settings are ignored.
 - A booking's own string has to be floating, but needn't be healthy.
-- Due bookings are tried earliest first, and ties in the order they were booked. One that can't start waits for as long as it takes, and doesn't hold up the others. Each change in its reason is logged.
+- Due bookings are tried earliest first, and ties in the order they were booked. One that can't start waits for as long as it takes, and doesn't hold up the others. Each of its reasons is logged once.
 - A test is only dropped once it's due, and not while the controller is silent. An equalize charge is never dropped.
 - A test that's booked while the controller is silent counts any outage that hadn't been heard of yet.
 - A drill, a booking or any string going off float starts the 24 hours again. They're counted from when the scheduler heard that all was floating, and setting the clock doesn't change them, or a booking's duration.

@@ -82,9 +82,9 @@ fn Scheduler.start_next(edit self) -> Bool {
   false
 }
 
+// Each reason is logged only once, since in a queue it changes whenever another booking starts.
 fn Waiting.log_if_new(edit self, obstacle: Obstacle) {
-  if @logged_obstacle != obstacle { log(@job, :waiting(obstacle)) }
-  @logged_obstacle = obstacle
+  if @logged_obstacles.add(obstacle) { log(@job, :waiting(obstacle)) }
 }
 
 fn Scheduler.start(edit self, take waiting: Waiting) {

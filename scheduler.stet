@@ -24,7 +24,7 @@ type Waiting {
   isolate: Action,
   start: Action,
   restore: Action,
-  logged_obstacle: Obstacle? = none,
+  logged_obstacles: Set<Obstacle> = Set(),
 }
 
 // These strings may still be off float, and someone has to see to them.

@@ -72,3 +72,17 @@ test "a booking that's held up says why, and doesn't hold up the others" {
     expect Logbook.outcome(held) == :completed
   })
 }
+
+test "a booking in a long queue gives each reason for waiting only once" {
+  upstest.run(keeping(2), (edit scheduler) => {
+    ids = List.filled_by(12, i => scheduler.book(booking(if i % 2 == 0 { "A" } else { "B" })))
+    scheduler.run_for(3h)
+    expect Logbook.news(ids[11]) == [
+      :booked,
+      :waiting(:too_few_floating),
+      :waiting(:string_busy),
+      :started,
+      :ended(:completed),
+    ]
+  })
+}
