@@ -74,7 +74,7 @@ These are proved, of what the scheduler has heard from the controller:
 - A booking takes its string only while the mains is on, and at least the minimum of other strings are floating, healthy and free of bookings. That the news is fresh, and that each string's reports are recorded correctly, is only tested.
 - A test doesn't take its string if there's been a real outage since it was booked, and no 24 unbroken hours of float after that. It's judged as dropped exactly then, provided the controller is answering. That's proved of the recorded periods of outage and float. Timing those, and placing a booking among them, are only tested.
 - A string never has two started bookings at once.
-- A started booking frees its string only after its restore action has reported success. The compiler refuses any path that loses a started booking, and the shutdown fails if it gives up on one. That the restore action is run, and repeated, is only tested.
+- A started booking frees its string only after an attempt to restore it has succeeded. The compiler refuses any path that loses a started booking, and the shutdown fails if it gives up on one. Running the restore action, reading its result and repeating it are only tested.
 
 The rest is tested: the order of bookings, interruptions, results, cancels and the log. The tests include a comparison with a model, and simulations of a controller whose calls are lost, slow or refused.
 
