@@ -47,7 +47,7 @@ fn BatteryString.protects_load(self) -> Bool {
 }
 
 pub type Plant {
-  minimum_floating: Int,
+  pub readonly minimum_floating: Int,
   strings: Map<Text, BatteryString>,
   mains: Mains = :unknown,
   is_in_touch: Bool = false,

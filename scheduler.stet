@@ -11,6 +11,10 @@ pub unique type Scheduler {
   waiting: List<Waiting> = [],  // In the order they fall due, and then the order they were booked.
   started: List<Started> = [],
 }
+  // The minimum that the plant's rules use is the one that was configured.
+  claim @plant.minimum_floating == @settings.minimum_floating
+  claim every method { @settings.minimum_floating == old @settings.minimum_floating }
+
   claim every each in @started { @plant.is_taken(each.job().string) }
 
   // No string has two bookings at once.
@@ -40,6 +44,8 @@ pub NotRestored is Shown {
 // and its string is restored. If one can't be, this fails with NotRestored, whatever `body` did.
 pub fn run<R: Owned, E: Owned>(settings: Settings, body: scope fn(edit Scheduler) -> R fails E) -> R
     fails E | SettingsError | NotRestored uses Clock, Logbook, tasks {
+  claim before Plant.new(_, minimum, _) { minimum == settings.minimum_floating and minimum >= 1 }
+
   settings.validate()
   runs.keeping(() => {
     plant = Plant.new(settings.strings, settings.minimum_floating, Clock.monotonic())

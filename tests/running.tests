@@ -1,5 +1,5 @@
 import tasks
-import upstest { Booking, Logbook, PowerController }
+import upstest { Booking, FakeController, Logbook, PowerController, Settings }
 import ./helpers { booking, keeping }
 
 with upstest
@@ -37,6 +37,43 @@ test "as many strings go off float together as the minimum allows" {
     expect PowerController.states.count((_, state) => state is :floating) == minimum
     scheduler.run_for(1h)
     expect ids.all(id => Logbook.outcome(id) == :completed)
+  })
+}
+
+const eight_strings: List<Text> = ["A", "B", "C", "D", "E", "F", "G", "H"]
+
+fn floating_count() -> Int {
+  PowerController.states.count((_, state) => state is :floating)
+}
+
+test "a larger UPS keeps any configured minimum, and no more"
+    with PowerController = FakeController.new(eight_strings) {
+  minimum = each(1..8)
+  settings = Settings { ..keeping(minimum), strings: eight_strings }
+  always(
+    () => floating_count() >= minimum,
+    () => upstest.run(settings, (edit scheduler) => {
+      ids = eight_strings.map(string => scheduler.book(booking(string)))
+      scheduler.step()
+      expect floating_count() == minimum
+      scheduler.run_for(2h)
+      expect ids.all(id => Logbook.outcome(id) == :completed)
+    }),
+  )
+}
+
+test "a larger UPS interrupts a booking as soon as it's below the configured minimum"
+    with PowerController = FakeController.new(eight_strings) {
+  minimum = each(1..8)
+  upstest.run(Settings { ..keeping(minimum), strings: eight_strings }, (edit scheduler) => {
+    id = scheduler.book(booking("A"))
+    scheduler.step()
+    for spare in eight_strings[minimum + 1..] { PowerController.report(:unhealthy(spare)) }
+    scheduler.step()
+    expect Logbook.news(id) == [:booked, :started]
+    PowerController.report(:unhealthy("B"))
+    scheduler.step()
+    expect Logbook.outcome(id) == :interrupted(:too_few_floating)
   })
 }
 
