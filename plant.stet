@@ -50,7 +50,7 @@ pub type Plant {
   pub readonly minimum_floating: Int,
   strings: Map<Text, BatteryString>,
   mains: Mains = :unknown,
-  is_in_touch: Bool = false,
+  pub readonly is_in_touch: Bool = false,
   recovery: Recovery,
   // A period runs from one answer of the controller's to the next.
   period_start: MonotonicTime,

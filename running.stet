@@ -3,6 +3,11 @@ part of upstest
 // Hears from the controller, restores the strings of bookings that are over, and starts those that
 // may start. Nothing happens between steps, so call this or `run_for` all the time.
 pub fn Scheduler.step(edit self) uses Clock, Logbook, PowerController, tasks {
+  // A string is only taken on news that was asked for in this step, and after the latest action.
+  claim before Plant.take_off_float(_, _, _) {
+    Scheduler.listen called and after attempt(_, _, _) returned _ { Scheduler.listen called }
+  }
+
   @tend()
   while @start_next() { @tend() }
 }
@@ -34,6 +39,9 @@ fn Scheduler.tend(edit self) {
 }
 
 fn Scheduler.listen(edit self) {
+  // Old news never stands in for an answer that didn't come.
+  claim @plant.is_in_touch == (PowerController.events_after returned :events(_))
+
   asked_at = Clock.monotonic()
   :events(events) = PowerController.events_after(@events_heard) else {
     @plant.lose_touch()

@@ -56,3 +56,36 @@ test "a string isn't left off float while the controller can't be heard" {
     expect PowerController.is_all_floating()
   })
 }
+
+test "trouble during one booking's start keeps the next from isolating its string" {
+  trouble = each(Event.mains_failed, :drill_began, :unhealthy("C"))
+  upstest.run(keeping(1), (edit scheduler) => {
+    _ = scheduler.book(Booking {
+      ..booking("A"),
+      start: job => {
+        upstest.start(job)
+        PowerController.report(trouble)
+      },
+    })
+
+    next = scheduler.book(booking("B", kind: each(upstest.Kind.all)))
+    scheduler.step()
+    expect not PowerController.commands.has("isolate B") and not Logbook.news(next).has(:started)
+  })
+}
+
+test "an outage during a restore keeps the next booking from isolating its string" {
+  upstest.run(keeping(2), (edit scheduler) => {
+    _ = scheduler.book(Booking {
+      ..booking("A"),
+      restore: job => {
+        upstest.restore(job)
+        PowerController.report(:mains_failed)
+      },
+    })
+
+    _ = scheduler.book(booking("B", kind: :equalize_charge))
+    scheduler.run_for(1h)
+    expect PowerController.commands == ["isolate A", "discharge A", "restore A"]
+  })
+}
