@@ -120,6 +120,11 @@ pub fn Plant.hear(edit self, event: Event) {
 // Says that every event from before `asked_at` has been heard. The time until the answer came isn't
 // counted at either end of a float, so a slow controller can't make one look longer than it was.
 pub fn Plant.catch_up(edit self, asked_at: MonotonicTime, answered_at: MonotonicTime) {
+  claim @recovery.history
+    == old @recovery.history
+      + [Period { start: old @period_start, end: asked_at, condition: old @period_condition }]
+  claim @period_start == answered_at
+
   @recovery.record(Period { start: @period_start, end: asked_at, condition: @period_condition })
   @period_start = answered_at
   @period_condition = condition_of(@mains, @strings)

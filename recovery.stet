@@ -16,7 +16,7 @@ pub type Recovery {
   // The number of the latest period with a real outage, until the strings have recovered from it.
   unrecovered_outage: Size? = none,
   floating_since: MonotonicTime? = none,
-  history: ProofOnly<List<Period>> = proof_only([]),
+  pub readonly history: ProofOnly<List<Period>> = proof_only([]),
 }
   claim @history.size == @periods
   claim if @floating_since is some(since) {

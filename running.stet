@@ -42,6 +42,21 @@ fn Scheduler.listen(edit self) {
   // Old news never stands in for an answer that didn't come.
   claim @plant.is_in_touch == (PowerController.events_after returned :events(_))
 
+  // An answer only vouches for the time until it was asked for, and what it says may only have
+  // become true as it came.
+  claim before PowerController.events_after(_) { Clock.monotonic.calls.size == 1 }
+  claim before Clock.monotonic {
+    not Clock.monotonic called or PowerController.events_after called
+  }
+
+  claim before Plant.catch_up(_, asked, answered) {
+    Clock.monotonic.calls.map(call => call.result) == [asked, answered]
+  }
+
+  claim before Started.catch_up(_, _, heard_until) {
+    heard_until == Clock.monotonic.calls[0].result
+  }
+
   asked_at = Clock.monotonic()
   :events(events) = PowerController.events_after(@events_heard) else {
     @plant.lose_touch()

@@ -1,0 +1,60 @@
+// A controller's answer is already old when it arrives, and the scheduler mustn't take it for more.
+import sim
+import tasks
+import upstest { Logbook, PowerController, Scheduler }
+import ./helpers { booking, keeping }
+
+with upstest
+
+// Each request for events takes 4 s to reach the controller, and its answer takes 4 s to come back.
+type SlowLine {}
+
+SlowLine is PowerController {
+  fn events_after(self, count: Size) -> PowerController.events_after {
+    _ = tasks.sleep(4s)
+    answer = PowerController.events_after(count)
+    _ = tasks.sleep(4s)
+    answer
+  }
+
+  forward isolate, start_discharge, start_equalize, restore
+}
+
+fn step_slowly(edit scheduler: Scheduler) {
+  with PowerController = SlowLine {} { scheduler.step() }
+}
+
+test "a slow controller doesn't lengthen the 24 hours of float" {
+  sim.set_max_delay(0ms)
+  (pause, has_recovered) = each((24h - 1ms, false), (24h, true))
+  upstest.run(keeping(2), (edit scheduler) => {
+    id = scheduler.book(booking("A", 1h))
+    for event in [upstest.Event.mains_failed, :mains_on] { PowerController.report(event) }
+    step_slowly(edit scheduler)
+    _ = tasks.sleep(pause)
+    step_slowly(edit scheduler)
+    expect Logbook.news(id) == [:booked, if has_recovered { :started } else { :ended(:dropped) }]
+  })
+}
+
+test "a test doesn't pass until its last seconds have been heard of" {
+  sim.set_max_delay(0ms)
+  upstest.run(keeping(2), (edit scheduler) => {
+    id = scheduler.book(booking("A"))
+    scheduler.step()
+    _ = tasks.sleep(10m - 6s)
+
+    // The controller answers with 2 s to go, and the string gives out with 1 s to go.
+    _ = tasks.all(
+      () => step_slowly(edit scheduler),
+      () => {
+        _ = tasks.sleep(5s)
+        PowerController.report(:exhausted("A"))
+      },
+    )
+
+    expect Logbook.outcome(id) is none
+    scheduler.step()
+    expect Logbook.outcome(id) is some(:fell_short(_))
+  })
+}
