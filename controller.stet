@@ -19,8 +19,11 @@ pub port PowerController {
   restore(job: Job) within 30s -> done | refused(Text)
 }
 
-// These three are a booking's actions unless it has others, which may call them.
+// These three are a booking's actions unless it has others, which may call them. Each
+// succeeds only if the controller has confirmed its command.
 pub fn isolate(job: Job) fails ActionFailed uses PowerController {
+  claim succeeds == (PowerController.isolate(job) returned :done)
+
   match PowerController.isolate(job) {
     :done => {}
     :refused(reason) => fail ActionFailed { reason }
@@ -29,6 +32,12 @@ pub fn isolate(job: Job) fails ActionFailed uses PowerController {
 }
 
 pub fn start(job: Job) fails ActionFailed uses PowerController {
+  claim succeeds
+    == (PowerController.start_discharge(job) returned :done
+      or PowerController.start_equalize(job) returned :done)
+  claim before PowerController.start_discharge(_) { job.kind is :capacity_test }
+  claim before PowerController.start_equalize(_) { job.kind is :equalize_charge }
+
   match job.kind {
     :capacity_test => match PowerController.start_discharge(job) {
       :done => {}
@@ -44,6 +53,8 @@ pub fn start(job: Job) fails ActionFailed uses PowerController {
 }
 
 pub fn restore(job: Job) fails ActionFailed uses PowerController {
+  claim succeeds == (PowerController.restore(job) returned :done)
+
   match PowerController.restore(job) {
     :done => {}
     :refused(reason) => fail ActionFailed { reason }

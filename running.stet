@@ -115,6 +115,15 @@ fn Scheduler.start(edit self, take waiting: Waiting) {
 
   claim before attempt(_, _, _) { Plant.take_off_float returned _ }
 
+  // The second action waits for news from after the first, and it takes both to begin the booking.
+  claim before attempt(_, _, _) {
+    after attempt(_, _, _) returned _ { Scheduler.listen called }
+  }
+
+  claim before Started.begin(_, _) {
+    attempt.calls.size == 2 and every attempt(_, _, _) returned problem { problem is none }
+  }
+
   Waiting { job, booked, isolate, start, restore, .. } = take waiting
   newest = @started.size
   @started.push(Started.new(@plant.take_off_float(job, booked), restore))

@@ -25,6 +25,34 @@ test "a string is restored if its discharge is refused" {
   })
 }
 
+test "a discharge or a charge that isn't confirmed hasn't begun, and its string is restored" {
+  kind = each(upstest.Kind.all)
+  match kind {
+    :capacity_test =>
+      PowerController.start_discharge.answer_next(each(:timed_out, :canceled, :malformed))
+    :equalize_charge =>
+      PowerController.start_equalize.answer_next(each(:timed_out, :canceled, :malformed))
+  }
+
+  upstest.run(keeping(2), (edit scheduler) => {
+    id = scheduler.book(booking("A", kind: kind))
+    scheduler.step()
+    expect PowerController.commands == ["isolate A", "restore A"]
+    expect Logbook.outcome(id) == :failed("couldn't start: the power controller didn't confirm it")
+  })
+}
+
+test "a restore that isn't confirmed is repeated" {
+  PowerController.restore.answer_next(each(:timed_out, :canceled, :malformed))
+  upstest.run(keeping(2), (edit scheduler) => {
+    id = scheduler.book(booking("A"))
+    scheduler.run_for(15m)
+    problem = "the power controller didn't confirm it"
+    expect Logbook.news(id) == [:booked, :started, :restore_failed(problem), :ended(:completed)]
+    expect PowerController.is_all_floating()
+  })
+}
+
 test "a string is restored if an action panics" {
   sim.allow_panics(1)
   upstest.run(keeping(2), (edit scheduler) => {
