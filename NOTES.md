@@ -23,7 +23,7 @@
 - A drill, a booking or any string going off float starts the 24 hours again. They're counted from when the scheduler heard that all was floating, and setting the clock doesn't change them, or a booking's duration.
 - A running booking is interrupted by an outage, a drill, too few other strings, or a single request for events that the controller doesn't answer. While an action is running, that has to wait.
 - A booking that's interrupted or fails isn't tried again.
-- A test passes if its string lasts for the whole duration. It falls short if the string is reported exhausted before the scheduler has ended it, and has no result if the string is found on float at the end.
+- A test passes if its string stays off float for the whole duration, which is counted from when the discharge has begun and the string has been heard to be off float. It falls short if the string is reported exhausted before the scheduler has ended it. It ends with no result as soon as the string is reported back on float, or if that hasn't left float by the end of the duration.
 - A string that fell short isn't healthy until it passes a test, or the scheduler is restarted, whatever the controller says.
 - A restore that fails is logged, and repeated at each step. Until it works, the booking isn't over and its string doesn't count as floating.
 - At its end, `run` repeats a restore until it works. It only gives up at `shutdown_limit`, if that's set, or 5 s after its task is canceled, and then fails with `NotRestored`.

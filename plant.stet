@@ -139,7 +139,9 @@ pub fn Plant.record_test(edit self, name: Str, has_passed: Bool) {
   @strings[name].has_failed_test = not has_passed
 }
 
-pub fn Plant.is_reported_floating(self, name: Str) -> Bool { @strings[name].is_reported_floating }
+pub fn Plant.is_reported_floating(self, name: Str) -> Bool {
+  @strings.get(name) is some(string) and string.is_reported_floating
+}
 
 pub fn Plant.mark(self) -> Mark { @recovery.mark() }
 

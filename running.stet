@@ -53,9 +53,7 @@ fn Scheduler.listen(edit self) {
     Clock.monotonic.calls.map(call => call.result) == [asked, answered]
   }
 
-  claim before Started.catch_up(_, _, heard_until) {
-    heard_until == Clock.monotonic.calls[0].result
-  }
+  claim before Started.catch_up(_, heard_until) { heard_until == Clock.monotonic.calls[0].result }
 
   asked_at = Clock.monotonic()
   :events(events) = PowerController.events_after(@events_heard) else {
@@ -72,13 +70,18 @@ fn Scheduler.listen(edit self) {
 
   answered_at = Clock.monotonic()
   for event in events {
+    // This holds after each event, and not just at the end of an answer.
+    invariant every each in @started {
+      if each.is_discharging() { not @plant.is_reported_floating(each.job().string) }
+    }
+
     @plant.hear(event)
     for edit started in @started { started.hear(event, @plant, answered_at) }
   }
 
   @events_heard += events.size
   @plant.catch_up(asked_at, answered_at)
-  for edit started in @started { started.catch_up(@plant, asked_at) }
+  for edit started in @started { started.catch_up(asked_at) }
 }
 
 // Goes through the bookings that are due until one starts, and returns whether one did.
@@ -120,7 +123,7 @@ fn Scheduler.start(edit self, take waiting: Waiting) {
     after attempt(_, _, _) returned _ { Scheduler.listen called }
   }
 
-  claim before Started.begin(_, _) {
+  claim before Started.begin(_, _, _) {
     attempt.calls.size == 2 and every attempt(_, _, _) returned problem { problem is none }
   }
 
@@ -142,7 +145,7 @@ fn Scheduler.start(edit self, take waiting: Waiting) {
   if attempt(start, job, limit) is some(problem) {
     @started[newest].end(:failed("couldn't start: {problem}"))
   } else {
-    @started[newest].begin(Clock.monotonic())
+    @started[newest].begin(@plant, Clock.monotonic())
   }
 }
 

@@ -17,6 +17,11 @@ pub unique type Scheduler {
 
   claim every each in @started { @plant.is_taken(each.job().string) }
 
+  // A test's time only counts while its string is reported off float.
+  claim every each in @started {
+    if each.is_discharging() { not @plant.is_reported_floating(each.job().string) }
+  }
+
   // No string has two bookings at once.
   claim every i in 0..@started.size {
     every j in 0..i { @started[i].job().string != @started[j].job().string }

@@ -12,7 +12,12 @@ pub type Outcome =
   | canceled  // Someone called `cancel`.
   | shut_down  // `run` ended first, or its task was canceled.
 
-pub type Stage = preparing | running(MonotonicTime) | ending(Outcome) | restored(Outcome)
+pub type Stage =
+  | preparing
+  | leaving_float(MonotonicTime)  // A test has begun, but its string is still reported on float.
+  | running(MonotonicTime)
+  | ending(Outcome)
+  | restored(Outcome)
 
 // This has to be finished, as the OffFloat in it does.
 pub unique type Started {
@@ -32,36 +37,70 @@ pub fn Started.new(take off_float: OffFloat, take restore: Action) -> Started {
 
 pub fn Started.job(self) -> read Job { @off_float.job }
 
-pub fn Started.begin(edit self, now: MonotonicTime) {
-  if @stage is :preparing { @stage = :running(now) }
+// Whether the time that's passing counts toward a capacity test.
+pub spec fn Started.is_discharging(self) -> Bool {
+  @off_float.job.kind is :capacity_test and @stage is :running(_)
+}
+
+pub fn Started.begin(edit self, plant: Plant, now: MonotonicTime) {
+  if @stage is not :preparing { return }
+  @stage = if @is_test_on_float(plant) { :leaving_float(now) } else { :running(now) }
+}
+
+// A string that isn't discharging would last for any time, so that time says nothing of it.
+fn Started.is_test_on_float(self, plant: Plant) -> Bool {
+  @job().kind is :capacity_test and plant.is_reported_floating(@job().string)
 }
 
 // Only the first reason for ending counts.
 pub fn Started.end(edit self, outcome: Outcome) {
-  if @stage is :preparing | :running(_) { @stage = :ending(outcome) }
+  if @stage is :preparing | :leaving_float(_) | :running(_) { @stage = :ending(outcome) }
 }
 
-// Ends the booking if this event does. Even a danger that has since passed spoils a test.
+// Ends the booking if this event does, which the plant has just heard. Even a danger or a float
+// that has since passed spoils a test.
 pub fn Started.hear(edit self, event: Event, plant: Plant, now: MonotonicTime) {
-  if @stage is :running(since)
+  // A test doesn't go on counting once its string has floated or given out.
+  claim if @is_discharging() {
+    not plant.is_reported_floating(@job().string) and event != :exhausted(@job().string)
+  }
+
+  // Nor is it credited with any time from before that.
+  claim if @stage is :running(since) { old @stage == :running(since) or since == now }
+
+  // No booking goes on while the load may need its string.
+  claim if @stage is :preparing | :leaving_float(_) | :running(_) {
+    plant.danger_without(@job().string) is none
+  }
+
+  if @stage is :leaving_float(since) | :running(since)
       and @job().kind is :capacity_test
       and event == :exhausted(@job().string) {
     @end(:fell_short(now - since))
+  }
+
+  if @is_test_on_float(plant) {
+    if @stage is :running(_) {
+      @end(:failed("the string went back on float during its discharge"))
+    }
+  } else if @stage is :leaving_float(_) {
+    @stage = :running(now)
   }
 
   if plant.danger_without(@job().string) is some(danger) { @end(:interrupted(danger)) }
 }
 
 // Ends the booking if its time is up. Every event from before `heard_until` has been heard.
-pub fn Started.catch_up(edit self, plant: Plant, heard_until: MonotonicTime) {
-  :running(since) = @stage else return
-  if heard_until - since < @job().duration { return }
+pub fn Started.catch_up(edit self, heard_until: MonotonicTime) {
+  claim (@stage == :ending(:completed))
+    == (old @stage == :ending(:completed)
+      or (old @stage is :running(since) and heard_until - since >= @job().duration))
 
-  // A string that wasn't discharging would last for any time, so that's no pass.
-  if @job().kind is :capacity_test and plant.is_reported_floating(@job().string) {
-    @end(:failed("the string was found on float at the end of its discharge"))
-  } else {
-    @end(:completed)
+  match @stage {
+    :running(since) if heard_until - since >= @job().duration => @end(:completed)
+    :leaving_float(since) if heard_until - since >= @job().duration =>
+      @end(:failed("the string was found on float at the end of its discharge"))
+    else => {}
   }
 }
 

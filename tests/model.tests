@@ -99,6 +99,12 @@ fn Model.end(edit self, index: Int, outcome: Str) {
   @remember()
 }
 
+fn Model.end_test_of(edit self, name: Name, outcome: Str) {
+  running =
+    @bookings.find_where(b => b.is_running() and b.string == name and b.kind is :capacity_test)
+  if running is some(index) { @end(index, outcome) }
+}
+
 fn Model.change(edit self, change: Change) {
   match change {
     :outage => @is_outage = true
@@ -107,13 +113,12 @@ fn Model.change(edit self, change: Change) {
       @is_outage = false
       @is_drill = false
     }
-    :floating(name, is_floating) => @strings[Int(name)].is_floating = is_floating
-    :healthy(name, is_healthy) => @strings[Int(name)].is_healthy = is_healthy
-    :exhausted(name) => {
-      running =
-        @bookings.find_where(b => b.is_running() and b.string == name and b.kind is :capacity_test)
-      if running is some(index) { @end(index, "fell_short") }
+    :floating(name, is_floating) => {
+      @strings[Int(name)].is_floating = is_floating
+      if is_floating { @end_test_of(name, "failed") }
     }
+    :healthy(name, is_healthy) => @strings[Int(name)].is_healthy = is_healthy
+    :exhausted(name) => @end_test_of(name, "fell_short")
   }
 
   @remember()
@@ -124,8 +129,7 @@ fn Model.change(edit self, change: Change) {
 fn Model.settle(edit self) {
   for index, booking in copy @bookings {
     if booking.is_running() and booking.started is some(start) and @now >= start + booking.length {
-      is_void = booking.kind is :capacity_test and @strings[Int(booking.string)].is_floating
-      @end(index, if is_void { "failed" } else { "completed" })
+      @end(index, "completed")
     }
   }
 

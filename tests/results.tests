@@ -54,3 +54,35 @@ test "a string that never left float doesn't pass" {
       == :failed("the string was found on float at the end of its discharge")
   })
 }
+
+test "a string that went back on float during its test doesn't pass, however briefly" {
+  upstest.run(keeping(2), (edit scheduler) => {
+    id = scheduler.book(Booking { ..booking("A"), duration: 2h })
+    scheduler.run_for(1m)
+    PowerController.report(:floating("A"))
+    if each(true, false) { scheduler.run_for(117m) }
+    PowerController.report(:off_float("A"))
+    scheduler.run_for(3h)
+    expect Logbook.outcome(id) == :failed("the string went back on float during its discharge")
+    expect PowerController.is_all_floating()
+  })
+}
+
+test "a test is only timed from when its string is heard to be off float" {
+  upstest.run(keeping(2), (edit scheduler) => {
+    id = scheduler.book(Booking {
+      ..booking("A"),
+      isolate: _ => {},
+      start: _ => {},
+      restore: job => PowerController.report(:floating(job.string)),
+    })
+
+    scheduler.run_for(8m)
+    PowerController.report(:off_float("A"))
+    scheduler.run_for(9m)
+    expect Logbook.outcome(id) is none
+    PowerController.report(:off_float("A"))  // Hearing it again doesn't prolong the discharge.
+    scheduler.run_for(2m)
+    expect Logbook.outcome(id) == :completed
+  })
+}
