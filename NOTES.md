@@ -4,6 +4,7 @@
 - **Should a test that's booked just after an outage wait for 24 hours of float too?** The spec only drops tests that were booked before the outage, so this one runs as soon as the strings are floating.
 - **What is a "real" outage?** Here it's any loss of mains, however short, that the controller doesn't report as a drill. One that's still going on when a test is booked counts as happening since.
 - **Which strings have to float for 24 hours?** Here it's all of them, over the same 24 hours. Those needn't be the latest 24: once the strings have recovered, only another real outage undoes that.
+- **Is a string restored while it's still recharging?** Here it isn't, until the controller reports it floating. So if a controller doesn't say that during a recharge or an outage, the booking stays open for that long, its restore is repeated, and `run` waits for it.
 - **Should bookings survive a restart?** Here they're only kept in memory. A test that's booked again after a restart counts as new, so an outage from before the restart won't drop it.
 
 ## Rules that must always hold
@@ -25,5 +26,6 @@
 - A booking that's interrupted or fails isn't tried again.
 - A test passes if its string stays off float for the whole duration, which is counted from when the discharge has begun and the string has been heard to be off float. It falls short if the string is reported exhausted before the scheduler has ended it. It ends with no result as soon as the string is reported back on float, or if that hasn't left float by the end of the duration.
 - A string that fell short isn't healthy until it passes a test, or the scheduler is restarted, whatever the controller says.
+- A restore has only worked once its action has succeeded, and the controller has then reported the string on float. If that hasn't happened within `action_limit` of the action's end, the restore has failed.
 - A restore that fails is logged, and repeated at each step. Until it works, the booking isn't over and its string doesn't count as floating.
 - At its end, `run` repeats a restore until it works. It only gives up at `shutdown_limit`, if that's set, or 5 s after its task is canceled, and then fails with `NotRestored`.

@@ -8,7 +8,7 @@ pub data Booking {
   isolate: Action = job => isolate(job),
   start: Action = job => start(job),
   // This is run whenever `isolate` has been, even if that failed, and is repeated until it
-  // succeeds.
+  // has succeeded and the controller reports the string on float.
   restore: Action = job => restore(job),
 }
 

@@ -148,25 +148,3 @@ fn Scheduler.start(edit self, take waiting: Waiting) {
     @started[newest].begin(@plant, Clock.monotonic())
   }
 }
-
-// Restores the strings of the bookings that are ending, and returns whether there were any. They're
-// restored side by side, so that one which hangs doesn't keep the others off float.
-fn Scheduler.restore_ending(edit self) -> Bool {
-  if not @started.any(started => started.stage is :ending(_)) { return false }
-  limit = @settings.action_limit
-  tasks.each(edit @started, (_, edit started) => {
-    if started.try_to_restore(limit) is some(problem) {
-      log(started.job(), :restore_failed(problem))
-    }
-  })
-
-  while @started.find_where(started => started.stage is :restored(_)) is some(position) {
-    decreases @started.size
-
-    job = copy @started[position].job()
-    outcome = @started.remove(position).finish(edit @plant)
-    log(job, :ended(outcome))
-  }
-
-  true
-}

@@ -48,7 +48,7 @@ pub NotRestored is Shown {
 // Runs `body` with a new scheduler. However `body` returns or fails, every booking is then ended,
 // and its string is restored. If one can't be, this fails with NotRestored, whatever `body` did.
 pub fn run<R: Owned, E: Owned>(settings: Settings, body: scope fn(edit Scheduler) -> R fails E) -> R
-    fails E | SettingsError | NotRestored uses Clock, Logbook, tasks {
+    fails E | SettingsError | NotRestored uses Clock, Logbook, PowerController, tasks {
   claim before Plant.new(_, minimum, _) { minimum == settings.minimum_floating and minimum >= 1 }
 
   settings.validate()
@@ -83,14 +83,15 @@ pub fn Scheduler.book(edit self, take booking: Booking) -> BookingId fails Booki
 }
 
 // Withdraws a booking, or stops it and restores its string. Returns false if it was already over.
-pub fn Scheduler.cancel(edit self, id: BookingId) -> Bool uses Clock, Logbook, tasks {
+pub fn Scheduler.cancel(edit self, id: BookingId) -> Bool
+    uses Clock, Logbook, PowerController, tasks {
   if @waiting.find_where(waiting => waiting.job.id == id) is some(position) {
     log(@waiting.remove(position).job, :ended(:canceled))
     return true
   }
 
   position = @started.find_where(started => started.job().id == id) else return false
-  if @started[position].stage is :ending(_) { return false }
+  if @started[position].outcome() is not none { return false }
   @started[position].end(:canceled)
   _ = @restore_ending()
   true
@@ -112,8 +113,7 @@ fn Scheduler.close(take self) fails NotRestored {
 
   var strings = List<Text>()
   for each in take started {
-    :ending(outcome) =
-      each.stage else panic("every booking was ended, and this one wasn't restored")
+    outcome = each.outcome() else panic("every booking was ended")
     log(each.job(), :abandoned(outcome))
     strings.push(each.abandon())
   }

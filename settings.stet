@@ -5,7 +5,8 @@ pub data Settings {
   // How many other strings have to be floating and healthy during a booking.
   minimum_floating: Int,
   poll_interval: Duration = 1s,
-  // An action that takes longer is interrupted, and has failed.
+  // An action that takes longer is interrupted, and has failed. So has a restore whose string
+  // isn't reported on float within this time of its end.
   action_limit: Duration = 1m,
   // How long `run` goes on trying to restore strings at its end. A canceled task only gets 5 s.
   shutdown_limit: Duration = forever,

@@ -17,7 +17,8 @@ pub type Stage =
   | leaving_float(MonotonicTime)  // A test has begun, but its string is still reported on float.
   | running(MonotonicTime)
   | ending(Outcome)
-  | restored(Outcome)
+  | returning(Outcome, MonotonicTime)  // Its restore action succeeded at this time.
+  | restored(Outcome)                  // The controller has since reported its string on float.
 
 // This has to be finished, as the OffFloat in it does.
 pub unique type Started {
@@ -28,7 +29,15 @@ pub unique type Started {
 }
   claim every method { @off_float.job == old @off_float.job }
   claim every method except [try_to_restore] {
+    if @stage is :returning(_, _) { old @stage is :returning(_, _) }
+  }
+  claim every method except [confirm_restore] {
     if @stage is :restored(_) { old @stage is :restored(_) }
+  }
+
+  // Once a booking has an outcome, that's final.
+  claim every method {
+    if (old self).outcome() is some(outcome) { @outcome() == outcome }
   }
 
 pub fn Started.new(take off_float: OffFloat, take restore: Action) -> Started {
@@ -36,6 +45,14 @@ pub fn Started.new(take off_float: OffFloat, take restore: Action) -> Started {
 }
 
 pub fn Started.job(self) -> read Job { @off_float.job }
+
+// How it ended, or none while it's going on.
+pub fn Started.outcome(self) -> Outcome? {
+  match @stage {
+    :preparing | :leaving_float(_) | :running(_) => none
+    :ending(outcome) | :returning(outcome, _) | :restored(outcome) => outcome
+  }
+}
 
 // Whether the time that's passing counts toward a capacity test.
 pub spec fn Started.is_discharging(self) -> Bool {
@@ -107,14 +124,36 @@ pub fn Started.catch_up(edit self, heard_until: MonotonicTime) {
 // Runs the restore action of a booking that's ending, even if the task has been canceled. Returns
 // what went wrong, unless that's the same as last time.
 pub fn Started.try_to_restore(edit self, limit: Duration) -> Text? {
-  claim (@stage is :restored(_)) == (old @stage is :restored(_) or attempt returned none)
+  claim (@stage is :returning(_, _)) == (old @stage is :returning(_, _) or attempt returned none)
+  claim (attempt called) == (old @stage is :ending(_))
 
   :ending(outcome) = @stage else return none
   problem = as_cleanup(() => attempt(@restore, @job(), limit)) else {
-    @stage = :restored(outcome)
+    @stage = :returning(outcome, Clock.monotonic())
     return none
   }
 
+  @note_if_new(problem)
+}
+
+// The controller has reported the string on float, in an answer that was asked for after the
+// restore.
+pub fn Started.confirm_restore(edit self) {
+  claim (@stage is :restored(_)) == (old @stage is :returning(_, _) | :restored(_))
+
+  if @stage is :returning(outcome, _) { @stage = :restored(outcome) }
+}
+
+// The controller hasn't reported the string on float. It gets some time to, and then the restore
+// has failed. Returns that problem, unless it's the same as last time.
+pub fn Started.doubt_restore(edit self, now: MonotonicTime, limit: Duration) -> Text? {
+  :returning(outcome, since) = @stage else return none
+  if now - since < limit { return none }
+  @stage = :ending(outcome)
+  @note_if_new("it hasn't been reported on float")
+}
+
+fn Started.note_if_new(edit self, problem: Text) -> Text? {
   if @last_problem == problem { return none }
   @last_problem = problem
   problem

@@ -1,0 +1,72 @@
+part of upstest
+
+// Restores the strings of the bookings that have ended, and returns whether there were any. They're
+// restored side by side, so that one which hangs doesn't keep the others off float.
+fn Scheduler.restore_ending(edit self) -> Bool {
+  if @started.all(started => started.outcome() is none) { return false }
+  tasks.each(edit @started, (_, edit started) => {
+    was_floating = @plant.is_reported_floating(started.job().string)
+    restore_string(edit started, was_floating, @events_heard, @settings.action_limit)
+  })
+
+  while @started.find_where(started => started.stage is :restored(_)) is some(position) {
+    decreases @started.size
+
+    job = copy @started[position].job()
+    outcome = @started.remove(position).finish(edit @plant)
+    log(job, :ended(outcome))
+  }
+
+  true
+}
+
+// Each string is asked about as soon as its own action is done. If that waited for all of them, one
+// that hangs could use up a canceled task's 5 s, and leave the others in doubt.
+fn restore_string(edit started: Started, was_floating: Bool, events_heard: Size, limit: Duration) {
+  // An action's word isn't enough. The controller has to report the string on float after it.
+  claim (started.stage is :restored(_))
+    == (old started.stage is :restored(_) or is_on_float returned true)
+  claim before is_on_float(name, _, _) { name == (old started).job().string }
+  claim before attempt(_, _, _) { not is_on_float called }
+
+  job = copy started.job()
+  if started.try_to_restore(limit) is some(problem) { log(job, :restore_failed(problem)) }
+  if started.stage is not :returning(_, _) { return }
+  if is_on_float(job.string, was_floating, events_heard) {
+    started.confirm_restore()
+  } else if started.doubt_restore(Clock.monotonic(), limit) is some(problem) {
+    log(job, :restore_failed(problem))
+  }
+}
+
+// Asks whether a string is floating now, even if the task has been canceled. `was_floating` is what
+// the first `events_heard` events came to. The later ones are left for `listen` to hear.
+fn is_on_float(name: Str, was_floating: Bool, events_heard: Size) -> Bool {
+  claim result
+    == any PowerController.events_after(count) returned :events(events) {
+      count == events_heard and ends_on_float(events, name, was_floating)
+    }
+
+  :events(events) = as_cleanup(() => PowerController.events_after(events_heard)) else return false
+  var is_floating = was_floating
+  for at, event in events {
+    invariant is_floating == ends_on_float(events[..at], name, was_floating)
+
+    if event is :floating(string) | :off_float(string) and string == name {
+      is_floating = event is :floating(_)
+    }
+  }
+
+  is_floating
+}
+
+// Whether the string floated at some point, and hasn't been reported off float since.
+spec fn ends_on_float(events: [Event], name: Str, was_floating: Bool) -> Bool {
+  (was_floating and stays_on_float(events, 0, name)) or any at in 0..events.size {
+    events[at] is :floating(string) and string == name and stays_on_float(events, at, name)
+  }
+}
+
+spec fn stays_on_float(events: [Event], from: Size, name: Str) -> Bool {
+  every at in from..events.size { not (events[at] is :off_float(string) and string == name) }
+}
