@@ -5,6 +5,7 @@
 - **What is a "real" outage?** Here it's any loss of mains, however short, that the controller doesn't report as a drill. One that's still going on when a test is booked counts as happening since.
 - **Which strings have to float for 24 hours?** Here it's all of them, over the same 24 hours. Those needn't be the latest 24: once the strings have recovered, only another real outage undoes that.
 - **Is a string restored while it's still recharging?** Here it isn't, until the controller reports it floating. So if a controller doesn't say that during a recharge or an outage, the booking stays open for that long, its restore is repeated, and `run` waits for it.
+- **After a panic in the caller's code, may a string be restored without its booking's own action?** That action is lost with the scheduler, so here the controller's `restore` is sent instead. Whatever else the action would have undone, such as connecting a load bank, stays as it is.
 - **Should bookings survive a restart?** Here they're only kept in memory. A test that's booked again after a restart counts as new, so an outage from before the restart won't drop it.
 
 ## Rules that must always hold
@@ -29,3 +30,4 @@
 - A restore has only worked once its action has succeeded, and the controller has then reported the string on float. If that hasn't happened within `action_limit` of the action's end, the restore has failed.
 - A restore that fails is logged, and repeated at each step. Until it works, the booking isn't over and its string doesn't count as floating.
 - At its end, `run` repeats a restore until it works. It only gives up at `shutdown_limit`, if that's set, or 5 s after its task is canceled, and then fails with `NotRestored`.
+- After a panic, a booking that had no outcome yet ends as shut down. One whose string isn't reported on float within 5 s is logged as abandoned, whatever `shutdown_limit` is.

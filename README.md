@@ -48,6 +48,8 @@ Booking {
 }
 ```
 
+**To have strings restored after a panic in your own code,** call `run` inside a unit of work, such as `tasks.isolated`, and provide the two ports outside that unit. The controller's `restore` is then tried for 5 s, in place of each booking's own action, and every booking ends in the log. With a provider inside the unit, that's skipped, or the compiler asks you to move the provider.
+
 ## Testing your program
 
 In a .tests file, `with upstest` provides a fake controller with the strings A, B and C, and a fake logbook (upstest.fakes). Time is simulated, so hours cost next to nothing.
@@ -78,4 +80,4 @@ These are proved, of what the scheduler has heard from the controller:
 
 The rest is tested: the order of bookings, interruptions, results, cancels and the log. The tests include a comparison with a model, and simulations of a controller whose calls are lost, slow or refused.
 
-No string is restored if the process is killed, or if your own code panics outside an action. Each command carries its booking's duration, so give the hardware a timeout somewhat longer than that. NOTES.md has the rules in detail.
+No string is restored if the process is killed, or if a panic outside any unit of work ends it. Each command carries its booking's duration, so give the hardware a timeout somewhat longer than that. NOTES.md has the rules in detail.

@@ -4,6 +4,7 @@ part of upstest
 // restored side by side, so that one which hangs doesn't keep the others off float.
 fn Scheduler.restore_ending(edit self) -> Bool {
   if @started.all(started => started.outcome() is none) { return false }
+  @fallback.renew(@started, @plant, @events_heard)
   tasks.each(edit @started, (_, edit started) => {
     was_floating = @plant.is_reported_floating(started.job().string)
     restore_string(edit started, was_floating, @events_heard, @settings.action_limit)
@@ -14,6 +15,7 @@ fn Scheduler.restore_ending(edit self) -> Bool {
 
     job = copy @started[position].job()
     outcome = @started.remove(position).finish(edit @plant)
+    @fallback.renew(@started, @plant, @events_heard)
     log(job, :ended(outcome))
   }
 

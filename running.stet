@@ -82,6 +82,7 @@ fn Scheduler.listen(edit self) {
   @events_heard += events.size
   @plant.catch_up(asked_at, answered_at)
   for edit started in @started { started.catch_up(asked_at) }
+  @fallback.renew(@started, @plant, @events_heard)
 }
 
 // Goes through the bookings that are due until one starts, and returns whether one did.
@@ -97,7 +98,7 @@ fn Scheduler.start_next(edit self) -> Bool {
         @start(@waiting.remove(position))
         return true
       }
-      :drop => log(@waiting.remove(position).job, :ended(:dropped))
+      :drop => @waiting.remove(position).unended.end(:dropped)
       :wait(obstacle) => {
         @waiting[position].log_if_new(obstacle)
         position += 1
@@ -127,9 +128,11 @@ fn Scheduler.start(edit self, take waiting: Waiting) {
     attempt.calls.size == 2 and every attempt(_, _, _) returned problem { problem is none }
   }
 
-  Waiting { job, booked, isolate, start, restore, .. } = take waiting
+  Waiting { job, unended, booked, isolate, start, restore, .. } = take waiting
   newest = @started.size
   @started.push(Started.new(@plant.take_off_float(job, booked), restore))
+  @fallback.renew(@started, @plant, @events_heard)
+  unended.cancel_cleanup()
   log(job, :started)
 
   limit = @settings.action_limit

@@ -10,6 +10,7 @@ pub unique type Scheduler {
   last_id: Int = 0,
   waiting: List<Waiting> = [],  // In the order they fall due, and then the order they were booked.
   started: List<Started> = [],
+  fallback: Fallback,
 }
   // The minimum that the plant's rules use is the one that was configured.
   claim @plant.minimum_floating == @settings.minimum_floating
@@ -27,8 +28,9 @@ pub unique type Scheduler {
     every j in 0..i { @started[i].job().string != @started[j].job().string }
   }
 
-type Waiting {
+unique type Waiting {
   job: Job,
+  unended: Unended,
   booked: Mark,
   isolate: Action,
   start: Action,
@@ -47,6 +49,7 @@ pub NotRestored is Shown {
 
 // Runs `body` with a new scheduler. However `body` returns or fails, every booking is then ended,
 // and its string is restored. If one can't be, this fails with NotRestored, whatever `body` did.
+// If `body` panics in a unit of work, the strings get the controller's `restore` instead.
 pub fn run<R: Owned, E: Owned>(settings: Settings, body: scope fn(edit Scheduler) -> R fails E) -> R
     fails E | SettingsError | NotRestored uses Clock, Logbook, PowerController, tasks {
   claim before Plant.new(_, minimum, _) { minimum == settings.minimum_floating and minimum >= 1 }
@@ -54,7 +57,7 @@ pub fn run<R: Owned, E: Owned>(settings: Settings, body: scope fn(edit Scheduler
   settings.validate()
   runs.keeping(() => {
     plant = Plant.new(settings.strings, settings.minimum_floating, Clock.monotonic())
-    var scheduler = Scheduler { settings, plant }
+    var scheduler = Scheduler { settings, plant, fallback: Fallback {} }
     value = body(edit scheduler) catch e {
       scheduler.close()
       fail e
@@ -77,7 +80,16 @@ pub fn Scheduler.book(edit self, take booking: Booking) -> BookingId fails Booki
   @last_id += 1
   job = Job { id: BookingId(@last_id), kind, string, due, duration }
   position = @waiting.partition_point(other => other.job.due <= due)
-  @waiting.insert(position, Waiting { job, booked: @plant.mark(), isolate, start, restore })
+  unended = Unended { job }
+  @waiting.insert(position, Waiting {
+    job,
+    unended,
+    booked: @plant.mark(),
+    isolate,
+    start,
+    restore,
+  })
+
   log(job, :booked)
   job.id
 }
@@ -86,7 +98,7 @@ pub fn Scheduler.book(edit self, take booking: Booking) -> BookingId fails Booki
 pub fn Scheduler.cancel(edit self, id: BookingId) -> Bool
     uses Clock, Logbook, PowerController, tasks {
   if @waiting.find_where(waiting => waiting.job.id == id) is some(position) {
-    log(@waiting.remove(position).job, :ended(:canceled))
+    @waiting.remove(position).unended.end(:canceled)
     return true
   }
 
@@ -108,8 +120,9 @@ fn Scheduler.close(take self) fails NotRestored {
 
   var scheduler = take self
   scheduler.restore_all()
-  Scheduler { waiting, started, .. } = take scheduler
-  for each in waiting { log(each.job, :ended(:shut_down)) }
+  Scheduler { waiting, started, fallback, .. } = take scheduler
+  fallback.cancel_cleanup()
+  for each in take waiting { each.unended.end(:shut_down) }
 
   var strings = List<Text>()
   for each in take started {

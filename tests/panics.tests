@@ -1,0 +1,104 @@
+// The program outlives these panics, since `run` is called in a unit of work.
+import sim
+import tasks
+import upstest { Booking, BookingId, Logbook, PowerController, Scheduler }
+import ./helpers { booking, keeping }
+
+with upstest
+
+// A's test and B's charge are running, and C's test is waiting.
+fn start_work(edit scheduler: Scheduler) {
+  _ = scheduler.book(booking("A"))
+  _ = scheduler.book(booking("B", kind: :equalize_charge))
+  _ = scheduler.book(booking("C"))
+  scheduler.run_for(5m)
+}
+
+fn panic_after(work: concurrent fn(edit Scheduler) fails upstest.BookingError | upstest.Canceled) {
+  sim.allow_panics(1)
+  expect tasks.isolated(() => upstest.run(keeping(1), (edit scheduler) => {
+    work(edit scheduler)
+    panic("a bug in the body")
+  })) fails tasks.StopReport { .. }
+}
+
+test "a panic in the body restores every string, and ends every booking once" {
+  panic_after(start_work)
+  expect PowerController.is_all_floating() and PowerController.restore.calls.size == 2
+  for id in [1, 2] {
+    expect Logbook.news(BookingId(id)) == [:booked, :started, :ended(:shut_down)]
+  }
+
+  expect Logbook.news(BookingId(3)) == [:booked, :waiting(:too_few_floating), :ended(:shut_down)]
+}
+
+test "a panic leaves alone the bookings that are over" {
+  panic_after((edit scheduler) => {
+    start_work(edit scheduler)
+    _ = scheduler.cancel(BookingId(3))
+    scheduler.run_for(1h)
+  })
+
+  expect PowerController.restore.calls.size == 2
+  expect Logbook.entries.count(entry => entry.news is :ended(_)) == 3
+}
+
+test "a restore that doesn't work after a panic is repeated, and the booking keeps its outcome" {
+  for _ in 0..3 { PowerController.restore.answer_next(:refused("stuck")) }
+  PowerController.restore.answer_next(:done)
+  panic_after((edit scheduler) => {
+    id = scheduler.book(booking("A"))
+    scheduler.step()
+    _ = scheduler.cancel(id)
+  })
+
+  expect PowerController.is_all_floating() and Logbook.outcome(BookingId(1)) == :canceled
+}
+
+// It takes no notice when it's told to restore A.
+type StuckOnA { hangs: Bool }
+
+StuckOnA is PowerController {
+  fn restore(self, job: upstest.Job) -> PowerController.restore {
+    if job.string != "A" { return PowerController.restore(job) }
+    if @hangs { _ = tasks.sleep(forever) }
+    :done
+  }
+
+  forward events_after, isolate, start_discharge, start_equalize
+}
+
+test "a string that can't be restored after a panic is logged, and doesn't hold up the others" {
+  with PowerController = StuckOnA { hangs: each(true, false) } { panic_after(start_work) }
+  expect Logbook.news(BookingId(1)).last() == :abandoned(:shut_down)
+  expect Logbook.outcome(BookingId(2)) == :shut_down and PowerController.states["B"] is :floating
+  expect Logbook.outcome(BookingId(3)) == :shut_down
+}
+
+test "another task's panic at any point leaves every string on float, and every booking ended" {
+  sim.allow_panics(1)
+  delay = each(0..60) * 1ms
+  expect simulate(
+    only: [],
+    () => tasks.isolated(
+      () => tasks.all(
+        () => upstest.run(keeping(1), (edit scheduler) => {
+          for string in ["A", "B", "C"] {
+            _ = scheduler.book(Booking { ..booking(string), duration: 1ms })
+          }
+
+          for _ in 0..3 { scheduler.step() }
+        }),
+        () => {
+          _ = tasks.sleep(delay)
+          panic("a bug in another task")
+        },
+      )
+    ),
+  ) fails tasks.StopReport { .. }
+
+  expect PowerController.is_all_floating()
+  for entry in Logbook.entries {
+    expect Logbook.news(entry.job.id).count(news => news is :ended(_)) == 1
+  }
+}
