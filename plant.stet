@@ -71,6 +71,11 @@ pub type Plant {
       if (old self).is_taken(name) { @is_taken(name) }
     }
   }
+  claim every method except [hear] {
+    every name: Text {
+      @is_reported_floating(name) == (old self).is_reported_floating(name)
+    }
+  }
   claim every method { @minimum_floating == old @minimum_floating }
 
 pub spec fn Plant.is_taken(self, name: Str) -> Bool {

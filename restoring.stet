@@ -3,6 +3,8 @@ part of upstest
 // Restores the strings of the bookings that have ended, and returns whether there were any. They're
 // restored side by side, so that one which hangs doesn't keep the others off float.
 fn Scheduler.restore_ending(edit self) -> Bool {
+  claim result or attempt never called
+
   if @started.all(started => started.outcome() is none) { return false }
   @fallback.renew(@started, @plant, @events_heard)
   tasks.each(edit @started, (_, edit started) => {
@@ -10,21 +12,41 @@ fn Scheduler.restore_ending(edit self) -> Bool {
     restore_string(edit started, was_floating, @events_heard, @settings.action_limit)
   })
 
+  prove every i in 0..@started.size {
+    @started[i].job() == (old self).started[i].job()
+      and @started[i].is_discharging() == (old self).started[i].is_discharging()
+  }
+
   while @started.find_where(started => started.stage is :restored(_)) is some(position) {
+    invariant every each in @started {
+      if each.is_discharging() { not @plant.is_reported_floating(each.job().string) }
+    }
+
     decreases @started.size
 
-    job = copy @started[position].job()
-    outcome = @started.remove(position).finish(edit @plant)
-    @fallback.renew(@started, @plant, @events_heard)
-    log(job, :ended(outcome))
+    @finish(position)
   }
 
   true
 }
 
+fn Scheduler.finish(edit self, position: Size) {
+  proved require position < @started.size and @started[position].stage is :restored(_)
+
+  claim @started.size == old @started.size - 1
+
+  job = copy @started[position].job()
+  outcome = @started.remove(position).finish(edit @plant)
+  @fallback.renew(@started, @plant, @events_heard)
+  log(job, :ended(outcome))
+}
+
 // Each string is asked about as soon as its own action is done. If that waited for all of them, one
 // that hangs could use up a canceled task's 5 s, and leave the others in doubt.
 fn restore_string(edit started: Started, was_floating: Bool, events_heard: Size, limit: Duration) {
+  claim started.job() == (old started).job() and started.outcome() == (old started).outcome()
+  claim started.is_discharging() == (old started).is_discharging()
+
   // An action's word isn't enough. The controller has to report the string on float after it.
   claim (started.stage is :restored(_))
     == (old started.stage is :restored(_) or is_on_float returned true)

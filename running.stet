@@ -34,6 +34,8 @@ pub Canceled is Shown {
 
 // Looks after the started bookings. Hearing comes last, so that what starts next has fresh news.
 fn Scheduler.tend(edit self) {
+  claim Scheduler.listen called and after attempt(_, _, _) returned _ { Scheduler.listen called }
+
   @listen()
   if @restore_ending() { @listen() }
 }
@@ -44,9 +46,8 @@ fn Scheduler.listen(edit self) {
 
   // An answer only vouches for the time until it was asked for, and what it says may only have
   // become true as it came.
-  claim before PowerController.events_after(_) { Clock.monotonic.calls.size == 1 }
   claim before Clock.monotonic {
-    not Clock.monotonic called or PowerController.events_after called
+    (Clock.monotonic called) == (PowerController.events_after called)
   }
 
   claim before Plant.catch_up(_, asked, answered) {
