@@ -21,6 +21,9 @@ data Rescue { job: Job, outcome: Outcome, was_floating: Bool }
 
 // Call this before any wait, once a booking has started or finished, or events have been heard.
 fn Fallback.renew(edit self, started: [Started], plant: Plant, events_heard: Size) {
+  claim @rescues.size == started.size and @events_heard == events_heard
+  claim every i in 0..started.size { @rescues[i].job == started[i].job() }
+
   rescues = started.map(each => Rescue {
     job: each.job(),
     outcome: each.outcome() else :shut_down,

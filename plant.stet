@@ -106,6 +106,19 @@ pub fn Plant.hear(edit self, event: Event) {
   claim (@mains is :on)
     == (event is :mains_on or (old @mains is :on and event is not :mains_failed | :drill_began))
 
+  // A string's state is whatever was last reported of that string.
+  claim every name, string in old @strings {
+    @strings.get(name) == BatteryString {
+      ..string,
+      is_reported_floating: event == :floating(name)
+        or (string.is_reported_floating and event != :off_float(name)),
+      is_reported_healthy: event == :healthy(name)
+        or (string.is_reported_healthy and event != :unhealthy(name)),
+    }
+  }
+
+  claim @strings.size == old @strings.size
+
   match event {
     :mains_on => @mains = :on
     :mains_failed => @mains = :failed

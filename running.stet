@@ -88,6 +88,8 @@ fn Scheduler.listen(edit self) {
 
 // Goes through the bookings that are due until one starts, and returns whether one did.
 fn Scheduler.start_next(edit self) -> Bool {
+  claim before Plant.take_off_float(_, _, _) { attempt never called }
+
   if tasks.is_canceled() { return false }
   now = Clock.now()
   var position = 0

@@ -23,6 +23,10 @@ pub unique type Scheduler {
     if each.is_discharging() { not @plant.is_reported_floating(each.job().string) }
   }
 
+  // The fallback for a panic knows of exactly the started bookings.
+  claim @fallback.rescues.size == @started.size and @fallback.events_heard == @events_heard
+  claim every i in 0..@started.size { @fallback.rescues[i].job == @started[i].job() }
+
   // No string has two bookings at once.
   claim every i in 0..@started.size {
     every j in 0..i { @started[i].job().string != @started[j].job().string }

@@ -35,6 +35,11 @@ pub unique type Started {
     if @stage is :restored(_) { old @stage is :restored(_) }
   }
 
+  // A booking only completes by lasting until its time is up.
+  claim every method except [catch_up] {
+    if @outcome() == :completed { (old self).outcome() == :completed }
+  }
+
   // Once a booking has an outcome, that's final.
   claim every method {
     if (old self).outcome() is some(outcome) { @outcome() == outcome }
@@ -60,6 +65,8 @@ pub spec fn Started.is_discharging(self) -> Bool {
 }
 
 pub fn Started.begin(edit self, plant: Plant, now: MonotonicTime) {
+  claim if @stage is :running(since) { old @stage == :running(since) or since == now }
+
   if @stage is not :preparing { return }
   @stage = if @is_test_on_float(plant) { :leaving_float(now) } else { :running(now) }
 }
@@ -71,6 +78,8 @@ fn Started.is_test_on_float(self, plant: Plant) -> Bool {
 
 // Only the first reason for ending counts.
 pub fn Started.end(edit self, outcome: Outcome) {
+  proved require outcome is not :completed
+
   if @stage is :preparing | :leaving_float(_) | :running(_) { @stage = :ending(outcome) }
 }
 
@@ -114,7 +123,7 @@ pub fn Started.catch_up(edit self, heard_until: MonotonicTime) {
       or (old @stage is :running(since) and heard_until - since >= @job().duration))
 
   match @stage {
-    :running(since) if heard_until - since >= @job().duration => @end(:completed)
+    :running(since) if heard_until - since >= @job().duration => @stage = :ending(:completed)
     :leaving_float(since) if heard_until - since >= @job().duration =>
       @end(:failed("the string was found on float at the end of its discharge"))
     else => {}

@@ -20,3 +20,6 @@ pub type Action = action.Action
 pub type ActionFailed = action.ActionFailed
 pub type Outcome = started_bookings.Outcome
 pub type Obstacle = plants.Obstacle
+
+// Nothing else may decide that a string is back on float.
+claim never uses Started.confirm_restore except [restore_string]
