@@ -56,7 +56,9 @@ pub NotRestored is Shown {
 // If `body` panics in a unit of work, the strings get the controller's `restore` instead.
 pub fn run<R: Owned, E: Owned>(settings: Settings, body: scope fn(edit Scheduler) -> R fails E) -> R
     fails E | SettingsError | NotRestored uses Clock, Logbook, PowerController, tasks {
-  claim before Plant.new(_, minimum, _) { minimum == settings.minimum_floating and minimum >= 1 }
+  claim before Plant.new(strings, minimum, _) {
+    strings == settings.strings and minimum == settings.minimum_floating and minimum >= 1
+  }
 
   settings.validate()
   runs.keeping(() => {

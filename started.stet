@@ -172,6 +172,14 @@ fn Started.note_if_new(edit self, problem: Text) -> Text? {
 pub fn Started.finish(take self, edit plant: Plant) -> Outcome {
   proved require @stage is :restored(_)
 
+  // The log gets the booking's own outcome, and only a test's result changes a string's standing.
+  claim @outcome() == result
+  claim (Plant.record_test called)
+    == (@job().kind is :capacity_test and result is :completed | :fell_short(_))
+  claim before Plant.record_test(_, name, has_passed) {
+    name == @job().string and has_passed == (@outcome() == :completed)
+  }
+
   Started { off_float, stage, .. } = take self
   :restored(outcome) = stage else panic("only a restored booking is finished")
   if off_float.job.kind is :capacity_test and outcome is :completed | :fell_short(_) {

@@ -1,3 +1,5 @@
+import sim
+import tasks
 import upstest { Booking, Event, Logbook, Obstacle, PowerController }
 import ./helpers { booking, keeping }
 
@@ -87,5 +89,31 @@ test "an outage during a restore keeps the next booking from isolating its strin
     _ = scheduler.book(booking("B", kind: :equalize_charge))
     scheduler.run_for(1h)
     expect PowerController.commands == ["isolate A", "discharge A", "restore A"]
+  })
+}
+
+test "every running booking is interrupted within the configured poll interval" {
+  sim.set_max_delay(0ms)
+  is_silent = each(true, false)
+  settings = upstest.Settings { ..keeping(1), poll_interval: 2s }
+  upstest.run(settings, (edit scheduler) => {
+    ids = ["A", "B"].map(string => scheduler.book(booking(string)))
+    _ = tasks.all(
+      () => scheduler.run_for(1m),
+      () => {
+        _ = tasks.sleep(10001ms)
+        if is_silent {
+          PowerController.events_after.answer_next(:down)
+        } else {
+          PowerController.report(:mains_failed)
+        }
+
+        _ = tasks.sleep(2s)
+        expect PowerController.is_all_floating()
+      },
+    )
+
+    danger = if is_silent { Obstacle.controller_silent } else { :no_mains }
+    expect ids.all(id => Logbook.outcome(id) == :interrupted(danger))
   })
 }

@@ -53,6 +53,27 @@ test "a restore that isn't confirmed is repeated" {
   })
 }
 
+test "each action gets the configured time limit" {
+  (time, is_in_time) = each((4m, true), (6m, false))
+  upstest.run(upstest.Settings { ..keeping(2), action_limit: 5m }, (edit scheduler) => {
+    id = scheduler.book(Booking {
+      ..booking("A"),
+      isolate: job => {
+        upstest.isolate(job)
+        _ = tasks.sleep(time)
+      },
+      restore: job => {
+        _ = tasks.sleep(4m)
+        upstest.restore(job)
+      },
+    })
+
+    scheduler.run_for(1h)
+    expect Logbook.outcome(id)
+      == if is_in_time { :completed } else { :failed("couldn't isolate: it was cut short") }
+  })
+}
+
 test "a string is restored if an action panics" {
   sim.allow_panics(1)
   upstest.run(keeping(2), (edit scheduler) => {

@@ -1,4 +1,4 @@
-import upstest { BookingId, Booking, Logbook, PowerController, Scheduler }
+import upstest { BookingId, Booking, Event, Logbook, PowerController, Scheduler }
 import ./helpers { booking, keeping }
 
 with upstest
@@ -43,6 +43,24 @@ test "a string that fell short doesn't protect the load until it has passed a te
     _ = scheduler.book(booking("A"))
     scheduler.run_for(1h)
     expect Logbook.outcome(other) == :completed
+  })
+}
+
+test "a test with no result doesn't clear a string that fell short" {
+  upstest.run(keeping(2), (edit scheduler) => {
+    _ = fail_test(edit scheduler, "A")
+    again = scheduler.book(booking("A"))
+    scheduler.run_for(5m)
+    match each(0..3) {
+      0 => _ = scheduler.cancel(again)
+      1 => PowerController.report(:floating("A"))
+      else => for event in [Event.drill_began, :mains_on] { PowerController.report(event) }
+    }
+
+    other = scheduler.book(booking("B"))
+    scheduler.run_for(1h)
+    expect Logbook.outcome(again) is some(:canceled | :failed(_) | :interrupted(_))
+    expect Logbook.news(other) == [:booked, :waiting(:too_few_floating)]
   })
 }
 

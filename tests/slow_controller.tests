@@ -1,7 +1,7 @@
 // A controller's answer is already old when it arrives, and the scheduler mustn't take it for more.
 import sim
 import tasks
-import upstest { Logbook, PowerController, Scheduler }
+import upstest { Booking, Logbook, PowerController, Scheduler }
 import ./helpers { booking, keeping }
 
 with upstest
@@ -56,5 +56,33 @@ test "a test doesn't pass until its last seconds have been heard of" {
     expect Logbook.outcome(id) is none
     scheduler.step()
     expect Logbook.outcome(id) is some(:fell_short(_))
+  })
+}
+
+test "a string that leaves float during a slow request is timed from the answer" {
+  sim.set_max_delay(0ms)
+  upstest.run(keeping(2), (edit scheduler) => {
+    id = scheduler.book(Booking {
+      ..booking("A"),
+      isolate: _ => {},
+      start: _ => {},
+      restore: job => PowerController.report(:floating(job.string)),
+    })
+
+    scheduler.step()
+    _ = tasks.all(
+      () => step_slowly(edit scheduler),
+      () => {
+        _ = tasks.sleep(3s)
+        PowerController.report(:off_float("A"))
+      },
+    )
+
+    _ = tasks.sleep(10m - 1ms)
+    scheduler.step()
+    expect Logbook.outcome(id) is none
+    _ = tasks.sleep(1ms)
+    scheduler.step()
+    expect Logbook.outcome(id) == :completed
   })
 }
