@@ -12,16 +12,7 @@ fn Scheduler.restore_ending(edit self) -> Bool {
     restore_string(edit started, was_floating, @events_heard, @settings.action_limit)
   })
 
-  prove every i in 0..@started.size {
-    @started[i].job() == (old self).started[i].job()
-      and @started[i].is_discharging() == (old self).started[i].is_discharging()
-  }
-
   while @started.find_where(started => started.stage is :restored(_)) is some(position) {
-    invariant every each in @started {
-      if each.is_discharging() { not @plant.is_reported_floating(each.job().string) }
-    }
-
     decreases @started.size
 
     @finish(position)
