@@ -35,6 +35,14 @@ pub unique type Started {
     if @stage is :restored(_) { old @stage is :restored(_) }
   }
 
+  // Its time is only counted once it has begun, and never backdated.
+  claim every method except [begin] {
+    if @stage is :leaving_float(_) | :running(_) { old @stage is :leaving_float(_) | :running(_) }
+  }
+  claim every method except [begin, hear] {
+    if @stage is :running(since) { old @stage == :running(since) }
+  }
+
   // A booking only completes by lasting until its time is up.
   claim every method except [catch_up] {
     if @outcome() == :completed { (old self).outcome() == :completed }
