@@ -23,7 +23,7 @@
 - A test is only dropped once it's due, and not while the controller is silent. An equalize charge is never dropped.
 - A test that's booked while the controller is silent counts any outage that hadn't been heard of yet.
 - A drill, a booking or any string going off float starts the 24 hours again. They're counted from when the scheduler heard that all was floating, and setting the clock doesn't change them, or a booking's duration.
-- A running booking is interrupted by an outage, a drill, too few other strings, or a single request for events that the controller doesn't answer. While an action is running, that has to wait.
+- A running booking is interrupted by an outage, a drill, too few other strings, or a single request for events that the controller doesn't answer, unless that was only checking a restore. While an action is running, that has to wait.
 - A booking that's interrupted or fails isn't tried again.
 - A test passes if its string stays off float for the whole duration, which is counted from when the discharge has begun and the string has been heard to be off float. It falls short if the string is reported exhausted before the scheduler has ended it. It ends with no result as soon as the string is reported back on float, or if that hasn't left float by the end of the duration.
 - A string that fell short isn't healthy until it passes a test, or the scheduler is restarted, whatever the controller says.

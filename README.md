@@ -22,7 +22,7 @@ pub fn maintain() {
 
 Call that with providers for two ports. demo/main.stet is a whole program that does, and `stet run demo/main.stet` runs it in a few seconds.
 
-- `PowerController` (controller.stet) is your hardware. It reports outages, drills and each string's float and health, and carries out commands. It has to carry them out in order, or not at all.
+- `PowerController` (controller.stet) is your hardware. It reports outages, drills and each string's float and health, and carries out commands. It has to carry them out in order, or not at all. A booking isn't over until it reports the string floating again.
 - `Logbook` (logbook.stet) is told all that happens to each booking. `PlainLog {}` writes that to the program's log.
 
 | Call | What it does |
@@ -73,11 +73,14 @@ test "an outage drops the test, and the charge still runs" with upstest {
 ## What's proved, and what's tested
 
 These are proved, of what the scheduler has heard from the controller:
-- A booking takes its string only while the mains is on, and at least the minimum of other strings are floating, healthy and free of bookings. That the news is fresh, and that each string's reports are recorded correctly, is only tested.
-- A test doesn't take its string if there's been a real outage since it was booked, and no 24 unbroken hours of float after that. It's judged as dropped exactly then, provided the controller is answering. That's proved of the recorded periods of outage and float. Timing those, and placing a booking among them, are only tested.
+- A booking takes its string only while the mains is on, and at least the configured minimum of other strings are floating, healthy and free of bookings. That's judged on an answer that was asked for in the same step, after the latest action had ended. A string's state is what was last reported of it. That every event of an answer is passed on, once, is only tested.
+- A test doesn't take its string if there's been a real outage since it was booked, and no 24 unbroken hours of float after that. It's judged as dropped exactly then, provided the controller is answering. That's proved of the recorded periods of outage and float, each of which runs from one answer to the next request. Placing a booking among them is only tested.
 - A string never has two started bookings at once.
-- A started booking frees its string only after an attempt to restore it has succeeded. The compiler refuses any path that loses a started booking, and the shutdown fails if it gives up on one. Running the restore action, reading its result and repeating it are only tested.
+- A test passes only if its isolate and start actions both succeeded, and its whole duration was counted before a request that the controller answered. The count only goes on while the string is reported off float. Which time it starts from is only tested, and so is passing on a report of exhaustion.
+- A started booking frees its string only after its restore action has succeeded, and the controller has then reported the string on float. The compiler refuses any path that loses a started booking, and the shutdown fails if it gives up on one. That a restore is tried, and repeated until it works, is only tested.
+- The three default actions succeed only if the controller confirmed their command. Running an action and reading its result are only tested.
+- Whenever your code has the scheduler, the cleanup for a panic lists exactly the started bookings. What happens after a panic is only tested.
 
-The rest is tested: the order of bookings, interruptions, results, cancels and the log. The tests include a comparison with a model, and simulations of a controller whose calls are lost, slow or refused.
+The rest is tested: the order of bookings, interruptions, the other results, cancels, time limits and the log, including that each booking ends once. The tests include a comparison with a model on three strings, every minimum on eight, and simulations of a controller whose calls are lost, slow or refused.
 
 No string is restored if the process is killed, or if a panic outside any unit of work ends it. Each command carries its booking's duration, so give the hardware a timeout somewhat longer than that. NOTES.md has the rules in detail.

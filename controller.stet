@@ -5,6 +5,7 @@ part of upstest
 pub port PowerController {
   // Returns all the events so far, in order, apart from the first `count`, which will never be
   // asked for again. So a lost answer loses no outage. The first events give the state at startup.
+  // The same count may be asked for again, even by several tasks at once.
   events_after(count: Size) within 10s -> events(List<Event>) | down
 
   isolate(job: Job) within 30s -> done | refused(Text)
@@ -15,7 +16,8 @@ pub port PowerController {
   start_equalize(job: Job) within 30s -> done | refused(Text)
 
   // Stops any discharge or charge, and puts the string back on float. It may be repeated, or be
-  // given a string that was never isolated.
+  // given a string that was never isolated. The booking isn't over until the string's latest report
+  // is `floating`.
   restore(job: Job) within 30s -> done | refused(Text)
 }
 
