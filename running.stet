@@ -70,20 +70,20 @@ fn Scheduler.listen(edit self) {
   }
 
   answered_at = Clock.monotonic()
-  for event in events {
-    // This holds after each event, and not just at the end of an answer.
-    invariant every each in @started {
-      if each.is_discharging() { not @plant.is_reported_floating(each.job().string) }
-    }
-
-    @plant.hear(event)
-    for edit started in @started { started.hear(event, @plant, answered_at) }
-  }
-
+  for event in events { @hear(event, answered_at) }
   @events_heard += events.size
   @plant.catch_up(asked_at, answered_at)
   for edit started in @started { started.catch_up(asked_at) }
   @fallback.renew(@started, @plant, @events_heard)
+}
+
+// As a method of its own, this keeps the scheduler's claims true after each event, and not just at
+// the end of an answer.
+fn Scheduler.hear(edit self, event: Event, now: MonotonicTime) {
+  claim @events_heard == old @events_heard
+
+  @plant.hear(event)
+  for edit started in @started { started.hear(event, @plant, now) }
 }
 
 // Goes through the bookings that are due until one starts, and returns whether one did.
