@@ -46,6 +46,24 @@ test "a string that fell short doesn't protect the load until it has passed a te
   })
 }
 
+test "a string that gave out just before a cancel or a lost answer has still fallen short" {
+  upstest.run(keeping(2), (edit scheduler) => {
+    id = scheduler.book(booking("A"))
+    scheduler.run_for(4m)
+    PowerController.report(:exhausted("A"))
+    if each(true, false) {
+      _ = scheduler.cancel(id)
+    } else {
+      PowerController.events_after.answer_next(:down)
+    }
+
+    other = scheduler.book(booking("B"))
+    scheduler.run_for(1h)
+    expect Logbook.news(other) == [:booked, :waiting(:too_few_floating)]
+    expect Logbook.outcome(id) is some(:fell_short(_))
+  })
+}
+
 test "a test with no result doesn't clear a string that fell short" {
   upstest.run(keeping(2), (edit scheduler) => {
     _ = fail_test(edit scheduler, "A")
