@@ -25,7 +25,8 @@
 - A drill, a booking or any string going off float starts the 24 hours again. They're counted from when the scheduler heard that all was floating, and setting the clock doesn't change them, or a booking's duration.
 - A running booking is interrupted by an outage, a drill, too few other strings, or a single request for events that the controller doesn't answer, unless that was only checking a restore. While an action is running, that has to wait.
 - A booking that's interrupted or fails isn't tried again.
-- A test passes if its string stays off float for the whole duration, which is counted from when the discharge has begun and the string has been heard to be off float. It falls short if the string is reported exhausted before the scheduler has ended it. It ends with no result as soon as the string is reported back on float, or if that hasn't left float by the end of the duration.
+- A test passes if its string stays off float for the whole duration, which is counted from when the discharge has begun and the string has been heard to be off float. It falls short if the string is reported exhausted before the scheduler has passed it. It ends with no result as soon as the string is reported back on float, or if that hasn't left float by the end of the duration.
+- A test that was canceled, interrupted or shut down, or that failed, still falls short if its string is reported exhausted before the booking is over. That's unless the mains was lost first, or the string was heard to last its duration.
 - A string that fell short isn't healthy until it passes a test, or the scheduler is restarted, whatever the controller says.
 - A restore has only worked once its action has succeeded, and the controller has then reported the string on float. If that hasn't happened within `action_limit` of the action's end, the restore has failed.
 - A restore that fails is logged, and repeated at each step. Until it works, the booking isn't over and its string doesn't count as floating.

@@ -44,11 +44,12 @@ fn rescue_all(rescues: [Rescue], events_heard: Size) {
 // Returns false if the time ran out before the string was reported on float.
 fn keep_restoring(job: Job, was_floating: Bool, events_heard: Size) -> Bool {
   claim PowerController.restore(job) called
-  claim result == (is_on_float(job.string, _, _) returned true)
+  claim result == (is_on_float(_, job.string, _) returned true)
 
   loop {
     if PowerController.restore(job) is :done
-        and is_on_float(job.string, was_floating, events_heard) {
+        and unheard_events(events_heard) is some(events)
+        and is_on_float(events, job.string, was_floating) {
       return true
     }
 

@@ -35,34 +35,50 @@ fn Scheduler.finish(edit self, position: Size) {
 // Each string is asked about as soon as its own action is done. If that waited for all of them, one
 // that hangs could use up a canceled task's 5 s, and leave the others in doubt.
 fn restore_string(edit started: Started, was_floating: Bool, events_heard: Size, limit: Duration) {
-  claim started.job() == (old started).job() and started.outcome() == (old started).outcome()
+  claim started.job() == (old started).job()
+  claim started.outcome() == (old started).outcome() or started.outcome() is some(:fell_short(_))
   claim started.is_discharging() == (old started).is_discharging()
 
   // An action's word isn't enough. The controller has to report the string on float after it.
   claim (started.stage is :restored(_))
     == (old started.stage is :restored(_) or is_on_float returned true)
-  claim before is_on_float(name, _, _) { name == (old started).job().string }
-  claim before attempt(_, _, _) { not is_on_float called }
+  claim before is_on_float(events, name, _) {
+    name == (old started).job().string and unheard_events(events_heard) returned some(events)
+  }
+
+  claim before attempt(_, _, _) { not unheard_events called }
 
   job = copy started.job()
   if started.try_to_restore(limit) is some(problem) { log(job, :restore_failed(problem)) }
   if started.stage is not :returning(_, _) { return }
-  if is_on_float(job.string, was_floating, events_heard) {
-    started.confirm_restore()
-  } else if started.doubt_restore(Clock.monotonic(), limit) is some(problem) {
+  if unheard_events(events_heard) is some(events) {
+    // The booking may be over before `listen` hears these.
+    now = Clock.monotonic()
+    for event in events { started.reconsider(event, now) }
+    if is_on_float(events, job.string, was_floating) { started.confirm_restore() }
+  }
+
+  if started.doubt_restore(Clock.monotonic(), limit) is some(problem) {
     log(job, :restore_failed(problem))
   }
 }
 
-// Asks whether a string is floating now, even if the task has been canceled. `was_floating` is what
-// the first `events_heard` events came to. The later ones are left for `listen` to hear.
-fn is_on_float(name: Str, was_floating: Bool, events_heard: Size) -> Bool {
-  claim result
-    == any PowerController.events_after(count) returned :events(events) {
-      count == events_heard and ends_on_float(events, name, was_floating)
-    }
+// Asks for the latest events, even if the task has been canceled. They're left for `listen` to
+// hear.
+fn unheard_events(events_heard: Size) -> List<Event>? {
+  claim (result is not none) == (PowerController.events_after returned :events(_))
+  claim if result is some(events) {
+    PowerController.events_after(events_heard) returned :events(events)
+  }
 
-  :events(events) = as_cleanup(() => PowerController.events_after(events_heard)) else return false
+  :events(events) = as_cleanup(() => PowerController.events_after(events_heard)) else return none
+  events
+}
+
+// Whether a string is floating after these events. `was_floating` is what the earlier ones came to.
+fn is_on_float(events: [Event], name: Str, was_floating: Bool) -> Bool {
+  claim result == ends_on_float(events, name, was_floating)
+
   var is_floating = was_floating
   for at, event in events {
     invariant is_floating == ends_on_float(events[..at], name, was_floating)

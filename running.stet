@@ -148,8 +148,9 @@ fn Scheduler.start(edit self, take waiting: Waiting) {
   @listen()
   if @started[newest].stage is not :preparing { return }
 
+  tried_at = Clock.monotonic()
   if attempt(start, job, limit) is some(problem) {
-    @started[newest].end(:failed("couldn't start: {problem}"))
+    @started[newest].fail_to_start(problem, tried_at)
   } else {
     @started[newest].begin(@plant, Clock.monotonic())
   }

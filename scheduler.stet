@@ -101,6 +101,7 @@ pub fn Scheduler.book(edit self, take booking: Booking) -> BookingId fails Booki
 }
 
 // Withdraws a booking, or stops it and restores its string. Returns false if it was already over.
+// A test is still logged as falling short if its string turns out to have been exhausted.
 pub fn Scheduler.cancel(edit self, id: BookingId) -> Bool
     uses Clock, Logbook, PowerController, tasks {
   if @waiting.find_where(waiting => waiting.job.id == id) is some(position) {

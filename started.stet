@@ -26,7 +26,15 @@ pub unique type Started {
   restore: Action,
   pub readonly stage: Stage = :preparing,
   last_problem: Text? = none,
+  // When the discharge began, for a test that has ended with no result but may yet fall short.
+  undecided_since: MonotonicTime? = none,
 }
+  claim if @undecided_since is not none {
+    @off_float.job.kind is :capacity_test
+      and @outcome() is some(outcome)
+      and outcome is not :completed | :fell_short(_)
+  }
+
   claim every method { @off_float.job == old @off_float.job }
   claim every method except [try_to_restore] {
     if @stage is :returning(_, _) { old @stage is :returning(_, _) }
@@ -48,9 +56,12 @@ pub unique type Started {
     if @outcome() == :completed { (old self).outcome() == :completed }
   }
 
-  // Once a booking has an outcome, that's final.
+  // Once a booking has an outcome, that's final, unless an undecided test turns out to fall short.
   claim every method {
-    if (old self).outcome() is some(outcome) { @outcome() == outcome }
+    if (old self).outcome() is some(outcome) {
+      @outcome() == outcome
+        or (old @undecided_since is not none and @outcome() is some(:fell_short(_)))
+    }
   }
 
 pub fn Started.new(take off_float: OffFloat, take restore: Action) -> Started {
@@ -86,9 +97,28 @@ fn Started.is_test_on_float(self, plant: Plant) -> Bool {
 
 // Only the first reason for ending counts.
 pub fn Started.end(edit self, outcome: Outcome) {
-  proved require outcome is not :completed
+  proved require outcome is not :completed | :fell_short(_)
+
+  claim @can_fall_short() == (old self).can_fall_short()
+
+  if @stage is :leaving_float(since) | :running(since) and @job().kind is :capacity_test {
+    @undecided_since = since
+  }
 
   if @stage is :preparing | :leaving_float(_) | :running(_) { @stage = :ending(outcome) }
+}
+
+// A start action that failed may still have begun the discharge.
+pub fn Started.fail_to_start(edit self, problem: Str, tried_at: MonotonicTime) {
+  if @stage is not :preparing { return }
+  @stage = :ending(:failed("couldn't start: {problem}"))
+  if @job().kind is :capacity_test { @undecided_since = tried_at }
+}
+
+// Whether the string's exhaustion would be this test's doing.
+pub spec fn Started.can_fall_short(self) -> Bool {
+  @undecided_since is not none
+    or (@off_float.job.kind is :capacity_test and @stage is :leaving_float(_) | :running(_))
 }
 
 // Ends the booking if this event does, which the plant has just heard. Even a danger or a float
@@ -102,6 +132,11 @@ pub fn Started.hear(edit self, event: Event, plant: Plant, now: MonotonicTime) {
   // Nor is it credited with any time from before that.
   claim if @stage is :running(since) { old @stage == :running(since) or since == now }
 
+  // A string that gives out fails its test, even one that was being stopped, and no other does.
+  claim (@outcome() is some(:fell_short(_)))
+    == ((old self).outcome() is some(:fell_short(_))
+      or ((old self).can_fall_short() and event == :exhausted(@job().string)))
+
   // No booking goes on while the load may need its string.
   claim if @stage is :preparing | :leaving_float(_) | :running(_) {
     plant.danger_without(@job().string) is none
@@ -110,7 +145,7 @@ pub fn Started.hear(edit self, event: Event, plant: Plant, now: MonotonicTime) {
   if @stage is :leaving_float(since) | :running(since)
       and @job().kind is :capacity_test
       and event == :exhausted(@job().string) {
-    @end(:fell_short(now - since))
+    @stage = :ending(:fell_short(now - since))
   }
 
   if @is_test_on_float(plant) {
@@ -122,6 +157,30 @@ pub fn Started.hear(edit self, event: Event, plant: Plant, now: MonotonicTime) {
   }
 
   if plant.danger_without(@job().string) is some(danger) { @end(:interrupted(danger)) }
+  @reconsider(event, now)
+}
+
+// A test can be stopped before its string's exhaustion has been heard of, and it discharges until
+// its restore has worked. It's safe to pass the same run of events again.
+pub fn Started.reconsider(edit self, event: Event, now: MonotonicTime) {
+  claim @stage.name == old @stage.name
+  claim (@outcome() is some(:fell_short(_)))
+    == ((old self).outcome() is some(:fell_short(_))
+      or (old @undecided_since is not none and event == :exhausted(@job().string)))
+
+  since = @undecided_since else return
+  if event is :mains_failed | :drill_began {
+    @undecided_since = none  // From now on, it may be the load that drains the string.
+  } else if event == :exhausted(@job().string) {
+    @undecided_since = none
+    outcome = Outcome.fell_short(now - since)
+    @stage = match @stage {
+      :ending(_) => :ending(outcome)
+      :returning(_, restored_at) => :returning(outcome, restored_at)
+      :restored(_) => :restored(outcome)
+      :preparing | :leaving_float(_) | :running(_) => panic("an undecided test has ended")
+    }
+  }
 }
 
 // Ends the booking if its time is up. Every event from before `heard_until` has been heard.
@@ -135,6 +194,11 @@ pub fn Started.catch_up(edit self, heard_until: MonotonicTime) {
     :leaving_float(since) if heard_until - since >= @job().duration =>
       @end(:failed("the string was found on float at the end of its discharge"))
     else => {}
+  }
+
+  // A string that gives out after its time is up hasn't fallen short.
+  if @undecided_since is some(since) and heard_until - since >= @job().duration {
+    @undecided_since = none
   }
 }
 

@@ -76,3 +76,40 @@ test "a shutdown doesn't hide that a string gave out" (happenings: Happenings) {
 
   expect (Logbook.outcome(BookingId(1)) is some(:fell_short(_))) == gave_out
 }
+
+test "a string that the load drains after its test was stopped hasn't fallen short" {
+  upstest.run(keeping(2), (edit scheduler) => {
+    id = scheduler.book(booking("A"))
+    scheduler.step()
+    PowerController.restore.answer_next(:done)  // It can't float until the mains is back.
+    PowerController.report(each(upstest.Event.mains_failed, :drill_began))
+    if each(true, false) { scheduler.step() }
+    for event in [upstest.Event.exhausted("A"), :mains_on] { PowerController.report(event) }
+    scheduler.run_for(5m)
+    expect Logbook.outcome(id) == :interrupted(:no_mains)
+  })
+}
+
+test "a string that can't be restored only falls short if it gives out within its duration" {
+  (time, is_short) = each((8m, true), (12m, false))
+  for _ in 0..20 { PowerController.restore.answer_next(:refused("stuck")) }
+  upstest.run(keeping(2), (edit scheduler) => {
+    id = scheduler.book(booking("A"))
+    scheduler.step()
+    if each(true, false) and not is_short { scheduler.run_for(10m) }  // It passes.
+    _ = scheduler.cancel(id)
+    scheduler.run_for(time)
+    PowerController.report(:exhausted("A"))
+    scheduler.run_for(1h)
+    expect Logbook.outcome(id) is some(outcome) and (outcome is :fell_short(_)) == is_short
+  })
+}
+
+test "an equalize charge never falls short" {
+  upstest.run(keeping(2), (edit scheduler) => {
+    id = scheduler.book(booking("A", kind: :equalize_charge))
+    scheduler.step()
+    PowerController.report(:exhausted("A"))
+    expect scheduler.cancel(id) and Logbook.outcome(id) == :canceled
+  })
+}
