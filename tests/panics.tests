@@ -102,3 +102,40 @@ test "another task's panic at any point leaves every string on float, and every 
     expect Logbook.news(entry.job.id).count(news => news is :ended(_)) == 1
   }
 }
+
+// It panics whenever it reads a drill's event, and takes a second to restore B.
+type BadParser {}
+
+BadParser is PowerController {
+  fn events_after(self, count: Size) -> PowerController.events_after {
+    answer = PowerController.events_after(count)
+    if answer is :events(events) and events.has(:drill_began) { panic("a bug in the provider") }
+    answer
+  }
+
+  fn restore(self, job: upstest.Job) -> PowerController.restore {
+    if job.string == "B" { _ = tasks.sleep(1s) }
+    PowerController.restore(job)
+  }
+
+  forward isolate, start_discharge, start_equalize
+}
+
+test "a controller that keeps panicking at an event doesn't leave a string off float" {
+  sim.allow_panics(100)
+  _ = tasks.all(
+    () => with PowerController = BadParser {} {
+      expect tasks.isolated(() => upstest.run(keeping(1), (edit scheduler) => {
+        start_work(edit scheduler)
+        scheduler.run_for(1h)
+      })) fails tasks.StopReport { .. }
+    },
+    () => {
+      _ = tasks.sleep(3m)
+      PowerController.report(:drill_began)
+    },
+  )
+
+  expect PowerController.is_all_floating()
+  expect [1, 2].all(id => Logbook.news(BookingId(id)).last() == :abandoned(:shut_down))
+}
