@@ -139,3 +139,56 @@ test "a controller that keeps panicking at an event doesn't leave a string off f
   expect PowerController.is_all_floating()
   expect [1, 2].all(id => Logbook.news(BookingId(id)).last() == :abandoned(:shut_down))
 }
+
+// What panics each time that it's used, once the time has come.
+type Part = events | restore_of(Text) | log
+
+type Breakable { part: Part, breaks_at: Moment, slow_string: Text }
+
+fn Breakable.use_part(self, part: Part) {
+  if part == @part and Clock.now() >= @breaks_at { panic("a bug in a provider") }
+}
+
+Breakable is PowerController {
+  fn events_after(self, count: Size) -> PowerController.events_after {
+    @use_part(:events)
+    PowerController.events_after(count)
+  }
+
+  fn restore(self, job: upstest.Job) -> PowerController.restore {
+    @use_part(:restore_of(job.string))
+    if job.string == @slow_string { _ = tasks.sleep(1s) }
+    PowerController.restore(job)
+  }
+
+  forward isolate, start_discharge, start_equalize
+}
+
+Breakable is Logbook {
+  fn record(self, entry: upstest.Entry) {
+    @use_part(:log)
+    Logbook.record(entry)
+  }
+}
+
+test "whichever call of a provider keeps panicking, the cleanup does all that doesn't need it" {
+  part = each(Part.events, :restore_of("A"), :restore_of("B"), :log)
+  breakable = Breakable { part, breaks_at: Clock.now() + 3m, slow_string: each("A", "B") }
+  if each(true, false) { PowerController.restore.answer_next(:refused("stuck")) }
+  sim.allow_panics(100)
+  with PowerController = breakable, Logbook = breakable {
+    expect tasks.isolated(() => upstest.run(keeping(1), (edit scheduler) => {
+      start_work(edit scheduler)
+      panic("a bug in the body")
+    })) fails tasks.StopReport { .. }
+  }
+
+  for (id, string) in [(1, "A"), (2, "B")] {
+    can_restore = part != :restore_of(string)
+    expect (PowerController.states[string] is :floating) == can_restore
+    if part is :log { continue }
+    is_confirmed = can_restore and part is not :events
+    ending: upstest.News = if is_confirmed { :ended(:shut_down) } else { :abandoned(:shut_down) }
+    expect Logbook.news(BookingId(id)) == [:booked, :started, ending]
+  }
+}
