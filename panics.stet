@@ -33,26 +33,31 @@ fn Fallback.renew(edit self, started: [Started], plant: Plant, events_heard: Siz
   replace(edit self, Fallback { rescues, events_heard }).cancel_cleanup()
 }
 
+// The panic may have come from a provider, which is then likely to panic again. So each try is a
+// unit of work of its own, and nothing is logged until they're all done.
 fn rescue_all(rescues: [Rescue], events_heard: Size) {
-  tasks.each_index(rescues.size, index => {
-    Rescue { job, outcome, was_floating } = rescues[index]
-    is_restored = keep_restoring(job, was_floating, events_heard)
-    log(job, if is_restored { :ended(outcome) } else { :abandoned(outcome) })
-  })
+  endings = tasks.map(rescues, rescue => keep_restoring(rescue, events_heard))
+  for index, rescue in rescues { log(rescue.job, endings[index]) }
 }
 
-// Returns false if the time ran out before the string was reported on float.
-fn keep_restoring(job: Job, was_floating: Bool, events_heard: Size) -> Bool {
-  claim PowerController.restore(job) called
-  claim result == (is_on_float(_, job.string, _) returned true)
+// Goes on until the string is reported on float or the time runs out, and returns the booking's
+// end.
+fn keep_restoring(rescue: Rescue, events_heard: Size) -> News {
+  claim if result is :ended(_) { restore_directly(rescue, events_heard) returned true }
 
   loop {
-    if PowerController.restore(job) is :done
-        and unheard_events(events_heard) is some(events)
-        and is_on_float(events, job.string, was_floating) {
-      return true
-    }
-
-    if tasks.sleep(shutdown_retry_interval) is not :woke { return false }
+    is_restored = tasks.isolated(() => restore_directly(rescue, events_heard)) catch _ { false }
+    if is_restored { return :ended(rescue.outcome) }
+    if tasks.sleep(shutdown_retry_interval) is not :woke { return :abandoned(rescue.outcome) }
   }
+}
+
+// Returns whether the string was then reported on float.
+fn restore_directly(rescue: Rescue, events_heard: Size) -> Bool {
+  claim PowerController.restore(rescue.job) called
+  claim result == (is_on_float(_, rescue.job.string, _) returned true)
+
+  PowerController.restore(rescue.job) is :done
+    and unheard_events(events_heard) is some(events)
+    and is_on_float(events, rescue.job.string, rescue.was_floating)
 }

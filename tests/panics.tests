@@ -32,6 +32,16 @@ test "a panic in the body restores every string, and ends every booking once" {
   expect Logbook.news(BookingId(3)) == [:booked, :waiting(:too_few_floating), :ended(:shut_down)]
 }
 
+test "a panic in a task that's been canceled still restores every string" {
+  tasks.limit_waits(6m, () => panic_after((edit scheduler) => {
+    start_work(edit scheduler)
+    _ = tasks.sleep(forever)
+  }))
+
+  expect PowerController.is_all_floating()
+  expect [1, 2, 3].all(id => Logbook.outcome(BookingId(id)) == :shut_down)
+}
+
 test "a panic leaves alone the bookings that are over" {
   panic_after((edit scheduler) => {
     start_work(edit scheduler)
