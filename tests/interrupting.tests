@@ -92,6 +92,24 @@ test "an outage during a restore keeps the next booking from isolating its strin
   })
 }
 
+test "a step that hears of an outage after one restore doesn't leave other strings discharging" {
+  upstest.run(keeping(1), (edit scheduler) => {
+    _ = scheduler.book(Booking {
+      ..booking("A"),
+      restore: job => {
+        upstest.restore(job)
+        PowerController.report(:mains_failed)
+      },
+    })
+
+    other = scheduler.book(Booking { ..booking("B"), duration: 2h })
+    scheduler.step()
+    _ = tasks.sleep(11m)
+    scheduler.step()
+    expect PowerController.is_all_floating() and Logbook.outcome(other) == :interrupted(:no_mains)
+  })
+}
+
 test "every running booking is interrupted within the configured poll interval" {
   sim.set_max_delay(0ms)
   is_silent = each(true, false)
