@@ -23,6 +23,11 @@ pub unique type Scheduler {
     if each.is_discharging() { not @plant.is_reported_floating(each.job().string) }
   }
 
+  // No call returns while a string that's known to be wanted back is still waiting for its restore.
+  claim every pub method {
+    if not (old self).owes_restore() { not @owes_restore() }
+  }
+
   // The fallback for a panic knows of exactly the started bookings.
   claim @fallback.rescues.size == @started.size and @fallback.events_heard == @events_heard
   claim every i in 0..@started.size { @fallback.rescues[i].job == @started[i].job() }
@@ -121,6 +126,8 @@ pub fn Scheduler.waiting_jobs(self) -> List<Job> { @waiting.map(waiting => waiti
 
 // The bookings that have a string off float, in the order they started.
 pub fn Scheduler.started_jobs(self) -> List<Job> { @started.map(started => started.job()) }
+
+fn Scheduler.owes_restore(self) -> Bool { @started.any(started => started.is_owed_restore()) }
 
 fn Scheduler.close(take self) fails NotRestored {
   claim fails == (Started.abandon called)

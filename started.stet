@@ -78,6 +78,9 @@ pub fn Started.outcome(self) -> Outcome? {
   }
 }
 
+// Whether it has ended, and its restore hasn't been tried yet.
+pub fn Started.is_owed_restore(self) -> Bool { @stage is :ending(_) and @last_problem is none }
+
 // Whether the time that's passing counts toward a capacity test.
 pub spec fn Started.is_discharging(self) -> Bool {
   @off_float.job.kind is :capacity_test and @stage is :running(_)
