@@ -4,6 +4,7 @@ part of upstest
 // restored side by side, so that one which hangs doesn't keep the others off float.
 fn Scheduler.restore_ending(edit self) -> Bool {
   claim result or attempt never called
+  claim result or not @owes_restore()
 
   if @started.all(started => started.outcome() is none) { return false }
   @fallback.renew(@started, @plant, @events_heard)

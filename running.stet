@@ -35,9 +35,14 @@ pub Canceled is Shown {
 // Looks after the started bookings. Hearing comes last, so that what starts next has fresh news.
 fn Scheduler.tend(edit self) {
   claim Scheduler.listen called and after attempt(_, _, _) returned _ { Scheduler.listen called }
+  claim not @owes_restore()
 
   @listen()
-  if @restore_ending() { @listen() }
+  while @restore_ending() {
+    // What happened during those restores may have ended more bookings.
+    @listen()
+    if not @owes_restore() { return }
+  }
 }
 
 fn Scheduler.listen(edit self) {
@@ -89,6 +94,7 @@ fn Scheduler.hear(edit self, event: Event, now: MonotonicTime) {
 // Goes through the bookings that are due until one starts, and returns whether one did.
 fn Scheduler.start_next(edit self) -> Bool {
   claim before Plant.take_off_float(_, _, _) { attempt never called }
+  claim result or @owes_restore() == (old self).owes_restore()
 
   if tasks.is_canceled() { return false }
   now = Clock.now()

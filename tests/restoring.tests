@@ -130,6 +130,20 @@ test "a restore is repeated at the end, even in a canceled task" {
   expect PowerController.is_all_floating() and Logbook.outcome(BookingId(1)) == :shut_down
 }
 
+test "a step still returns once a canceled task has no time left for restores" {
+  upstest.run(keeping(2), (edit scheduler) => {
+    id = scheduler.book(booking("A"))
+    scheduler.step()
+    tasks.limit_waits(1s, () => {
+      _ = as_cleanup(() => tasks.sleep(forever))
+      scheduler.step()
+    })
+
+    scheduler.step()
+    expect PowerController.is_all_floating() and Logbook.outcome(id) == :shut_down
+  })
+}
+
 test "a string that can't be restored is reported, ahead of the caller's own failure" {
   settings = upstest.Settings { ..keeping(1), shutdown_limit: 10m }
   expect tasks.limit_waits(each(5m, forever), () => upstest.run(settings, (edit scheduler) => {
