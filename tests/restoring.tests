@@ -83,6 +83,23 @@ test "a string is restored if an action panics" {
   })
 }
 
+test "a string is restored if an action loops without ever waiting" {
+  sim.allow_panics(1)
+  upstest.run(upstest.Settings { ..keeping(2), action_limit: 300ms }, (edit scheduler) => {
+    id = scheduler.book(Booking {
+      ..booking("A"),
+      start: job => {
+        upstest.start(job)
+        while job.duration > 0s {}
+      },
+    })
+
+    scheduler.step()
+    expect PowerController.commands == ["isolate A", "discharge A", "restore A"]
+    expect Logbook.outcome(id) is some(:failed(_))
+  })
+}
+
 data Broken {}
 
 test "strings are restored when the caller's code fails" {
