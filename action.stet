@@ -8,7 +8,9 @@ pub data ActionFailed { reason: Text }
 
 // Returns what went wrong, or none if the action was carried out.
 pub fn attempt(action: Action, job: Job, limit: Duration) -> Text? {
-  ending = tasks.within(limit, () => tasks.isolated(() => action(job))) catch e {
+  // A deadline only ends waits, so it takes a limit on CPU time to stop an action that never waits.
+  limits = tasks.Limits { cpu: :total(limit) }
+  ending = tasks.within(limit, () => tasks.isolated(limits: limits, () => action(job))) catch e {
     return match e {
       ActionFailed(failed) => failed.reason
       tasks.StopReport(report) => "{report}"
