@@ -25,3 +25,10 @@ test "the fake controller refuses commands that are out of order" with upstest {
   expect PowerController.isolate(job_for("A")) is :done
   expect PowerController.isolate(job_for("A")) is :refused(_)
 }
+
+test "the fake controller reports a restored string floating, whoever reported it off float"
+    with upstest {
+  PowerController.report(:off_float("A"))
+  expect PowerController.restore(job_for("A")) is :done
+  expect PowerController.events_after(7) == :events([:off_float("A"), :floating("A")])
+}
