@@ -32,3 +32,27 @@ test "the fake controller reports a restored string floating, whoever reported i
   expect PowerController.restore(job_for("A")) is :done
   expect PowerController.events_after(7) == :events([:off_float("A"), :floating("A")])
 }
+
+type Move = isolate | discharge | restore | report(Bool)
+
+test "after any command that it obeys, the fake's latest report of the string is true" (
+  moves: List<Move>,
+) with upstest {
+  job = job_for("A")
+  for move in moves {
+    is_obeyed = match move {
+      :isolate => PowerController.isolate(job) is :done
+      :discharge => PowerController.start_discharge(job) is :done
+      :restore => PowerController.restore(job) is :done
+      :report(is_floating) => {
+        PowerController.report(if is_floating { :floating("A") } else { :off_float("A") })
+        false
+      }
+    }
+
+    if not is_obeyed { continue }
+    :events(events) = PowerController.events_after(0) else panic("the fake always answers")
+    latest = events.last_where(event => event is :floating("A") | :off_float("A"))
+    expect (latest is some(:floating(_))) == (move is :restore)
+  }
+}
