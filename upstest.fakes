@@ -46,9 +46,13 @@ fn FakeController.obey(
   if sim.should_fail(command) { return false }
   state = @states.get(name) else return false
   if needs is not none and needs != state { return false }
-  if state is :floating and to is not :floating { @events.push(:off_float(name)) }
-  if state is not :floating and to is :floating { @events.push(:floating(name)) }
   @states[name] = to
+
+  // This goes by the latest report and not by the state, since a test may have made its own.
+  report: Event = if to is :floating { :floating(name) } else { :off_float(name) }
+  latest =
+    @events.last_where(event => event is :floating(string) | :off_float(string) and string == name)
+  if latest != report { @events.push(report) }
   true
 }
 
