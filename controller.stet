@@ -3,9 +3,10 @@ part of upstest
 // The UPS's power controller. A provider has to carry out commands in the order they were given, or
 // not at all, since an `isolate` that arrived after its `restore` would leave a string off float.
 pub port PowerController {
-  // Returns all the events so far, in order, apart from the first `count`, which will never be
-  // asked for again. So a lost answer loses no outage. The first events give the state at startup.
-  // The same count may be asked for again, even by several tasks at once.
+  // Returns all the events so far, in order, apart from the first `count`. So a lost answer loses
+  // no outage. The first events give the state at startup. The same count may be asked for again,
+  // even by several tasks at once. It never goes down during a `run`, but each `run` begins at 0,
+  // so a provider that forgets the events before `count` can only serve one.
   events_after(count: Size) within 10s -> events(List<Event>) | down
 
   isolate(job: Job) within 30s -> done | refused(Text)

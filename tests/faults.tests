@@ -35,6 +35,15 @@ test "under faults, the load is protected, and every booking ends once with its 
   }
 }
 
+test "each run asks for the events from the first, and never goes back" {
+  for _ in 0..2 {
+    earlier = PowerController.events_after.calls.size
+    work_through_an_outage()
+    counts = PowerController.events_after.calls[earlier..].map(call => call.args.count)
+    expect counts[0] == 0 and counts.is_sorted() and counts.last() != 0
+  }
+}
+
 test "a cancel at any point leaves every string on float" {
   _ = simulate(only: [], () => tasks.limit_waits(each(0..40) * 1ms, () => {
     work_through_an_outage() catch upstest.Canceled(_) {}
