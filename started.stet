@@ -43,6 +43,11 @@ pub unique type Started {
     if @stage is :restored(_) { old @stage is :restored(_) }
   }
 
+  // Only a try at its restore can stop that from being owed.
+  claim every method except [try_to_restore, doubt_restore, note_if_new] {
+    @last_problem == old @last_problem and if old @stage is :ending(_) { @stage is :ending(_) }
+  }
+
   // Its time is only counted once it has begun, and never backdated.
   claim every method except [begin] {
     if @stage is :leaving_float(_) | :running(_) { old @stage is :leaving_float(_) | :running(_) }
