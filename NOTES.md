@@ -1,12 +1,18 @@
 # Notes
 
 ## Open questions about the spec
+- **Is 5 s enough to restore the strings when the program is told to stop?** Stet gives a package no more after a cancel or a panic. A restore that takes 6 s is cut off, and its string may go on discharging, though the log says so. Only the calling program, or a timeout in the hardware, can do better.
+- **Has an equalize charge completed if its string goes back on float early?** Here it has, since a controller may end a charge by itself. So a 4-hour charge that stopped after a minute is logged as completed. It could be logged as failed instead, as a test is.
+- **Should any pass clear a string that fell short?** Here it does, so a 1-second test makes up for failing an 8-hour one. The pass could have to be as long as the test that was failed.
+- **Should an outage have to wait for another booking's action?** Here it does. While one string's restore hangs, another's discharge can go on for `action_limit` into an outage, which is a minute by default.
+- **When does exhaustion count against a string?** Events carry no time. So here it counts even if it's first heard of after the test's time was up, and a good string can fail if steps are far apart. It doesn't count once the mains has been lost, since the load may have drained the string, so a bad one can be missed then.
+- **Must a restore be confirmed by a new report?** Here the latest one will do, since a string that never left float gets no other. So if a controller is slow to report that a string left float, a booking that's stopped at once ends on its restore action's word.
 - **Should a test that's booked just after an outage wait for 24 hours of float too?** The spec only drops tests that were booked before the outage, so this one runs as soon as the strings are floating.
 - **What is a "real" outage?** Here it's any loss of mains, however short, that the controller doesn't report as a drill. One that's still going on when a test is booked counts as happening since.
 - **Which strings have to float for 24 hours?** Here it's all of them, over the same 24 hours. Those needn't be the latest 24: once the strings have recovered, only another real outage undoes that.
 - **Is a string restored while it's still recharging?** Here it isn't, until the controller reports it floating. So if a controller doesn't say that during a recharge or an outage, the booking stays open for that long, its restore is repeated, and `run` waits for it.
 - **After a panic in the caller's code, may a string be restored without its booking's own action?** That action is lost with the scheduler, so here the controller's `restore` is sent instead. Whatever else the action would have undone, such as connecting a load bank, stays as it is.
-- **Should bookings survive a restart?** Here they're only kept in memory. A test that's booked again after a restart counts as new, so an outage from before the restart won't drop it.
+- **Should bookings survive a restart?** Here they're only kept in memory. A test that's booked again after a restart counts as new, so an outage from before the restart won't drop it. A string that fell short counts as healthy again, and one that was left off float isn't restored.
 
 ## Rules that must always hold
 1. The load is never left unprotected for maintenance: no booking starts while the mains is off, or while fewer than the minimum of other strings are floating and healthy.
@@ -23,12 +29,12 @@
 - A test is only dropped once it's due, and not while the controller is silent. An equalize charge is never dropped.
 - A test that's booked while the controller is silent counts any outage that hadn't been heard of yet.
 - A drill, a booking or any string going off float starts the 24 hours again. They're counted from when the scheduler heard that all was floating, and setting the clock doesn't change them, or a booking's duration.
-- A running booking is interrupted by an outage, a drill, too few other strings, or a single request for events that the controller doesn't answer, unless that was only checking a restore. While an action is running, that has to wait.
+- A running booking is interrupted by an outage, a drill, too few other strings, or a single request for events that the controller doesn't answer, unless that was only checking a restore. While an action is running, that has to wait, but the string's restore is always tried in the step that hears of it.
 - A booking that's interrupted or fails isn't tried again.
 - A test passes if its string stays off float for the whole duration, which is counted from when the discharge has begun and the string has been heard to be off float. It falls short if the string is reported exhausted before the scheduler has passed it. It ends with no result as soon as the string is reported back on float, or if that hasn't left float by the end of the duration.
 - A test that was canceled, interrupted or shut down, or that failed, still falls short if its string is reported exhausted before the booking is over. That's unless the mains was lost first, or the string was heard to last its duration.
 - A string that fell short isn't healthy until it passes a test, or the scheduler is restarted, whatever the controller says.
-- A restore has only worked once its action has succeeded, and the controller has then reported the string on float. If that hasn't happened within `action_limit` of the action's end, the restore has failed.
+- A restore has only worked once its action has succeeded, and the controller's latest report of the string is that it's floating. If that isn't so within `action_limit` of the action's end, the restore has failed.
 - A restore that fails is logged, and repeated at each step. Until it works, the booking isn't over and its string doesn't count as floating.
 - At its end, `run` repeats a restore until it works. It only gives up at `shutdown_limit`, if that's set, or 5 s after its task is canceled, and then fails with `NotRestored`.
 - After a panic, a booking that had no outcome yet ends as shut down. One whose string isn't reported on float within 5 s is logged as abandoned, whatever `shutdown_limit` is.

@@ -22,7 +22,7 @@ pub fn maintain() {
 
 Call that with providers for two ports. demo/main.stet is a whole program that does, and `stet run demo/main.stet` runs it in a few seconds.
 
-- `PowerController` (controller.stet) is your hardware. It reports outages, drills and each string's float and health, and carries out commands. It has to carry them out in order, or not at all. A booking isn't over until it reports the string floating again.
+- `PowerController` (controller.stet) is your hardware. It reports outages, drills and each string's float and health, and carries out commands. Each `run` asks for its events from the first. It has to carry them out in order, or not at all. A booking isn't over until it reports the string floating again.
 - `Logbook` (logbook.stet) is told all that happens to each booking. `PlainLog {}` writes that to the program's log.
 
 | Call | What it does |
@@ -34,7 +34,9 @@ Call that with providers for two ports. demo/main.stet is a whole program that d
 | `run_for(duration)` | Takes a step every `poll_interval`, which is 1 s unless you set it. |
 | `waiting_jobs()`, `started_jobs()` | List the bookings that aren't over. |
 
-**Nothing happens between steps,** not even the end of a discharge. To take bookings from other tasks, loop: book whatever they've queued, and call `run_for(1s)`.
+**Nothing happens between steps,** not even the end of a discharge. To take bookings from other tasks, loop: book whatever they've queued, and call `run_for(1s)`. Don't use a race or a deadline to get out of `run_for` early, since that counts as a shutdown for the started bookings. Have only one `run` at a time for a UPS, since two would each count on the other's string.
+
+**A canceled task gets only 5 s to restore its strings,** which is all that Stet allows a package. If yours take longer, call `run` inside `tasks.uncanceled`, and have `body` return when it's time to stop.
 
 A booking holds three actions, `isolate`, `start` and `restore`, which call the controller unless you give it others. Yours may use your own ports, and should return promptly, since the scheduler waits for each one. One that fails, panics or takes longer than `action_limit` has failed.
 
@@ -48,7 +50,7 @@ Booking {
 }
 ```
 
-**To have strings restored after a panic in your own code,** call `run` inside a unit of work, such as `tasks.isolated`, and provide the two ports outside that unit. The controller's `restore` is then tried for 5 s, in place of each booking's own action, and every booking ends in the log. With a provider inside the unit, that's skipped, or the compiler asks you to move the provider.
+**To have strings restored after a panic in your own code,** call `run` inside a unit of work, such as `tasks.isolated`, and provide the two ports outside that unit. The controller's `restore` is then tried for 5 s, in place of each booking's own action, and every booking ends in the log, unless it's the logbook that panics. With a provider inside the unit, that's skipped, or the compiler asks you to move the provider.
 
 ## Testing your program
 
@@ -76,8 +78,9 @@ These are proved, of what the scheduler has heard from the controller:
 - A booking takes its string only while the mains is on, and at least the configured minimum of other strings are floating, healthy and free of bookings. That's judged on an answer that was asked for in the same step, after the latest action had ended. A string's state is what was last reported of it. That every event of an answer is passed on, once, is only tested.
 - A test doesn't take its string if there's been a real outage since it was booked, and no 24 unbroken hours of float after that. It's judged as dropped exactly then, provided the controller is answering. That's proved of the recorded periods of outage and float, each of which runs from one answer to the next request. Placing a booking among them is only tested.
 - A string never has two started bookings at once.
-- A test passes only if its isolate and start actions both succeeded, and its whole duration was counted before a request that the controller answered. The count only goes on while the string is reported off float. Which time it starts from is only tested, and so is passing on a report of exhaustion.
-- A started booking frees its string only after its restore action has succeeded, and the controller has then reported the string on float. The compiler refuses any path that loses a started booking, and the shutdown fails if it gives up on one. That a restore is tried, and repeated until it works, is only tested.
+- A test passes only if its isolate and start actions both succeeded, and its whole duration was counted before a request that the controller answered. The count only goes on while the string is reported off float. Which time it starts from is only tested, and so is that a string which gives out always fails its test.
+- A started booking frees its string only after its restore action has succeeded, and the controller, asked after that, has it on float. That's its latest report, which is an old one if the controller hasn't yet said that the string left float. The compiler refuses any path that loses a started booking, and the shutdown fails if it gives up on one.
+- `step` doesn't return until the restore of each booking that has ended has been tried. That `cancel` and the shutdown try it, and that it's repeated until it works, is only tested.
 - The three default actions succeed only if the controller confirmed their command. Running an action and reading its result are only tested.
 - Whenever your code has the scheduler, the cleanup for a panic lists exactly the started bookings. What happens after a panic is only tested.
 
