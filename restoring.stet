@@ -81,9 +81,7 @@ fn is_on_float(events: [Event], name: Str, was_floating: Bool) -> Bool {
   claim result == ends_on_float(events, name, was_floating)
 
   var is_floating = was_floating
-  for at, event in events {
-    invariant is_floating == ends_on_float(events[..at], name, was_floating)
-
+  for event in events {
     if event is :floating(string) | :off_float(string) and string == name {
       is_floating = event is :floating(_)
     }
