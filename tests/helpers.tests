@@ -1,4 +1,6 @@
-import upstest { Booking, Kind, Settings }
+import upstest { Booking, BookingId, Kind, Logbook, News, Settings }
+
+with upstest
 
 // For the fake controller's three strings.
 pub fn keeping(minimum_floating: Int) -> Settings {
@@ -8,4 +10,9 @@ pub fn keeping(minimum_floating: Int) -> Settings {
 // A booking that lasts for ten minutes.
 pub fn booking(string: Str, due_in: Duration = 0s, kind: Kind = :capacity_test) -> Booking {
   Booking { kind, string, due: Clock.now() + due_in, duration: 10m }
+}
+
+// When this was logged of a booking, if it has been.
+pub fn time_of(id: BookingId, news: News) -> Moment? {
+  Logbook.entries.first_where(entry => entry.job.id == id and entry.news == news)?.at
 }

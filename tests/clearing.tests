@@ -1,0 +1,60 @@
+// What it takes for a string that fell short to be counted on again.
+import sim
+import upstest { Booking, Logbook, PowerController, Scheduler }
+import ./helpers { booking, keeping, time_of }
+
+with upstest
+
+// Tests A, which either lasts or gives out at once.
+fn test_a(edit scheduler: Scheduler, duration: Duration, passes: Bool) {
+  id = scheduler.book(Booking { ..booking("A"), duration })
+  scheduler.step()
+  if not passes { PowerController.report(:exhausted("A")) }
+  while Logbook.outcome(id) is none { scheduler.run_for(1m) }
+  expect Logbook.outcome(id).map(outcome => outcome.name)
+    == if passes { "completed" } else { "fell_short" }
+}
+
+// B can only be spared if A is counted on.
+fn is_a_counted_on(edit scheduler: Scheduler) -> Bool {
+  id = scheduler.book(booking("B"))
+  scheduler.step()
+  expect scheduler.cancel(id)
+  Logbook.news(id).has(:started)
+}
+
+test "a one-second pass is completed, but doesn't make up for failing an 8-hour test" {
+  sim.set_max_delay(0ms)
+  start = Clock.now()
+  upstest.run(keeping(2), (edit scheduler) => {
+    _ = scheduler.book(Booking { ..booking("A"), duration: 8h })
+    scheduler.run_for(1h)
+    PowerController.report(:exhausted("A"))
+    scheduler.run_for(1h)
+    short = scheduler.book(Booking { ..booking("A"), duration: 1s })
+    other = scheduler.book(Booking { ..booking("B"), duration: 2h })
+    scheduler.run_for(1h)
+    expect Logbook.outcome(short) == :completed
+    expect Logbook.news(other) == [:booked, :waiting(:too_few_floating)]
+
+    long = scheduler.book(Booking { ..booking("A"), duration: 8h })
+    scheduler.run_for(9h)
+    expect time_of(long, :ended(:completed)) == start + 11h
+    expect time_of(other, :started) == start + 11h
+  })
+}
+
+test "a pass has to be as long as the longest test that was failed since the string was cleared" {
+  upstest.run(keeping(2), (edit scheduler) => {
+    for duration in [8h, 2h] { test_a(edit scheduler, duration, passes: false) }
+    for duration in [2h, 7h + 59m, 8h] {
+      test_a(edit scheduler, duration, passes: true)
+      expect is_a_counted_on(edit scheduler) == (duration == 8h)
+    }
+
+    for passes in [false, true] {
+      test_a(edit scheduler, 1h, passes)
+      expect is_a_counted_on(edit scheduler) == passes
+    }
+  })
+}
