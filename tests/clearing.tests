@@ -58,3 +58,30 @@ test "a pass has to be as long as the longest test that was failed since the str
     }
   })
 }
+
+type Minutes = Int where 1 <= it <= 4
+
+data Result { minutes: Minutes, passes: Bool }
+
+type Results = List<Result> where it.size <= 10
+
+fn has_made_up_for_every_failure(results: [Result]) -> Bool {
+  for index, result in results {
+    is_made_up_for =
+      results[index..].any(retest => retest.passes and retest.minutes >= result.minutes)
+    if not is_made_up_for { return false }
+  }
+
+  true
+}
+
+test "a string is counted on exactly if each failure was followed by a pass at least as long" (
+  results: Results,
+) {
+  upstest.run(keeping(2), (edit scheduler) => {
+    for index, result in results {
+      test_a(edit scheduler, result.minutes * 1m, result.passes)
+      expect is_a_counted_on(edit scheduler) == has_made_up_for_every_failure(results[..=index])
+    }
+  })
+}

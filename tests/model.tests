@@ -27,7 +27,12 @@ type Steps = List<Step> where it.size <= 30
 
 fn Name.text(self) -> Text { @name.upper_ascii() }
 
-data ModelString { is_floating: Bool = true, is_healthy: Bool = true, has_failed: Bool = false }
+data ModelString {
+  is_floating: Bool = true,
+  is_healthy: Bool = true,
+  failed_lengths: List<Int> = [],  // Of the tests that it has failed since it was last cleared.
+}
+
 data Snapshot { at: Int, is_outage: Bool, is_all_floating: Bool }
 
 data ModelBooking {
@@ -47,7 +52,7 @@ data Model {
   now: Int = 0,
   is_outage: Bool = false,
   is_drill: Bool = false,
-  strings: [ModelString; 3] = [ModelString {}; 3],
+  strings: List<ModelString> = List.filled(3, ModelString {}),
   bookings: List<ModelBooking> = [],
   history: List<Snapshot> = [Snapshot { at: 0, is_outage: false, is_all_floating: true }],
 }
@@ -65,7 +70,7 @@ fn Model.is_floating(self, name: Name) -> Bool {
 fn Model.can_spare(self, name: Name) -> Bool {
   others = Name.all.count(other => {
     string = @strings[Int(other)]
-    other != name and @is_floating(other) and string.is_healthy and not string.has_failed
+    other != name and @is_floating(other) and string.is_healthy and string.failed_lengths.is_empty()
   })
 
   not @is_outage and not @is_drill and others >= @minimum
@@ -91,8 +96,10 @@ fn Model.end(edit self, index: Int, outcome: Str) {
   edit booking = @bookings[index]
   edit string = @strings[Int(booking.string)]
   if booking.is_running() { string.is_floating = true }
-  if booking.kind is :capacity_test and outcome is "completed" | "fell_short" {
-    string.has_failed = outcome == "fell_short"
+  if outcome == "fell_short" { string.failed_lengths.push(booking.length) }
+  has_passed = booking.kind is :capacity_test and outcome == "completed"
+  if has_passed and string.failed_lengths.all(length => booking.length >= length) {
+    string.failed_lengths.clear()
   }
 
   booking.outcome = outcome
