@@ -36,14 +36,15 @@ type BatteryString {
   is_reported_floating: Bool = false,
   is_reported_healthy: Bool = false,
   is_taken: Bool = false,
-  has_failed_test: Bool = false,
+  // The duration of the longest test that it has failed since it was last cleared.
+  longest_failed: Duration? = none,
 }
 
 // A string that's been taken doesn't count, though the controller may not have said so yet.
 fn BatteryString.is_floating(self) -> Bool { @is_reported_floating and not @is_taken }
 
 fn BatteryString.protects_load(self) -> Bool {
-  @is_floating() and @is_reported_healthy and not @has_failed_test
+  @is_floating() and @is_reported_healthy and @longest_failed is none
 }
 
 pub type Plant {
@@ -76,11 +77,16 @@ pub type Plant {
       @is_reported_floating(name) == (old self).is_reported_floating(name)
     }
   }
+  claim every method except [record_test] {
+    every name: Text { @longest_failed(name) == (old self).longest_failed(name) }
+  }
   claim every method { @minimum_floating == old @minimum_floating }
 
 pub spec fn Plant.is_taken(self, name: Str) -> Bool {
   @strings.get(name) is some(string) and string.is_taken
 }
+
+spec fn Plant.longest_failed(self, name: Str) -> Duration? { @strings.get(name)?.longest_failed }
 
 // How many strings other than this one are floating, healthy and free of any booking.
 spec fn Plant.others_on_guard(self, name: Str) -> Int {
@@ -90,7 +96,7 @@ spec fn Plant.others_on_guard(self, name: Str) -> Int {
 spec fn is_on_guard(string: BatteryString) -> Bool {
   string.is_reported_floating
     and string.is_reported_healthy
-    and not string.has_failed_test
+    and string.longest_failed is none
     and not string.is_taken
 }
 
@@ -151,10 +157,29 @@ pub fn Plant.catch_up(edit self, asked_at: MonotonicTime, answered_at: Monotonic
 
 pub fn Plant.lose_touch(edit self) { @is_in_touch = false }
 
-// A string that fails a capacity test isn't healthy until it passes one, whatever the controller
-// says.
-pub fn Plant.record_test(edit self, name: Str, has_passed: Bool) {
-  @strings[name].has_failed_test = not has_passed
+// A string that fails a capacity test isn't healthy until it passes one that's at least as long,
+// whatever the controller says.
+pub fn Plant.record_test(edit self, name: Str, duration: Duration, has_passed: Bool) {
+  // A failure is remembered, and only that string's pass of at least that length makes up for it.
+  claim has_passed or (@longest_failed(name) is some(longest) and longest >= duration)
+  claim if (old self).longest_failed(name) is some(failed) {
+    (has_passed and duration >= failed)
+      or (@longest_failed(name) is some(longest) and longest >= failed)
+  }
+
+  claim every other: Text {
+    other == name or @longest_failed(other) == (old self).longest_failed(other)
+  }
+
+  // No more than that is asked of it.
+  claim if @longest_failed(name) is some(longest) {
+    ((old self).longest_failed(name) == longest and longest > duration)
+      or (not has_passed and longest == duration)
+  }
+
+  edit string = @strings[name]
+  if string.longest_failed is some(longest) and longest > duration { return }
+  string.longest_failed = if has_passed { none } else { duration }
 }
 
 pub fn Plant.is_reported_floating(self, name: Str) -> Bool {

@@ -256,14 +256,20 @@ pub fn Started.finish(take self, edit plant: Plant) -> Outcome {
   claim @outcome() == result
   claim (Plant.record_test called)
     == (@job().kind is :capacity_test and result is :completed | :fell_short(_))
-  claim before Plant.record_test(_, name, has_passed) {
-    name == @job().string and has_passed == (@outcome() == :completed)
+  claim before Plant.record_test(_, name, duration, has_passed) {
+    name == @job().string
+      and duration == @job().duration
+      and has_passed == (@outcome() == :completed)
   }
 
   Started { off_float, stage, .. } = take self
   :restored(outcome) = stage else panic("only a restored booking is finished")
   if off_float.job.kind is :capacity_test and outcome is :completed | :fell_short(_) {
-    plant.record_test(off_float.job.string, has_passed: outcome is :completed)
+    plant.record_test(
+      off_float.job.string,
+      off_float.job.duration,
+      has_passed: outcome is :completed,
+    )
   }
 
   plant.put_back(off_float)
