@@ -1,0 +1,44 @@
+// An equalize charge is timed as a test is.
+import sim
+import upstest { Booking, Logbook, Outcome, PowerController }
+import ./helpers { booking, keeping, time_of }
+
+with upstest
+
+fn charge_of_a() -> Booking {
+  Booking { ..booking("A", kind: :equalize_charge), duration: 4h }
+}
+
+test "a charge whose string goes back on float fails at once, and frees the next booking" {
+  sim.set_max_delay(0ms)
+  start = Clock.now()
+  upstest.run(keeping(2), (edit scheduler) => {
+    charge = scheduler.book(charge_of_a())
+    next = scheduler.book(booking("B"))
+    scheduler.run_for(1m)
+    PowerController.report(:floating("A"))
+    scheduler.run_for(5h)
+    failure = Outcome.failed("the string went back on float during its charge")
+    expect Logbook.outcome(charge) == failure
+    expect time_of(charge, :ended(failure)) == start + 1m
+    expect time_of(next, :started) == start + 1m
+    expect PowerController.commands[..4] == ["isolate A", "equalize A", "restore A", "isolate B"]
+  })
+}
+
+test "a charge is timed from when its string leaves float, and fails if it never does" {
+  sim.set_max_delay(0ms)
+  start = Clock.now()
+  (leaves_float, outcome, end) = each(
+    (false, Outcome.failed("the string was found on float at the end of its charge"), 4h),
+    (true, Outcome.completed, 4h + 30m),
+  )
+  upstest.run(keeping(2), (edit scheduler) => {
+    charge = scheduler.book(Booking { ..charge_of_a(), isolate: _ => {}, start: _ => {} })
+    scheduler.run_for(30m)
+    if leaves_float { PowerController.report(:off_float("A")) }
+    scheduler.run_for(5h)
+    expect Logbook.outcome(charge) == outcome
+    expect time_of(charge, :ended(outcome)) == start + end
+  })
+}
