@@ -38,7 +38,7 @@ fn Scheduler.finish(edit self, position: Size) {
 fn restore_string(edit started: Started, was_floating: Bool, events_heard: Size, limit: Duration) {
   claim started.job() == (old started).job()
   claim started.outcome() == (old started).outcome() or started.outcome() is some(:fell_short(_))
-  claim started.is_discharging() == (old started).is_discharging()
+  claim started.is_counting() == (old started).is_counting()
 
   // An action's word isn't enough. The controller has to report the string on float after it.
   claim (started.stage is :restored(_))

@@ -18,9 +18,9 @@ pub unique type Scheduler {
 
   claim every each in @started { @plant.is_taken(each.job().string) }
 
-  // A test's time only counts while its string is reported off float.
+  // A booking's time only counts while its string is reported off float.
   claim every each in @started {
-    if each.is_discharging() { not @plant.is_reported_floating(each.job().string) }
+    if each.is_counting() { not @plant.is_reported_floating(each.job().string) }
   }
 
   // No call returns while a string that's known to be wanted back is still waiting for its restore.

@@ -86,10 +86,8 @@ pub fn Started.outcome(self) -> Outcome? {
 // Whether it has ended, and its restore hasn't been tried yet.
 pub fn Started.is_owed_restore(self) -> Bool { @stage is :ending(_) and @last_problem is none }
 
-// Whether the time that's passing counts toward a capacity test.
-pub spec fn Started.is_discharging(self) -> Bool {
-  @off_float.job.kind is :capacity_test and @stage is :running(_)
-}
+// Whether the time that's passing counts toward its duration.
+pub spec fn Started.is_counting(self) -> Bool { @stage is :running(_) }
 
 pub fn Started.begin(edit self, plant: Plant, now: MonotonicTime) {
   claim if @stage is :running(since) { old @stage == :running(since) or since == now }
@@ -132,9 +130,10 @@ pub spec fn Started.can_fall_short(self) -> Bool {
 // Ends the booking if this event does, which the plant has just heard. Even a danger or a float
 // that has since passed spoils a test.
 pub fn Started.hear(edit self, event: Event, plant: Plant, now: MonotonicTime) {
-  // A test doesn't go on counting once its string has floated or given out.
-  claim if @is_discharging() {
-    not plant.is_reported_floating(@job().string) and event != :exhausted(@job().string)
+  // No booking goes on counting once its string has floated, nor a test once it has given out.
+  claim if @is_counting() {
+    not plant.is_reported_floating(@job().string)
+      and if @job().kind is :capacity_test { event != :exhausted(@job().string) }
   }
 
   // Nor is it credited with any time from before that.

@@ -1,6 +1,7 @@
 // An equalize charge is timed as a test is.
 import sim
-import upstest { Booking, Logbook, Outcome, PowerController }
+import tasks
+import upstest { Booking, Kind, Logbook, Outcome, PowerController }
 import ./helpers { booking, keeping, time_of }
 
 with upstest
@@ -40,5 +41,37 @@ test "a charge is timed from when its string leaves float, and fails if it never
     scheduler.run_for(5h)
     expect Logbook.outcome(charge) == outcome
     expect time_of(charge, :ended(outcome)) == start + end
+  })
+}
+
+// What the string does for a minute, and whether the scheduler takes a step at the end of that.
+data Minute { is_off_float: Bool, has_step: Bool }
+
+type Minutes = List<Minute> where it.size <= 12
+
+test "no booking completes unless its string was off float for its whole duration" (
+  kind: Kind,
+  minutes: Minutes,
+) {
+  upstest.run(keeping(2), (edit scheduler) => {
+    id = scheduler.book(Booking {
+      ..booking("A", kind: kind),
+      duration: 2m,
+      isolate: _ => {},
+      start: _ => {},
+    })
+
+    scheduler.step()
+    var minutes_off_float = 0
+    for minute in minutes {
+      PowerController.report(if minute.is_off_float { :off_float("A") } else { :floating("A") })
+      minutes_off_float = if minute.is_off_float { minutes_off_float + 1 } else { 0 }
+      _ = tasks.sleep(1m)
+      if minute.has_step { scheduler.step() }
+      if Logbook.outcome(id) == :completed {
+        expect minutes_off_float >= 2
+        return
+      }
+    }
   })
 }

@@ -106,10 +106,8 @@ fn Model.end(edit self, index: Int, outcome: Str) {
   @remember()
 }
 
-fn Model.end_test_of(edit self, name: Name, outcome: Str) {
-  running =
-    @bookings.find_where(b => b.is_running() and b.string == name and b.kind is :capacity_test)
-  if running is some(index) { @end(index, outcome) }
+fn Model.running_on(self, name: Name) -> Int? {
+  @bookings.find_where(b => b.is_running() and b.string == name)
 }
 
 fn Model.change(edit self, change: Change) {
@@ -122,10 +120,12 @@ fn Model.change(edit self, change: Change) {
     }
     :floating(name, is_floating) => {
       @strings[Int(name)].is_floating = is_floating
-      if is_floating { @end_test_of(name, "failed") }
+      if is_floating and @running_on(name) is some(index) { @end(index, "failed") }
     }
     :healthy(name, is_healthy) => @strings[Int(name)].is_healthy = is_healthy
-    :exhausted(name) => @end_test_of(name, "fell_short")
+    :exhausted(name) => if @running_on(name) is some(index) {
+      if @bookings[index].kind is :capacity_test { @end(index, "fell_short") }
+    }
   }
 
   @remember()
