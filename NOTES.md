@@ -2,7 +2,6 @@
 
 ## Open questions about the spec
 - **Is 5 s enough to restore the strings when the program is told to stop?** Stet gives a package no more after a cancel or a panic. A restore that takes 6 s is cut off, and its string may go on discharging, though the log says so. Only the calling program, or a timeout in the hardware, can do better.
-- **Has an equalize charge completed if its string goes back on float early?** Here it has, since a controller may end a charge by itself. So a 4-hour charge that stopped after a minute is logged as completed. It could be logged as failed instead, as a test is.
 - **Should an outage have to wait for another booking's action?** Here it does. While one string's restore hangs, another's discharge can go on for `action_limit` into an outage, which is a minute by default.
 - **When does exhaustion count against a string?** Events carry no time. So here it counts even if it's first heard of after the test's time was up, and a good string can fail if steps are far apart. It doesn't count once the mains has been lost, since the load may have drained the string, so a bad one can be missed then.
 - **Must a restore be confirmed by a new report?** Here the latest one will do, since a string that never left float gets no other. So if a controller is slow to report that a string left float, a booking that's stopped at once ends on its restore action's word.
@@ -20,6 +19,7 @@
 4. Every started booking ends with its string restored to float, even if the test itself fails.
 5. No booking vanishes: each ends once, and the log says how.
 6. A string that fell short never counts as protecting the load until it has passed a test at least as long.
+7. "Completed" means that the string was off float for the booking's whole duration.
 
 ## Other rules
 - The minimum is at least 1, and less than the number of strings.
@@ -31,7 +31,8 @@
 - A drill, a booking or any string going off float starts the 24 hours again. They're counted from when the scheduler heard that all was floating, and setting the clock doesn't change them, or a booking's duration.
 - A running booking is interrupted by an outage, a drill, too few other strings, or a single request for events that the controller doesn't answer, unless that was only checking a restore. While an action is running, that has to wait, but the string's restore is always tried in the step that hears of it.
 - A booking that's interrupted or fails isn't tried again.
-- A test passes if its string stays off float for the whole duration, which is counted from when the discharge has begun and the string has been heard to be off float. It falls short if the string is reported exhausted before the scheduler has passed it. It ends with no result as soon as the string is reported back on float, or if that hasn't left float by the end of the duration.
+- A test or a charge completes if its string stays off float for the whole duration, which is counted from when the work has begun and the string has been heard to be off float. It ends as failed as soon as the string is reported back on float, or if that hasn't left float by the end of the duration.
+- A test that completes has passed. It falls short if the string is reported exhausted before the scheduler has passed it. A charge never falls short, or changes a string's health.
 - A test that was canceled, interrupted or shut down, or that failed, still falls short if its string is reported exhausted before the booking is over. That's unless the mains was lost first, or the string was heard to last its duration.
 - A string that fell short isn't healthy, whatever the controller says, until it passes a test whose duration is at least that of the longest it has failed since it was last cleared. That's the duration that was booked, and not how long the string lasted. A shorter pass is still logged as completed.
 - A restore has only worked once its action has succeeded, and the controller's latest report of the string is that it's floating. If that isn't so within `action_limit` of the action's end, the restore has failed.

@@ -22,7 +22,7 @@ pub fn maintain() {
 
 Call that with providers for two ports. demo/main.stet is a whole program that does, and `stet run demo/main.stet` runs it in a few seconds.
 
-- `PowerController` (controller.stet) is your hardware. It reports outages, drills and each string's float and health, and carries out commands. Each `run` asks for its events from the first. It has to carry them out in order, or not at all. A booking isn't over until it reports the string floating again.
+- `PowerController` (controller.stet) is your hardware. It reports outages, drills and each string's float and health, and carries out commands. Each `run` asks for its events from the first. It has to carry them out in order, or not at all. A test or a charge only completes if it reports the string off float for the whole duration, so a charge that it ends early by itself is logged as failed. A booking isn't over until it reports the string floating again.
 - `Logbook` (logbook.stet) is told all that happens to each booking. `PlainLog {}` writes that to the program's log.
 
 | Call | What it does |
@@ -79,7 +79,7 @@ These are proved, of what the scheduler has heard from the controller:
 - A test doesn't take its string if there's been a real outage since it was booked, and no 24 unbroken hours of float after that. It's judged as dropped exactly then, provided the controller is answering. That's proved of the recorded periods of outage and float, each of which runs from one answer to the next request. Placing a booking among them is only tested.
 - A string never has two started bookings at once.
 - Once a test has ended as falling short, its string isn't counted as healthy again in that `run` until it has passed a test at least as long. A pass as long as the longest that it failed does clear it.
-- A test passes only if its isolate and start actions both succeeded, and its whole duration was counted before a request that the controller answered. The count only goes on while the string is reported off float. Which time it starts from is only tested, and so is that a string which gives out always fails its test.
+- A test or a charge completes only if its isolate and start actions both succeeded, and its whole duration was counted before a request that the controller answered. The count only goes on while the string is reported off float. Which time it starts from is only tested, and so is that a string which gives out always fails its test.
 - A started booking frees its string only after its restore action has succeeded, and the controller, asked after that, has it on float. That's its latest report, which is an old one if the controller hasn't yet said that the string left float. The compiler refuses any path that loses a started booking, and the shutdown fails if it gives up on one.
 - `step` doesn't return until the restore of each booking that has ended has been tried. That `cancel` and the shutdown try it, and that it's repeated until it works, is only tested.
 - The three default actions succeed only if the controller confirmed their command. Running an action and reading its result are only tested.

@@ -11,8 +11,8 @@ pub port PowerController {
 
   isolate(job: Job) within 30s -> done | refused(Text)
 
-  // These two return once the work has begun. A discharge has to go on until `restore`, or until
-  // the string is reported as exhausted.
+  // These two return once the work has begun. It has to go on until `restore`, with the string
+  // reported off float, unless a discharge ends with the string reported as exhausted.
   start_discharge(job: Job) within 30s -> done | refused(Text)
   start_equalize(job: Job) within 30s -> done | refused(Text)
 

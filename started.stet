@@ -1,10 +1,10 @@
 // A booking from when it takes its string off float until that's been restored.
 import ./action { Action, attempt }
-import ./job { Job }
+import ./job { Job, Kind }
 import ./plant { Event, Obstacle, OffFloat, Plant }
 
 pub type Outcome =
-  | completed  // It ran for its whole duration. For a capacity test, that's a pass.
+  | completed  // Its string was off float for its whole duration. For a test, that's a pass.
   | fell_short(Duration)  // The string was exhausted after this long, so it failed its test.
   | failed(Text)  // It couldn't be carried out, which says nothing of the string's capacity.
   | interrupted(Obstacle)  // The load may have needed the string back.
@@ -14,7 +14,7 @@ pub type Outcome =
 
 pub type Stage =
   | preparing
-  | leaving_float(MonotonicTime)  // A test has begun, but its string is still reported on float.
+  | leaving_float(MonotonicTime)  // It has begun, but its string is still reported on float.
   | running(MonotonicTime)
   | ending(Outcome)
   | returning(Outcome, MonotonicTime)  // Its restore action succeeded at this time.
@@ -93,12 +93,15 @@ pub fn Started.begin(edit self, plant: Plant, now: MonotonicTime) {
   claim if @stage is :running(since) { old @stage == :running(since) or since == now }
 
   if @stage is not :preparing { return }
-  @stage = if @is_test_on_float(plant) { :leaving_float(now) } else { :running(now) }
+  @stage = if @is_on_float(plant) { :leaving_float(now) } else { :running(now) }
 }
 
-// A string that isn't discharging would last for any time, so that time says nothing of it.
-fn Started.is_test_on_float(self, plant: Plant) -> Bool {
-  @job().kind is :capacity_test and plant.is_reported_floating(@job().string)
+// A string on float is being neither discharged nor equalized, so that time doesn't count.
+fn Started.is_on_float(self, plant: Plant) -> Bool { plant.is_reported_floating(@job().string) }
+
+table work_of(kind: Kind) -> Str {
+  :capacity_test   => "discharge"
+  :equalize_charge => "charge"
 }
 
 // Only the first reason for ending counts.
@@ -128,7 +131,7 @@ pub spec fn Started.can_fall_short(self) -> Bool {
 }
 
 // Ends the booking if this event does, which the plant has just heard. Even a danger or a float
-// that has since passed spoils a test.
+// that has since passed spoils it.
 pub fn Started.hear(edit self, event: Event, plant: Plant, now: MonotonicTime) {
   // No booking goes on counting once its string has floated, nor a test once it has given out.
   claim if @is_counting() {
@@ -155,9 +158,9 @@ pub fn Started.hear(edit self, event: Event, plant: Plant, now: MonotonicTime) {
     @stage = :ending(:fell_short(now - since))
   }
 
-  if @is_test_on_float(plant) {
+  if @is_on_float(plant) {
     if @stage is :running(_) {
-      @end(:failed("the string went back on float during its discharge"))
+      @end(:failed("the string went back on float during its {work_of(@job().kind)}"))
     }
   } else if @stage is :leaving_float(_) {
     @stage = :running(now)
@@ -199,7 +202,7 @@ pub fn Started.catch_up(edit self, heard_until: MonotonicTime) {
   match @stage {
     :running(since) if heard_until - since >= @job().duration => @stage = :ending(:completed)
     :leaving_float(since) if heard_until - since >= @job().duration =>
-      @end(:failed("the string was found on float at the end of its discharge"))
+      @end(:failed("the string was found on float at the end of its {work_of(@job().kind)}"))
     else => {}
   }
 
