@@ -21,6 +21,7 @@ pub table Obstacle    | description: Str {
   too_few_floating    | "too few other strings are floating and healthy"
   string_busy         | "another booking has the string"
   string_not_floating | "the string isn't floating"
+  recovering          | "the strings haven't yet floated for 24 hours since an outage"
 }
 
 pub type Verdict = start | wait(Obstacle) | drop
