@@ -244,6 +244,9 @@ pub fn Plant.take_off_float(edit self, job: Job, booked: Mark) -> OffFloat {
   // The load still has the mains, and enough strings behind it.
   claim @mains is :on and @strings.count((_, string) => is_on_guard(string)) >= @minimum_floating
 
+  // No test is run on drained batteries, whenever it was booked.
+  claim if job.kind is :capacity_test { not @recovery.is_under_way() }
+
   @strings[job.string].is_taken = true
   @period_condition = worse(@period_condition, :unsettled)
   OffFloat { job }

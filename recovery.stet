@@ -85,3 +85,10 @@ pub fn Recovery.has_unrecovered_outage(self, since: Mark) -> Bool {
 
   @unrecovered_outage is some(outage) and outage >= since.periods
 }
+
+// Whether there's been any real outage with no 24 unbroken hours of float after it.
+pub fn Recovery.is_under_way(self) -> Bool {
+  claim result == any outage in 0..@history.size { is_unrecovered(@history, outage) }
+
+  @unrecovered_outage is not none
+}

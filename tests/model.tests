@@ -82,8 +82,13 @@ fn Model.remember(edit self) {
 }
 
 fn Model.must_drop(self, booking: ModelBooking) -> Bool {
+  @must_not_start(booking) and @history[booking.booked_in..].any(snapshot => snapshot.is_outage)
+}
+
+// Whether it's a test, and the strings haven't floated for 24 hours since the latest outage.
+fn Model.must_not_start(self, booking: ModelBooking) -> Bool {
   outage = @history.find_last_where(snapshot => snapshot.is_outage) else return false
-  if booking.kind is not :capacity_test or outage < booking.booked_in { return false }
+  if booking.kind is not :capacity_test { return false }
   for first in outage + 1..@history.size {
     end = @history[first..].first_where(snapshot => not snapshot.is_all_floating)?.at else @now
     if (end - @history[first].at) * tick >= 24h { return false }
@@ -145,7 +150,9 @@ fn Model.settle(edit self) {
     if booking.started is not none or booking.outcome is not none or booking.due > @now { continue }
     if @must_drop(booking) {
       @end(index, "dropped")
-    } else if @is_floating(booking.string) and @can_spare(booking.string) {
+    } else if not @must_not_start(booking)
+        and @is_floating(booking.string)
+        and @can_spare(booking.string) {
       @bookings[index].started = @now
       @strings[Int(booking.string)].is_floating = false
       @remember()
