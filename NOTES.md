@@ -5,7 +5,6 @@
 - **Should an outage have to wait for another booking's action?** Here it does. While one string's restore hangs, another's discharge can go on for `action_limit` into an outage, which is a minute by default.
 - **When does exhaustion count against a string?** Events carry no time. So here it counts even if it's first heard of after the test's time was up, and a good string can fail if steps are far apart. It doesn't count once the mains has been lost, since the load may have drained the string, so a bad one can be missed then.
 - **Must a restore be confirmed by a new report?** Here the latest one will do, since a string that never left float gets no other. So if a controller is slow to report that a string left float, a booking that's stopped at once ends on its restore action's word.
-- **Should a test that's booked just after an outage wait for 24 hours of float too?** The spec only drops tests that were booked before the outage, so this one runs as soon as the strings are floating.
 - **What is a "real" outage?** Here it's any loss of mains, however short, that the controller doesn't report as a drill. One that's still going on when a test is booked counts as happening since.
 - **Which strings have to float for 24 hours?** Here it's all of them, over the same 24 hours. Those needn't be the latest 24: once the strings have recovered, only another real outage undoes that.
 - **Is a string restored while it's still recharging?** Here it isn't, until the controller reports it floating. So if a controller doesn't say that during a recharge or an outage, the booking stays open for that long, its restore is repeated, and `run` waits for it.
@@ -20,6 +19,7 @@
 5. No booking vanishes: each ends once, and the log says how.
 6. A string that fell short never counts as protecting the load until it has passed a test at least as long.
 7. "Completed" means that the string was off float for the booking's whole duration.
+8. No test starts between a real outage and the end of 24 unbroken hours of float.
 
 ## Other rules
 - The minimum is at least 1, and less than the number of strings.
@@ -27,6 +27,7 @@
 - A booking's own string has to be floating, but needn't be healthy.
 - Due bookings are tried earliest first, and ties in the order they were booked. One that can't start waits for as long as it takes, and doesn't hold up the others. Each of its reasons is logged once.
 - A test is only dropped once it's due, and not while the controller is silent. An equalize charge is never dropped.
+- A due test that was booked after an outage isn't dropped for it, but waits until the strings have floated for 24 unbroken hours. That reason, `recovering`, is logged only when nothing else holds the test. A drill alone holds nothing, and charges aren't held.
 - A test that's booked while the controller is silent counts any outage that hadn't been heard of yet.
 - A drill, a booking or any string going off float starts the 24 hours again. They're counted from when the scheduler heard that all was floating, and setting the clock doesn't change them, or a booking's duration.
 - A running booking is interrupted by an outage, a drill, too few other strings, or a single request for events that the controller doesn't answer, unless that was only checking a restore. While an action is running, that has to wait, but the string's restore is always tried in the step that hears of it.

@@ -1,6 +1,6 @@
 # upstest
 
-A Stet package that schedules capacity tests and equalize charges for the parallel battery strings of one UPS. It starts a booking only when the load can spare its string, drops a test that an outage has overtaken, puts each string back on float, and logs the result.
+A Stet package that schedules capacity tests and equalize charges for the parallel battery strings of one UPS. It starts a booking only when the load can spare its string, drops a test that an outage has overtaken, holds later tests until the strings have recovered, puts each string back on float, and logs the result.
 
 Add it with `stet add PATH/TO/upstest acme/upstest`, and write `may use tasks, Log, Clock` under its entry in your package.stet.
 
@@ -37,6 +37,8 @@ Call that with providers for two ports. demo/main.stet is a whole program that d
 **Nothing happens between steps,** not even the end of a discharge. To take bookings from other tasks, loop: book whatever they've queued, and call `run_for(1s)`. Don't use a race or a deadline to get out of `run_for` early, since that counts as a shutdown for the started bookings. Have only one `run` at a time for a UPS, since two would each count on the other's string.
 
 **A canceled task gets only 5 s to restore its strings,** which is all that Stet allows a package. If yours take longer, call `run` inside `tasks.uncanceled`, and have `body` return when it's time to stop.
+
+**After a real outage, no test starts until all the strings have floated for 24 unbroken hours.** One that was booked before the outage ended is dropped if it falls due in that time, and a later one waits. Charges aren't held, but each starts the 24 hours again. Events carry no time, so an outage that's first heard of at startup counts too, however old it is, and its 24 hours begin then. Leave a string that's out of service out of the settings, since otherwise the 24 hours never come.
 
 A booking holds three actions, `isolate`, `start` and `restore`, which call the controller unless you give it others. Yours may use your own ports, and should return promptly, since the scheduler waits for each one. One that fails, panics or takes longer than `action_limit` has failed.
 
@@ -76,7 +78,7 @@ test "an outage drops the test, and the charge still runs" with upstest {
 
 These are proved, of what the scheduler has heard from the controller:
 - A booking takes its string only while the mains is on, and at least the configured minimum of other strings are floating, healthy and free of bookings. That's judged on an answer that was asked for in the same step, after the latest action had ended. A string's state is what was last reported of it. That every event of an answer is passed on, once, is only tested.
-- A test doesn't take its string if there's been a real outage since it was booked, and no 24 unbroken hours of float after that. It's judged as dropped exactly then, provided the controller is answering. That's proved of the recorded periods of outage and float, each of which runs from one answer to the next request. Placing a booking among them is only tested.
+- A test doesn't take its string if there's been a real outage, and no 24 unbroken hours of float after that. It's judged as dropped exactly if such an outage came since it was booked, provided the controller is answering. Otherwise it waits, and recovery is given as the reason exactly when nothing else holds it. That's proved of the recorded periods of outage and float, each of which runs from one answer to the next request. Placing a booking among them is only tested.
 - A string never has two started bookings at once.
 - Once a test has ended as falling short, its string isn't counted as healthy again in that `run` until it has passed a test at least as long. A pass as long as the longest that it failed does clear it.
 - A test or a charge completes only if its isolate and start actions both succeeded, and its whole duration was counted before a request that the controller answered. The count only goes on while the string is reported off float. Which time it starts from is only tested, and so is that a string which gives out always fails its test.

@@ -217,23 +217,25 @@ pub fn Plant.danger_without(self, name: Str) -> Obstacle? {
 // since the strings may turn out to have recovered in the meantime.
 pub fn Plant.verdict(self, job: Job, booked: Mark) -> Verdict {
   spec is_overtaken = job.kind is :capacity_test and @recovery.has_unrecovered_outage(booked)
+  spec is_too_soon = job.kind is :capacity_test and @recovery.is_under_way()
+  spec is_otherwise_free = @is_in_touch
+    and not is_overtaken
+    and @mains is :on
+    and @others_on_guard(job.string) >= @minimum_floating
+    and not @is_taken(job.string)
+    and @is_reported_floating(job.string)
 
   claim (result is :drop) == (@is_in_touch and is_overtaken)
-  claim (result is :start)
-    == (@is_in_touch
-      and not is_overtaken
-      and @mains is :on
-      and @others_on_guard(job.string) >= @minimum_floating
-      and not @is_taken(job.string)
-      and @strings.get(job.string) is some(string)
-      and string.is_reported_floating)
+  claim (result is :start) == (is_otherwise_free and not is_too_soon)
+  claim (result is :wait(:recovering)) == (is_otherwise_free and is_too_soon)
 
   if not @is_in_touch { return :wait(:controller_silent) }
   if job.kind is :capacity_test and @recovery.has_unrecovered_outage(booked) { return :drop }
   string = @strings.get(job.string) else panic("only a configured string can be booked")
   if string.is_taken { return :wait(:string_busy) }
   if @danger_without(job.string) is some(danger) { return :wait(danger) }
-  if string.is_floating() { :start } else { :wait(:string_not_floating) }
+  if not string.is_floating() { return :wait(:string_not_floating) }
+  if job.kind is :capacity_test and @recovery.is_under_way() { :wait(:recovering) } else { :start }
 }
 
 pub fn Plant.take_off_float(edit self, job: Job, booked: Mark) -> OffFloat {

@@ -115,7 +115,7 @@ test "an outage drops only tests, and only those that were booked before it ende
   plant.poll([:mains_on])
   expect plant.verdict(job_for("A"), mark) == :drop
   expect plant.verdict(job_for("A", :equalize_charge), mark) == :start
-  expect plant.verdict(job_for("A"), plant.mark()) == :start
+  expect plant.verdict(job_for("A"), plant.mark()) == :wait(:recovering)
   plant.lose_touch()
   expect plant.verdict(job_for("A"), mark) == :wait(:controller_silent)
 }

@@ -52,14 +52,17 @@ test "a drill only delays a test, and an outage only delays an equalize charge" 
   })
 }
 
-test "an outage counts against a test that's booked during it, but not one booked after it" {
+test "an outage drops a test that's booked during it, and only delays one that's booked after it" {
   upstest.run(keeping(2), (edit scheduler) => {
     PowerController.report(:mains_failed)
     during = scheduler.book(booking("A", 1h))
     PowerController.report(:mains_on)
     after = scheduler.book(booking("B", 1h))
     scheduler.run_for(2h)
-    expect Logbook.outcome(during) == :dropped and Logbook.outcome(after) == :completed
+    expect Logbook.outcome(during) == :dropped
+    expect Logbook.news(after) == [:booked, :waiting(:recovering)]
+    scheduler.run_for(23h)
+    expect Logbook.outcome(after) == :completed
   })
 }
 
