@@ -96,6 +96,7 @@ fn Scheduler.start_next(edit self) -> Bool {
   claim before Plant.take_off_float(_, _, _) { attempt never called }
   claim result or @owes_restore() == (old self).owes_restore()
 
+  // A canceled task can't hear from the controller, which would then be logged as silent.
   if tasks.is_canceled() { return false }
   now = Clock.now()
   var position = 0
