@@ -1,15 +1,7 @@
 # Notes
 
 ## Open questions about the spec
-- **Is 5 s enough to restore the strings when the program is told to stop?** Stet gives a package no more after a cancel or a panic. A restore that takes 6 s is cut off, and its string may go on discharging, though the log says so. Only the calling program, or a timeout in the hardware, can do better.
-- **Should an outage have to wait for another booking's action?** Here it does. While one string's restore hangs, another's discharge can go on for `action_limit` into an outage, which is a minute by default.
-- **When does exhaustion count against a string?** Events carry no time. So here it counts even if it's first heard of after the test's time was up, and a good string can fail if steps are far apart. It doesn't count once the mains has been lost, since the load may have drained the string, so a bad one can be missed then.
-- **Must a restore be confirmed by a new report?** Here the latest one will do, since a string that never left float gets no other. So if a controller is slow to report that a string left float, a booking that's stopped at once ends on its restore action's word.
-- **What is a "real" outage?** Here it's any loss of mains, however short, that the controller doesn't report as a drill. One that's still going on when a test is booked counts as happening since.
-- **Which strings have to float for 24 hours?** Here it's all of them, over the same 24 hours. Those needn't be the latest 24: once the strings have recovered, only another real outage undoes that.
-- **Is a string restored while it's still recharging?** Here it isn't, until the controller reports it floating. So if a controller doesn't say that during a recharge or an outage, the booking stays open for that long, its restore is repeated, and `run` waits for it.
-- **After a panic in the caller's code, may a string be restored without its booking's own action?** That action is lost with the scheduler, so here the controller's `restore` is sent instead. Whatever else the action would have undone, such as connecting a load bank, stays as it is.
-- **Should bookings survive a restart?** Here they're only kept in memory. A test that's booked again after a restart counts as new, so an outage from before the restart won't drop it. A string that fell short counts as healthy again, and one that was left off float isn't restored.
+There are none.
 
 ## Rules that must always hold
 1. The load is never left unprotected for maintenance: no booking starts while the mains is off, or while fewer than the minimum of other strings are floating and healthy.
@@ -29,15 +21,20 @@
 - A test is only dropped once it's due, and not while the controller is silent. An equalize charge is never dropped.
 - A due test that was booked after an outage isn't dropped for it, but waits until the strings have floated for 24 unbroken hours. That reason, `recovering`, is logged only when nothing else holds the test. A drill alone holds nothing, and charges aren't held.
 - A test that's booked while the controller is silent counts any outage that hadn't been heard of yet.
+- A real outage is any loss of mains, however short, that the controller doesn't report as a drill. One that's still going on when a test is booked counts as happening since.
+- All the strings have to float over the same 24 hours. Those needn't be the latest 24: once the strings have recovered, only another real outage undoes that.
 - A drill, a booking or any string going off float starts the 24 hours again. They're counted from when the scheduler heard that all was floating, and setting the clock doesn't change them, or a booking's duration.
-- A running booking is interrupted by an outage, a drill, too few other strings, or a single request for events that the controller doesn't answer, unless that was only checking a restore. While an action is running, that has to wait, but the string's restore is always tried in the step that hears of it.
+- A running booking is interrupted by an outage, a drill, too few other strings, or a single request for events that the controller doesn't answer, unless that was only checking a restore. While any booking's action is running, that has to wait, even in an outage, but the string's restore is always tried in the step that hears of it.
 - A booking that's interrupted or fails isn't tried again.
 - A test or a charge completes if its string stays off float for the whole duration, which is counted from when the work has begun and the string has been heard to be off float. It ends as failed as soon as the string is reported back on float, or if that hasn't left float by the end of the duration.
-- A test that completes has passed. It falls short if the string is reported exhausted before the scheduler has passed it. A charge never falls short, or changes a string's health.
+- A test that completes has passed. It falls short if the string is reported exhausted before the scheduler has passed it, even if that's first heard of after its time was up. Exhaustion doesn't count once the mains has been lost, since the load may have drained the string. A charge never falls short, or changes a string's health.
 - A test that was canceled, interrupted or shut down, or that failed, still falls short if its string is reported exhausted before the booking is over. That's unless the mains was lost first, or the string was heard to last its duration.
 - A string that fell short isn't healthy, whatever the controller says, until it passes a test whose duration is at least that of the longest it has failed since it was last cleared. That's the duration that was booked, and not how long the string lasted. A shorter pass is still logged as completed.
-- A restore has only worked once its action has succeeded, and the controller's latest report of the string is that it's floating. If that isn't so within `action_limit` of the action's end, the restore has failed.
+- A restore has only worked once its action has succeeded, and the controller's latest report of the string is that it's floating. If that isn't so within `action_limit` of the action's end, the restore has failed. The report needn't be a new one, since a string that never left float gets no other.
+- A string that's still recharging isn't restored until the controller reports it floating.
 - A restore that fails is logged, and repeated at each step. Until it works, the booking isn't over and its string doesn't count as floating.
 - A canceled task starts nothing, and gives no reasons for waiting. Its steps log only the ends of its bookings, and any restore that fails on the way there.
 - At its end, `run` repeats a restore until it works. It only gives up at `shutdown_limit`, if that's set, or 5 s after its task is canceled, and then fails with `NotRestored`.
+- After a panic in the caller's code, a string gets the controller's `restore`, in place of its booking's own action.
 - After a panic, a booking that had no outcome yet ends as shut down. One whose string isn't reported on float within 5 s is logged as abandoned, whatever `shutdown_limit` is.
+- Bookings and their results are kept only in memory. After a restart, a string that fell short counts as healthy again, and one that was left off float isn't restored. A test that's booked again counts as new, so an outage from before the restart doesn't drop it, and only holds it if the controller reports that outage again.

@@ -36,7 +36,7 @@ Call that with providers for two ports. demo/main.stet is a whole program that d
 
 **Nothing happens between steps,** not even the end of a discharge. To take bookings from other tasks, loop: book whatever they've queued, and call `run_for(1s)`. Don't use a race or a deadline to get out of `run_for` early, since that counts as a shutdown for the started bookings. Have only one `run` at a time for a UPS, since two would each count on the other's string.
 
-**A canceled task gets only 5 s to restore its strings,** which is all that Stet allows a package. If yours take longer, call `run` inside `tasks.uncanceled`, and have `body` return when it's time to stop.
+**A canceled task gets only 5 s to restore its strings,** which is all that Stet allows a package. A restore that takes longer is cut off, and its string may go on discharging. If yours are that slow, call `run` inside `tasks.uncanceled`, and have `body` return when it's time to stop.
 
 **After a real outage, no test starts until all the strings have floated for 24 unbroken hours.** One that was booked before the outage ended is dropped if it falls due in that time, and a later one waits. Charges aren't held, but each starts the 24 hours again. Events carry no time, so an outage that's first heard of at startup counts too, however old it is, and its 24 hours begin then. Leave a string that's out of service out of the settings, since otherwise the 24 hours never come.
 
@@ -52,7 +52,19 @@ Booking {
 }
 ```
 
-**To have strings restored after a panic in your own code,** call `run` inside a unit of work, such as `tasks.isolated`, and provide the two ports outside that unit. The controller's `restore` is then tried for 5 s, in place of each booking's own action, and every booking ends in the log, unless it's the logbook that panics. With a provider inside the unit, that's skipped, or the compiler asks you to move the provider.
+**To have strings restored after a panic in your own code,** call `run` inside a unit of work, such as `tasks.isolated`, and provide the two ports outside that unit. The controller's `restore` is then tried for 5 s, in place of each booking's own action, and every booking ends in the log, unless it's the logbook that panics. Whatever else your action would have undone, such as connecting a load bank, stays as it is. With a provider inside the unit, that's skipped, or the compiler asks you to move the provider.
+
+## Limits to plan for
+
+- **An outage waits for any action that's running.** While one string's restore hangs, another's discharge can go on for `action_limit` into an outage, which is a minute by default.
+- **Any loss of mains is a real outage,** however short, unless the controller reports it as a drill.
+- **Exhaustion counts when it's heard.** So a good string can fail its test if steps are far apart. It doesn't count once the mains has been lost, so a bad string can be missed then.
+- **The controller's latest report confirms a restore, even an old one.** If it's slow to report that a string left float, a booking that's stopped at once ends on its restore action's word.
+- **A string isn't restored until it's reported floating.** If the controller doesn't say that during a recharge or an outage, the booking stays open for that long, its restore is repeated, and `run` waits for it.
+- **Everything is kept only in memory, for one `run`.** After a restart, the bookings are gone, a string that fell short counts as healthy again, and one that was left off float isn't restored. A test that you book again counts as new, so an earlier outage can only hold it, and only if the controller reports that again.
+- **No string is restored if the process is killed,** or if a panic outside any unit of work ends it. Each command carries its booking's duration, so give the hardware a timeout somewhat longer than that.
+
+NOTES.md has the rules in detail.
 
 ## Testing your program
 
@@ -88,5 +100,3 @@ These are proved, of what the scheduler has heard from the controller:
 - Whenever your code has the scheduler, the cleanup for a panic lists exactly the started bookings. What happens after a panic is only tested.
 
 The rest is tested: the order of bookings, interruptions, the other results, cancels, time limits and the log, including that each booking ends once. The tests include a comparison with a model on three strings, every minimum on eight, and simulations of a controller whose calls are lost, slow or refused.
-
-No string is restored if the process is killed, or if a panic outside any unit of work ends it. Each command carries its booking's duration, so give the hardware a timeout somewhat longer than that. NOTES.md has the rules in detail.
