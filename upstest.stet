@@ -23,3 +23,6 @@ pub type Obstacle = plants.Obstacle
 
 // Nothing else may decide that a string is back on float.
 claim never uses Started.confirm_restore except [restore_string]
+
+// Nor that it has passed or failed a test.
+claim never uses Plant.record_test except [Started.finish]
