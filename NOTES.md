@@ -1,7 +1,7 @@
 # Notes
 
 ## Open questions about the spec
-There are none.
+- **Should a booking end as shut down if its task is canceled during its isolate or start action?** Here it ends as failed, like any whose action was cut off. So the log can say that "the power controller didn't confirm it" of a controller that's working. The string is restored either way.
 
 ## Rules that must always hold
 1. The load is never left unprotected for maintenance: no booking starts while the mains is off, or while fewer than the minimum of other strings are floating and healthy.
