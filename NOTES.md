@@ -1,40 +1,48 @@
 # Notes
 
 ## Open questions about the spec
-- **Should a booking end as shut down if its task is canceled during its isolate or start action?** Here it ends as failed, like any whose action was cut off. So the log can say that "the power controller didn't confirm it" of a controller that's working. The string is restored either way.
+- **Should a booking fail if its string is reported recharging after the booking has taken it, but before it has left float?** Here that report is like one of floating: the start action still runs, and the time counts from when the string leaves float. So a test can discharge a string that the controller called not yet full during the isolate action, and may fall short because of that.
 
 ## Rules that must always hold
 1. The load is never left unprotected for maintenance: no booking starts while the mains is off, or while fewer than the minimum of other strings are floating and healthy.
 2. A test is dropped, not run, if there's been a real outage since it was booked and the strings haven't since floated for 24 unbroken hours.
 3. A string never has two bookings running at once, so never a test and an equalize charge.
-4. Every started booking ends with its string restored to float, even if the test itself fails.
+4. Every started booking ends with its string back on the float charger, even if the test itself fails.
 5. No booking vanishes: each ends once, and the log says how.
 6. A string that fell short never counts as protecting the load until it has passed a test at least as long.
 7. "Completed" means that the string was off float for the booking's whole duration.
 8. No test starts between a real outage and the end of 24 unbroken hours of float.
+9. A recharging string never counts as protecting the load, and no booking starts on it.
+10. A string that a test may have discharged is recharging until it has had the whole recharge time, unbroken.
 
 ## Other rules
 - The minimum is at least 1, and less than the number of strings.
 - The mains isn't on, and no string is floating or healthy, until the controller has said so. Events about strings that aren't in the settings are ignored.
-- A booking's own string has to be floating, but needn't be healthy.
+- The latest of a string's reports of floating, recharging and off float stands. It's on float if that's either of the first two.
+- A string is recharging while the controller says so, or while it owes recharge time. That's zero unless it's set, and can't be negative.
+- The recharge time is owed by any test whose start action was tried, however it ended, from when its restore has worked and the booking is over. A charge owes none, nor does a test that ended before its start action.
+- The recharge time runs out once the string has been on float, with the mains on, for that long without a break. It's counted as the 24 hours are. An outage, a drill or that string going off float starts it again, but doesn't bring it back once it has run out.
+- A booking's own string has to be floating and not recharging, but needn't be healthy.
+- A booking waits with the reason `recharging` if it could start were the recharging strings full, leaving aside the 24 hours after an outage. Otherwise its reason is the one that it would have if they were full. Being full wouldn't put a string on float, or make it healthy.
 - Due bookings are tried earliest first, and ties in the order they were booked. One that can't start waits for as long as it takes, and doesn't hold up the others. Each of its reasons is logged once.
 - A test is only dropped once it's due, and not while the controller is silent. An equalize charge is never dropped.
 - A due test that was booked after an outage isn't dropped for it, but waits until the strings have floated for 24 unbroken hours. That reason, `recovering`, is logged only when nothing else holds the test. A drill alone holds nothing, and charges aren't held.
 - A test that's booked while the controller is silent counts any outage that hadn't been heard of yet.
 - A real outage is any loss of mains, however short, that the controller doesn't report as a drill. One that's still going on when a test is booked counts as happening since.
-- All the strings have to float over the same 24 hours. Those needn't be the latest 24: once the strings have recovered, only another real outage undoes that.
-- A drill, a booking or any string going off float starts the 24 hours again. They're counted from when the scheduler heard that all was floating, and setting the clock doesn't change them, or a booking's duration.
-- A running booking is interrupted by an outage, a drill, too few other strings, or a single request for events that the controller doesn't answer, unless that was only checking a restore. While any booking's action is running, that has to wait, even in an outage, but the string's restore is always tried in the step that hears of it.
+- All the strings have to float over the same 24 hours. Those needn't be the latest 24: once the strings have recovered, only another real outage undoes that. A string that's reported floating counts for them, even if it still owes recharge time.
+- A drill, a booking, or any string being reported off float or recharging starts the 24 hours again. They're counted from when the scheduler heard that all was floating, and setting the clock doesn't change them, or a booking's duration.
+- A running booking is interrupted by an outage, a drill, too few other strings (even if that's because one is recharging), or a single request for events that the controller doesn't answer, unless that was only checking a restore. While any booking's action is running, that has to wait, even in an outage, but the string's restore is always tried in the step that hears of it.
 - A booking that's interrupted or fails isn't tried again.
+- A booking whose isolate or start action is cut off because its task was canceled ends as shut down, and not as failed.
 - A test or a charge completes if its string stays off float for the whole duration, which is counted from when the work has begun and the string has been heard to be off float. It ends as failed as soon as the string is reported back on float, or if that hasn't left float by the end of the duration.
 - A test that completes has passed. It falls short if the string is reported exhausted before the scheduler has passed it, even if that's first heard of after its time was up. Exhaustion doesn't count once the mains has been lost, since the load may have drained the string. A charge never falls short, or changes a string's health.
 - A test that was canceled, interrupted or shut down, or that failed, still falls short if its string is reported exhausted before the booking is over. That's unless the mains was lost first, or the string was heard to last its duration.
 - A string that fell short isn't healthy, whatever the controller says, until it passes a test whose duration is at least that of the longest it has failed since it was last cleared. That's the duration that was booked, and not how long the string lasted. A shorter pass is still logged as completed.
-- A restore has only worked once its action has succeeded, and the controller's latest report of the string is that it's floating. If that isn't so within `action_limit` of the action's end, the restore has failed. The report needn't be a new one, since a string that never left float gets no other.
-- A string that's still recharging isn't restored until the controller reports it floating.
+- A restore has only worked once its action has succeeded, and the controller's latest report of the string is that it's floating or recharging. If that isn't so within `action_limit` of the action's end, the restore has failed. The report needn't be a new one, since a string that never left float gets no other.
+- A booking ends, and its result is logged, without waiting for its string to recharge. That goes for the shutdown and a panic too.
 - A restore that fails is logged, and repeated at each step. Until it works, the booking isn't over and its string doesn't count as floating.
 - A canceled task starts nothing, and gives no reasons for waiting. Its steps log only the ends of its bookings, and any restore that fails on the way there.
 - At its end, `run` repeats a restore until it works. It only gives up at `shutdown_limit`, if that's set, or 5 s after its task is canceled, and then fails with `NotRestored`.
 - After a panic in the caller's code, a string gets the controller's `restore`, in place of its booking's own action.
 - After a panic, a booking that had no outcome yet ends as shut down. One whose string isn't reported on float within 5 s is logged as abandoned, whatever `shutdown_limit` is.
-- Bookings and their results are kept only in memory. After a restart, a string that fell short counts as healthy again, and one that was left off float isn't restored. A test that's booked again counts as new, so an outage from before the restart doesn't drop it, and only holds it if the controller reports that outage again.
+- Bookings and their results are kept only in memory. After a restart, a string that fell short counts as healthy again, any recharge time that was owed is forgotten, and a string that was left off float isn't restored. A test that's booked again counts as new, so an outage from before the restart doesn't drop it, and only holds it if the controller reports that outage again.
