@@ -146,8 +146,8 @@ fn Scheduler.start(edit self, take waiting: Waiting) {
   log(job, :started)
 
   limit = @settings.action_limit
-  if attempt(isolate, job, limit) is some(problem) {
-    @started[newest].end(:failed("couldn't isolate: {problem}"))
+  if prepare("isolate", isolate, job, limit) is some(outcome) {
+    @started[newest].end(outcome)
     return
   }
 
@@ -156,9 +156,18 @@ fn Scheduler.start(edit self, take waiting: Waiting) {
   if @started[newest].stage is not :preparing { return }
 
   tried_at = Clock.monotonic()
-  if attempt(start, job, limit) is some(problem) {
-    @started[newest].fail_to_start(problem, tried_at)
+  if prepare("start", start, job, limit) is some(outcome) {
+    @started[newest].fail_to_start(outcome, tried_at)
   } else {
     @started[newest].begin(@plant, Clock.monotonic())
   }
+}
+
+// Runs a booking's isolate or start action. If that isn't carried out, returns how the booking
+// ends.
+fn prepare(verb: Str, action: Action, job: Job, limit: Duration) -> Outcome? {
+  // With no deadline of its own, this is only cut short by the task's cancel. So an action that
+  // fails by itself, or uses up its limit, has failed even if the task has been canceled by then.
+  :whole(problem) = tasks.within(forever, () => attempt(action, job, limit)) else return :shut_down
+  :failed("couldn't {verb}: {try problem}")
 }

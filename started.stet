@@ -117,10 +117,12 @@ pub fn Started.end(edit self, outcome: Outcome) {
   if @stage is :preparing | :leaving_float(_) | :running(_) { @stage = :ending(outcome) }
 }
 
-// A start action that failed may still have begun the discharge.
-pub fn Started.fail_to_start(edit self, problem: Str, tried_at: MonotonicTime) {
+// A start action that failed, or was cut off, may still have begun the discharge.
+pub fn Started.fail_to_start(edit self, outcome: Outcome, tried_at: MonotonicTime) {
+  proved require outcome is :failed(_) | :shut_down
+
   if @stage is not :preparing { return }
-  @stage = :ending(:failed("couldn't start: {problem}"))
+  @stage = :ending(outcome)
   if @job().kind is :capacity_test { @undecided_since = tried_at }
 }
 
