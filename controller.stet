@@ -18,7 +18,7 @@ pub port PowerController {
 
   // Stops any discharge or charge, and puts the string back on float. It may be repeated, or be
   // given a string that was never isolated. The booking isn't over until the string's latest report
-  // is `floating`.
+  // is `floating` or `recharging`.
   restore(job: Job) within 30s -> done | refused(Text)
 }
 

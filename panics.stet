@@ -17,7 +17,7 @@ fn Unended.end(take self, outcome: Outcome) {
 unique type Fallback { rescues: List<Rescue> = [], events_heard: Size = 0 }
   cleanup rescue_all(rescues, events_heard)
 
-data Rescue { job: Job, outcome: Outcome, was_floating: Bool }
+data Rescue { job: Job, outcome: Outcome, was_on_float: Bool }
 
 // Call this before any wait, once a booking has started or finished, or events have been heard.
 fn Fallback.renew(edit self, started: [Started], plant: Plant, events_heard: Size) {
@@ -27,7 +27,7 @@ fn Fallback.renew(edit self, started: [Started], plant: Plant, events_heard: Siz
   rescues = started.map(each => Rescue {
     job: each.job(),
     outcome: each.outcome() else :shut_down,
-    was_floating: plant.is_reported_floating(each.job().string),
+    was_on_float: plant.is_reported_on_float(each.job().string),
   })
 
   replace(edit self, Fallback { rescues, events_heard }).cancel_cleanup()
@@ -59,5 +59,5 @@ fn restore_directly(rescue: Rescue, events_heard: Size) -> Bool {
 
   PowerController.restore(rescue.job) is :done
     and unheard_events(events_heard) is some(events)
-    and is_on_float(events, rescue.job.string, rescue.was_floating)
+    and is_on_float(events, rescue.job.string, rescue.was_on_float)
 }

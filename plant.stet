@@ -9,6 +9,7 @@ pub type Event =
   | mains_failed  // This is a real outage.
   | drill_began   // The load was put on the batteries on purpose, until the next `mains_on`.
   | floating(Text)
+  | recharging(Text)  // It's back on the float charger, but isn't yet full.
   | off_float(Text)
   | healthy(Text)
   | unhealthy(Text)
@@ -22,6 +23,7 @@ pub table Obstacle    | description: Str {
   string_busy         | "another booking has the string"
   string_not_floating | "the string isn't floating"
   recovering          | "the strings haven't yet floated for 24 hours since an outage"
+  recharging          | "its string, or one that it relies on, is still recharging"
 }
 
 pub type Verdict = start | wait(Obstacle) | drop
@@ -32,9 +34,12 @@ pub unique type OffFloat { pub readonly job: Job } must finish
 
 type Mains = unknown | on | drill | failed
 
+// The latest of these that the controller has said of a string. The first two are both on float.
+type Report = floating | recharging | off_float
+
 // A string is neither floating nor healthy until the controller has said that it is.
 type BatteryString {
-  is_reported_floating: Bool = false,
+  report: Report = :off_float,
   is_reported_healthy: Bool = false,
   is_taken: Bool = false,
   // The duration of the longest test that it has failed since it was last cleared.
@@ -42,11 +47,17 @@ type BatteryString {
 }
 
 // A string that's been taken doesn't count, though the controller may not have said so yet.
-fn BatteryString.is_floating(self) -> Bool { @is_reported_floating and not @is_taken }
+fn BatteryString.is_floating(self) -> Bool { @report is :floating and not @is_taken }
 
-fn BatteryString.protects_load(self) -> Bool {
-  @is_floating() and @is_reported_healthy and @longest_failed is none
+fn BatteryString.is_on_float(self) -> Bool { @report is not :off_float and not @is_taken }
+
+fn BatteryString.is_recharging(self) -> Bool { @report is :recharging }
+
+fn BatteryString.protects_load_if_full(self) -> Bool {
+  @is_on_float() and @is_reported_healthy and @longest_failed is none
 }
+
+fn BatteryString.protects_load(self) -> Bool { @protects_load_if_full() and not @is_recharging() }
 
 pub type Plant {
   pub readonly minimum_floating: Int,
@@ -62,7 +73,7 @@ pub type Plant {
   claim if @mains is :failed { @period_condition is :real_outage }
   claim if @period_condition is :all_floating {
     @mains is :on
-      and every _, string in @strings { string.is_reported_floating and not string.is_taken }
+      and every _, string in @strings { string.report is :floating and not string.is_taken }
   }
   claim every method except [catch_up] {
     if old @period_condition is :real_outage { @period_condition is :real_outage }
@@ -74,9 +85,7 @@ pub type Plant {
     }
   }
   claim every method except [hear] {
-    every name: Text {
-      @is_reported_floating(name) == (old self).is_reported_floating(name)
-    }
+    every name: Text { @report(name) == (old self).report(name) }
   }
   claim every method except [record_test] {
     every name: Text { @longest_failed(name) == (old self).longest_failed(name) }
@@ -87,15 +96,28 @@ pub spec fn Plant.is_taken(self, name: Str) -> Bool {
   @strings.get(name) is some(string) and string.is_taken
 }
 
+spec fn Plant.report(self, name: Str) -> Report? { @strings.get(name)?.report }
+
 spec fn Plant.longest_failed(self, name: Str) -> Duration? { @strings.get(name)?.longest_failed }
 
-// How many strings other than this one are floating, healthy and free of any booking.
+// How many strings other than this one are floating, full, healthy and free of any booking.
 spec fn Plant.others_on_guard(self, name: Str) -> Int {
   @strings.count((other, string) => other != name and is_on_guard(string))
 }
 
+// How many there would be if the recharging strings were full.
+spec fn Plant.others_on_guard_if_full(self, name: Str) -> Int {
+  @strings.count((other, string) => other != name and is_on_guard_if_full(string))
+}
+
 spec fn is_on_guard(string: BatteryString) -> Bool {
-  string.is_reported_floating
+  is_on_guard_if_full(string) and is_full(string)
+}
+
+spec fn is_full(string: BatteryString) -> Bool { string.report is :floating }
+
+spec fn is_on_guard_if_full(string: BatteryString) -> Bool {
+  string.report is :floating | :recharging
     and string.is_reported_healthy
     and string.longest_failed is none
     and not string.is_taken
@@ -117,8 +139,12 @@ pub fn Plant.hear(edit self, event: Event) {
   claim every name, string in old @strings {
     @strings.get(name) == BatteryString {
       ..string,
-      is_reported_floating: event == :floating(name)
-        or (string.is_reported_floating and event != :off_float(name)),
+      report: match event {
+        :floating(reported) if reported == name => :floating
+        :recharging(reported) if reported == name => :recharging
+        :off_float(reported) if reported == name => :off_float
+        else => string.report
+      },
       is_reported_healthy: event == :healthy(name)
         or (string.is_reported_healthy and event != :unhealthy(name)),
     }
@@ -130,9 +156,9 @@ pub fn Plant.hear(edit self, event: Event) {
     :mains_on => @mains = :on
     :mains_failed => @mains = :failed
     :drill_began => if @mains is not :failed { @mains = :drill }
-    :floating(name) | :off_float(name) => if edit @strings.get(name) is some(string) {
-      string.is_reported_floating = event is :floating(_)
-    }
+    :floating(name) => if edit @strings.get(name) is some(string) { string.report = :floating }
+    :recharging(name) => if edit @strings.get(name) is some(string) { string.report = :recharging }
+    :off_float(name) => if edit @strings.get(name) is some(string) { string.report = :off_float }
     :healthy(name) | :unhealthy(name) => if edit @strings.get(name) is some(string) {
       string.is_reported_healthy = event is :healthy(_)
     }
@@ -183,8 +209,10 @@ pub fn Plant.record_test(edit self, name: Str, duration: Duration, has_passed: B
   string.longest_failed = if has_passed { none } else { duration }
 }
 
-pub fn Plant.is_reported_floating(self, name: Str) -> Bool {
-  @strings.get(name) is some(string) and string.is_reported_floating
+pub fn Plant.is_reported_on_float(self, name: Str) -> Bool {
+  claim result == (@report(name) is some(:floating | :recharging))
+
+  @strings.get(name) is some(string) and string.report is not :off_float
 }
 
 pub fn Plant.mark(self) -> Mark { @recovery.mark() }
@@ -223,18 +251,38 @@ pub fn Plant.verdict(self, job: Job, booked: Mark) -> Verdict {
     and @mains is :on
     and @others_on_guard(job.string) >= @minimum_floating
     and not @is_taken(job.string)
-    and @is_reported_floating(job.string)
+    and @strings.get(job.string) is some(own)
+    and is_full(own)
+  spec is_free_if_full = @is_in_touch
+    and not is_overtaken
+    and @mains is :on
+    and @others_on_guard_if_full(job.string) >= @minimum_floating
+    and not @is_taken(job.string)
+    and @is_reported_on_float(job.string)
 
   claim (result is :drop) == (@is_in_touch and is_overtaken)
   claim (result is :start) == (is_otherwise_free and not is_too_soon)
   claim (result is :wait(:recovering)) == (is_otherwise_free and is_too_soon)
+  claim (result is :wait(:recharging)) == (is_free_if_full and not is_otherwise_free)
+
+  // A string that's only recharging is never the cause of another reason.
+  claim if result is :wait(:too_few_floating) {
+    @others_on_guard_if_full(job.string) < @minimum_floating
+  }
+
+  claim if result is :wait(:string_not_floating) { not @is_reported_on_float(job.string) }
 
   if not @is_in_touch { return :wait(:controller_silent) }
   if job.kind is :capacity_test and @recovery.has_unrecovered_outage(booked) { return :drop }
   string = @strings.get(job.string) else panic("only a configured string can be booked")
   if string.is_taken { return :wait(:string_busy) }
-  if @danger_without(job.string) is some(danger) { return :wait(danger) }
-  if not string.is_floating() { return :wait(:string_not_floating) }
+  if @mains is not :on { return :wait(:no_mains) }
+
+  // What would hold it even if the recharging strings were full comes first.
+  others = @strings.count((name, other) => name != job.string and other.protects_load_if_full())
+  if others < @minimum_floating { return :wait(:too_few_floating) }
+  if not string.is_on_float() { return :wait(:string_not_floating) }
+  if string.is_recharging() or @danger_without(job.string) is not none { return :wait(:recharging) }
   if job.kind is :capacity_test and @recovery.is_under_way() { :wait(:recovering) } else { :start }
 }
 
@@ -245,6 +293,9 @@ pub fn Plant.take_off_float(edit self, job: Job, booked: Mark) -> OffFloat {
 
   // The load still has the mains, and enough strings behind it.
   claim @mains is :on and @strings.count((_, string) => is_on_guard(string)) >= @minimum_floating
+
+  // No booking starts on a string that's recharging.
+  claim (old @strings).get(job.string) is some(string) and is_full(string)
 
   // No test is run on drained batteries, whenever it was booked.
   claim if job.kind is :capacity_test { not @recovery.is_under_way() }

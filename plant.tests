@@ -30,7 +30,8 @@ test "nothing is assumed until the controller says it" {
 
 test "a string only protects the load while it's floating and healthy" {
   var plant = quiet_plant()
-  plant.poll([each(Event.off_float("B"), Event.unhealthy("B")), :floating("Z"), :healthy("Z")])
+  trouble = each(Event.off_float("B"), :recharging("B"), :unhealthy("B"))
+  plant.poll([trouble, :floating("Z"), :healthy("Z")])
   expect plant.danger_without("A") == :too_few_floating
   expect plant.danger_without("B") is none
 }
@@ -58,12 +59,13 @@ test "an outage that's still going on at the mark counts, even if a drill is rep
   expect plant.recovery.has_unrecovered_outage(mark)
 }
 
-test "one string's moment off float, or a drill, starts the 24 hours again" {
+test "one string's moment off float or recharging, or a drill, starts the 24 hours again" {
   var plant = quiet_plant()
   mark = plant.mark()
   plant.poll([:mains_failed, :mains_on])
   plant.poll([], 23h)
-  plant.poll([each(Event.off_float("C"), Event.drill_began), :floating("C"), :mains_on], 2h)
+  trouble = each(Event.off_float("C"), :recharging("C"), :drill_began)
+  plant.poll([trouble, :floating("C"), :mains_on], 2h)
   plant.poll([], 23h)
   expect plant.recovery.has_unrecovered_outage(mark)
   plant.poll([], 1h)

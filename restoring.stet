@@ -9,8 +9,8 @@ fn Scheduler.restore_ending(edit self) -> Bool {
   if @started.all(started => started.outcome() is none) { return false }
   @fallback.renew(@started, @plant, @events_heard)
   tasks.each(edit @started, (_, edit started) => {
-    was_floating = @plant.is_reported_floating(started.job().string)
-    restore_string(edit started, was_floating, @events_heard, @settings.action_limit)
+    was_on_float = @plant.is_reported_on_float(started.job().string)
+    restore_string(edit started, was_on_float, @events_heard, @settings.action_limit)
   })
 
   while @started.find_where(started => started.stage is :restored(_)) is some(position) {
@@ -35,7 +35,7 @@ fn Scheduler.finish(edit self, position: Size) {
 
 // Each string is asked about as soon as its own action is done. If that waited for all of them, one
 // that hangs could use up a canceled task's 5 s, and leave the others in doubt.
-fn restore_string(edit started: Started, was_floating: Bool, events_heard: Size, limit: Duration) {
+fn restore_string(edit started: Started, was_on_float: Bool, events_heard: Size, limit: Duration) {
   claim started.job() == (old started).job()
   claim started.outcome() == (old started).outcome() or started.outcome() is some(:fell_short(_))
   claim started.is_counting() == (old started).is_counting()
@@ -56,7 +56,7 @@ fn restore_string(edit started: Started, was_floating: Bool, events_heard: Size,
     // The booking may be over before `listen` hears these.
     now = Clock.monotonic()
     for event in events { started.reconsider(event, now) }
-    if is_on_float(events, job.string, was_floating) { started.confirm_restore() }
+    if is_on_float(events, job.string, was_on_float) { started.confirm_restore() }
   }
 
   if started.doubt_restore(Clock.monotonic(), limit) is some(problem) {
@@ -76,24 +76,27 @@ fn unheard_events(events_heard: Size) -> List<Event>? {
   events
 }
 
-// Whether a string is floating after these events. `was_floating` is what the earlier ones came to.
-fn is_on_float(events: [Event], name: Str, was_floating: Bool) -> Bool {
-  claim result == ends_on_float(events, name, was_floating)
+// Whether a string is on float after these events. `was_on_float` is what the earlier ones came to.
+fn is_on_float(events: [Event], name: Str, was_on_float: Bool) -> Bool {
+  claim result == ends_on_float(events, name, was_on_float)
 
-  var is_floating = was_floating
+  var is_on = was_on_float
   for event in events {
-    if event is :floating(string) | :off_float(string) and string == name {
-      is_floating = event is :floating(_)
+    if event is :floating(string) | :recharging(string) | :off_float(string) and string == name {
+      is_on = event is not :off_float(_)
     }
   }
 
-  is_floating
+  is_on
 }
 
-// Whether the string floated at some point, and hasn't been reported off float since.
-spec fn ends_on_float(events: [Event], name: Str, was_floating: Bool) -> Bool {
-  (was_floating and stays_on_float(events, 0, name)) or any at in 0..events.size {
-    events[at] is :floating(string) and string == name and stays_on_float(events, at, name)
+// Whether the string was floating or recharging at some point, and hasn't been reported off float
+// since.
+spec fn ends_on_float(events: [Event], name: Str, was_on_float: Bool) -> Bool {
+  (was_on_float and stays_on_float(events, 0, name)) or any at in 0..events.size {
+    events[at] is :floating(string) | :recharging(string)
+      and string == name
+      and stays_on_float(events, at, name)
   }
 }
 

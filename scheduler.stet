@@ -20,7 +20,7 @@ pub unique type Scheduler {
 
   // A booking's time only counts while its string is reported off float.
   claim every each in @started {
-    if each.is_counting() { not @plant.is_reported_floating(each.job().string) }
+    if each.is_counting() { not @plant.is_reported_on_float(each.job().string) }
   }
 
   // No call returns while a string that's known to be wanted back is still waiting for its restore.

@@ -97,7 +97,7 @@ pub fn Started.begin(edit self, plant: Plant, now: MonotonicTime) {
 }
 
 // A string on float is being neither discharged nor equalized, so that time doesn't count.
-fn Started.is_on_float(self, plant: Plant) -> Bool { plant.is_reported_floating(@job().string) }
+fn Started.is_on_float(self, plant: Plant) -> Bool { plant.is_reported_on_float(@job().string) }
 
 table work_of(kind: Kind) -> Str {
   :capacity_test   => "discharge"
@@ -137,7 +137,7 @@ pub spec fn Started.can_fall_short(self) -> Bool {
 pub fn Started.hear(edit self, event: Event, plant: Plant, now: MonotonicTime) {
   // No booking goes on counting once its string has floated, nor a test once it has given out.
   claim if @is_counting() {
-    not plant.is_reported_floating(@job().string)
+    not plant.is_reported_on_float(@job().string)
       and if @job().kind is :capacity_test { event != :exhausted(@job().string) }
   }
 

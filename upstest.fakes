@@ -10,13 +10,15 @@ const refusal = "the fake controller refused"
 pub type StringState = floating | isolated | discharging | equalizing
 
 // A UPS that obeys each command at once. It doesn't model charge, so a string is reported floating
-// as soon as it's restored. To have it refuse a command, use that operation's `answer_next`.
-// In a simulation, it also refuses commands and goes down by itself.
+// as soon as it's restored, unless you call `answer_restores_with_recharging`. To have it refuse a
+// command, use that operation's `answer_next`. In a simulation, it also refuses commands and goes
+// down by itself.
 pub shared type FakeController {
   pub readonly states: Map<Text, StringState>,
   // Each command that it has been given, as in "isolate A".
   pub readonly commands: List<Text> = [],
   events: List<Event>,
+  reports_recharging: Bool = false,
 }
 
 // The mains is on, and every string is floating and healthy.
@@ -29,6 +31,10 @@ pub fn FakeController.new(strings: [Text]) -> FakeController {
 
 // Reports an event, as in `PowerController.report(:mains_failed)`.
 pub fn FakeController.report(edit self, take event: Event) { @events.push(event) }
+
+// From now on, a restored string is reported recharging, until you report it floating. Its state is
+// still `floating`, since it's on the float charger.
+pub fn FakeController.answer_restores_with_recharging(edit self) { @reports_recharging = true }
 
 pub fn FakeController.is_all_floating(self) -> Bool {
   @states.all((_, state) => state is :floating)
@@ -49,9 +55,12 @@ fn FakeController.obey(
   @states[name] = to
 
   // This goes by the latest report and not by the state, since a test may have made its own.
-  report: Event = if to is :floating { :floating(name) } else { :off_float(name) }
-  latest =
-    @events.last_where(event => event is :floating(string) | :off_float(string) and string == name)
+  on_float: Event = if @reports_recharging { :recharging(name) } else { :floating(name) }
+  report: Event = if to is :floating { on_float } else { :off_float(name) }
+  latest = @events.last_where(event => {
+    event is :floating(string) | :recharging(string) | :off_float(string) and string == name
+  })
+
   if latest != report { @events.push(report) }
   true
 }

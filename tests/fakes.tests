@@ -33,11 +33,13 @@ test "the fake controller reports a restored string floating, whoever reported i
   expect PowerController.events_after(7) == :events([:off_float("A"), :floating("A")])
 }
 
-type Move = isolate | discharge | restore | report(Bool)
+type Move = isolate | discharge | restore | report(Bool) | report_recharging
 
 test "after any command that it obeys, the fake's latest report of the string is true" (
   moves: List<Move>,
+  is_recharging: Bool,
 ) with upstest {
+  if is_recharging { PowerController.answer_restores_with_recharging() }
   job = job_for("A")
   for move in moves {
     is_obeyed = match move {
@@ -48,11 +50,17 @@ test "after any command that it obeys, the fake's latest report of the string is
         PowerController.report(if is_floating { :floating("A") } else { :off_float("A") })
         false
       }
+      :report_recharging => {
+        PowerController.report(:recharging("A"))
+        false
+      }
     }
 
     if not is_obeyed { continue }
     :events(events) = PowerController.events_after(0) else panic("the fake always answers")
-    latest = events.last_where(event => event is :floating("A") | :off_float("A"))
-    expect (latest is some(:floating(_))) == (move is :restore)
+    latest =
+      events.last_where(event => event is :floating("A") | :recharging("A") | :off_float("A"))
+    expect (latest is some(:floating(_))) == (move is :restore and not is_recharging)
+    expect (latest is some(:recharging(_))) == (move is :restore and is_recharging)
   }
 }

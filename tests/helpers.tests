@@ -16,3 +16,8 @@ pub fn booking(string: Str, due_in: Duration = 0s, kind: Kind = :capacity_test) 
 pub fn time_of(id: BookingId, news: News) -> Moment? {
   Logbook.entries.first_where(entry => entry.job.id == id and entry.news == news)?.at
 }
+
+// A booking that lasts for two hours.
+pub fn long_booking(string: Str, due_in: Duration = 0s, kind: Kind = :capacity_test) -> Booking {
+  Booking { ..booking(string, due_in, kind), duration: 2h }
+}

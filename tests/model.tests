@@ -19,6 +19,7 @@ type Change =
   | drill
   | mains_on
   | floating(Name, Bool)
+  | recharging(Name)
   | healthy(Name, Bool)
   | exhausted(Name)
 
@@ -28,7 +29,8 @@ type Steps = List<Step> where it.size <= 30
 fn Name.text(self) -> Text { @name.upper_ascii() }
 
 data ModelString {
-  is_floating: Bool = true,
+  is_on_charger: Bool = true,
+  is_reported_recharging: Bool = false,
   is_healthy: Bool = true,
   failed_lengths: List<Int> = [],  // Of the tests that it has failed since it was last cleared.
 }
@@ -43,12 +45,14 @@ data ModelBooking {
   booked_in: Int,  // The snapshot that was current.
   started: Int? = none,
   outcome: Text? = none,
+  has_waited_for_recharge: Bool = false,
 }
 
 fn ModelBooking.is_running(self) -> Bool { @started is not none and @outcome is none }
 
 data Model {
   minimum: Int,
+  restores_to_recharging: Bool,
   now: Int = 0,
   is_outage: Bool = false,
   is_drill: Bool = false,
@@ -64,16 +68,32 @@ fn Model.is_busy(self, name: Name) -> Bool {
 }
 
 fn Model.is_floating(self, name: Name) -> Bool {
-  @strings[Int(name)].is_floating and not @is_busy(name)
+  string = @strings[Int(name)]
+  string.is_on_charger and not string.is_reported_recharging and not @is_busy(name)
+}
+
+fn Model.is_recharging(self, name: Name) -> Bool { @strings[Int(name)].is_reported_recharging }
+
+// The same UPS, if its recharging strings were full.
+fn Model.if_full(self) -> Model {
+  var full = copy self
+  for edit string in full.strings { string.is_reported_recharging = false }
+  full
 }
 
 fn Model.can_spare(self, name: Name) -> Bool {
   others = Name.all.count(other => {
     string = @strings[Int(other)]
-    other != name and @is_floating(other) and string.is_healthy and string.failed_lengths.is_empty()
+    is_healthy = string.is_healthy and string.failed_lengths.is_empty()
+    other != name and @is_floating(other) and not @is_recharging(other) and is_healthy
   })
 
   not @is_outage and not @is_drill and others >= @minimum
+}
+
+// This leaves aside the 24 hours after an outage.
+fn Model.can_start_on(self, name: Name) -> Bool {
+  @is_floating(name) and not @is_recharging(name) and @can_spare(name)
 }
 
 fn Model.remember(edit self) {
@@ -100,7 +120,11 @@ fn Model.must_not_start(self, booking: ModelBooking) -> Bool {
 fn Model.end(edit self, index: Int, outcome: Str) {
   edit booking = @bookings[index]
   edit string = @strings[Int(booking.string)]
-  if booking.is_running() { string.is_floating = true }
+  if booking.is_running() {
+    string.is_on_charger = true
+    string.is_reported_recharging = @restores_to_recharging
+  }
+
   if outcome == "fell_short" { string.failed_lengths.push(booking.length) }
   has_passed = booking.kind is :capacity_test and outcome == "completed"
   if has_passed and string.failed_lengths.all(length => booking.length >= length) {
@@ -123,9 +147,11 @@ fn Model.change(edit self, change: Change) {
       @is_outage = false
       @is_drill = false
     }
-    :floating(name, is_floating) => {
-      @strings[Int(name)].is_floating = is_floating
-      if is_floating and @running_on(name) is some(index) { @end(index, "failed") }
+    :floating(name, _) | :recharging(name) => {
+      is_on_charger = change is not :floating(_, false)
+      @strings[Int(name)].is_on_charger = is_on_charger
+      @strings[Int(name)].is_reported_recharging = change is :recharging(_)
+      if is_on_charger and @running_on(name) is some(index) { @end(index, "failed") }
     }
     :healthy(name, is_healthy) => @strings[Int(name)].is_healthy = is_healthy
     :exhausted(name) => if @running_on(name) is some(index) {
@@ -145,19 +171,26 @@ fn Model.settle(edit self) {
     }
   }
 
+  while @start_next() {}
+}
+
+fn Model.start_next(edit self) -> Bool {
   for index in @indexes().sorted_by(i => @bookings[i].due) {
     booking = @bookings[index]
     if booking.started is not none or booking.outcome is not none or booking.due > @now { continue }
     if @must_drop(booking) {
       @end(index, "dropped")
-    } else if not @must_not_start(booking)
-        and @is_floating(booking.string)
-        and @can_spare(booking.string) {
+    } else if not @can_start_on(booking.string) {
+      if @if_full().can_start_on(booking.string) { @bookings[index].has_waited_for_recharge = true }
+    } else if not @must_not_start(booking) {
       @bookings[index].started = @now
-      @strings[Int(booking.string)].is_floating = false
+      @strings[Int(booking.string)].is_on_charger = false
       @remember()
+      return true
     }
   }
+
+  false
 }
 
 table event_for(change: Change) -> Event {
@@ -166,6 +199,7 @@ table event_for(change: Change) -> Event {
   :mains_on              => :mains_on
   :floating(name, true)  => :floating(name.text())
   :floating(name, false) => :off_float(name.text())
+  :recharging(name)      => :recharging(name.text())
   :healthy(name, true)   => :healthy(name.text())
   :healthy(name, false)  => :unhealthy(name.text())
   :exhausted(name)       => :exhausted(name.text())
@@ -183,6 +217,7 @@ fn settle_and_compare(edit scheduler: Scheduler, edit model: Model) {
     id = BookingId(index + 1)
     expect Logbook.outcome(id).map(outcome => Text(outcome.name)) == booking.outcome
     expect Logbook.news(id).has(:started) == (booking.started is not none)
+    expect Logbook.news(id).has(:waiting(:recharging)) == booking.has_waited_for_recharge
   }
 
   for name in Name.all {
@@ -190,11 +225,16 @@ fn settle_and_compare(edit scheduler: Scheduler, edit model: Model) {
   }
 }
 
-test "the scheduler agrees with the model" (minimum: Minimum, steps: Steps) {
+test "the scheduler agrees with the model" (
+  minimum: Minimum,
+  restores_to_recharging: Bool,
+  steps: Steps,
+) {
+  if restores_to_recharging { PowerController.answer_restores_with_recharging() }
   sim.set_max_delay(0ms)
   start = Clock.now()
   upstest.run(keeping(minimum), (edit scheduler) => {
-    var model = Model { minimum }
+    var model = Model { minimum, restores_to_recharging }
     for step in steps {
       match step {
         :book(string, kind, due_in, length) => {

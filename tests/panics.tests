@@ -32,6 +32,26 @@ test "a panic in the body restores every string, and ends every booking once" {
   expect Logbook.news(BookingId(3)) == [:booked, :waiting(:too_few_floating), :ended(:shut_down)]
 }
 
+test "a report of recharging confirms a restore after a panic, even one that was already heard" {
+  PowerController.answer_restores_with_recharging()
+  is_already_heard = each(true, false)
+  panic_after((edit scheduler) => {
+    _ = scheduler.book(Booking {
+      ..booking("A"),
+      isolate: job => {
+        upstest.isolate(job)
+        if is_already_heard { upstest.restore(job) }
+      },
+      start: _ => {},
+    })
+
+    scheduler.step()
+  })
+
+  expect Logbook.news(BookingId(1)) == [:booked, :started, :ended(:shut_down)]
+  expect PowerController.restore.calls.size == if is_already_heard { 2 } else { 1 }
+}
+
 test "a panic in a task that's been canceled still restores every string" {
   tasks.limit_waits(6m, () => panic_after((edit scheduler) => {
     start_work(edit scheduler)

@@ -1,0 +1,118 @@
+// The controller reports a string as back on the float charger, but not yet full.
+import sim
+import upstest { Booking, BookingId, Event, Kind, Logbook, Obstacle, Outcome, PowerController }
+import ./helpers { booking, keeping, long_booking, time_of }
+
+with upstest
+
+test "a test ends once its string is recharging, and the next waits until that's full" {
+  sim.set_max_delay(0ms)
+  start = Clock.now()
+  PowerController.answer_restores_with_recharging()
+  upstest.run(keeping(2), (edit scheduler) => {
+    a = scheduler.book(long_booking("A"))
+    b = scheduler.book(long_booking("B"))
+    scheduler.run_for(12h)
+    expect Logbook.news(a) == [:booked, :started, :ended(:completed)]
+    expect time_of(a, :ended(:completed)) == start + 2h
+    expect PowerController.commands == ["isolate A", "discharge A", "restore A"]
+    PowerController.report(:floating("A"))
+    scheduler.run_for(5h)
+    expect time_of(b, :started) == start + 12h
+  })
+}
+
+test "the shutdown doesn't wait for a recharge" {
+  sim.set_max_delay(0ms)
+  start = Clock.now()
+  (time, outcome) = each((1h, Outcome.shut_down), (3h, Outcome.completed))
+  PowerController.answer_restores_with_recharging()
+  upstest.run(keeping(2), (edit scheduler) => {
+    for string in ["A", "B"] { _ = scheduler.book(long_booking(string)) }
+    scheduler.run_for(time)
+  })
+
+  expect Clock.now() == start + time
+  expect Logbook.news(BookingId(1)) == [:booked, :started, :ended(outcome)]
+}
+
+test "a booking fails at once if its own string is reported recharging" {
+  sim.set_max_delay(0ms)
+  start = Clock.now()
+  (kind, work) = each((Kind.capacity_test, "discharge"), (Kind.equalize_charge, "charge"))
+  upstest.run(keeping(2), (edit scheduler) => {
+    id = scheduler.book(long_booking("A", kind: kind))
+    scheduler.run_for(30m)
+    PowerController.report(:recharging("A"))
+    scheduler.run_for(3h)
+    failure = Outcome.failed("the string went back on float during its {work}")
+    expect time_of(id, :ended(failure)) == start + 30m
+    expect PowerController.commands.last() == "restore A"
+  })
+}
+
+test "a booking's time doesn't count while its string is reported recharging" {
+  sim.set_max_delay(0ms)
+  start = Clock.now()
+  upstest.run(keeping(2), (edit scheduler) => {
+    id = scheduler.book(Booking {
+      ..long_booking("A", kind: each(Kind.all)),
+      isolate: _ => PowerController.report(:recharging("A")),
+      start: _ => {},
+    })
+
+    scheduler.run_for(30m)
+    PowerController.report(:off_float("A"))
+    scheduler.run_for(3h)
+    expect time_of(id, :ended(:completed)) == start + 2h + 30m
+  })
+}
+
+test "a booking is interrupted if a string that it relies on is recharging, however briefly" {
+  upstest.run(keeping(2), (edit scheduler) => {
+    id = scheduler.book(booking("A", kind: each(Kind.all)))
+    scheduler.run_for(5m)
+    PowerController.report(:recharging("B"))
+    if each(true, false) { PowerController.report(:floating("B")) }
+    scheduler.step()
+    expect Logbook.outcome(id) == :interrupted(:too_few_floating)
+  })
+}
+
+test "recharging is only given as the reason for waiting if being full would be enough" {
+  (events, obstacle) = each(
+    ([Event.recharging("A")].list(), Obstacle.recharging),
+    ([:recharging("B")], :recharging),
+    ([:off_float("B"), :recharging("B")], :recharging),
+    ([:recharging("B"), :off_float("B")], :too_few_floating),
+    ([:recharging("B"), :unhealthy("B")], :too_few_floating),
+    ([:recharging("A"), :unhealthy("C")], :too_few_floating),
+    ([:recharging("B"), :off_float("A")], :string_not_floating),
+    ([:recharging("A"), :drill_began], :no_mains),
+  )
+  for event in events { PowerController.report(event) }
+  upstest.run(keeping(2), (edit scheduler) => {
+    id = scheduler.book(booking("A", kind: each(Kind.all)))
+    scheduler.run_for(1h)
+    expect Logbook.news(id) == [:booked, :waiting(obstacle)]
+  })
+}
+
+test "the 24 hours after an outage only begin once the strings are reported floating" {
+  sim.set_max_delay(0ms)
+  start = Clock.now()
+  upstest.run(keeping(2), (edit scheduler) => {
+    PowerController.report(:mains_failed)
+    scheduler.run_for(1h)
+    PowerController.report(:mains_on)
+    for string in ["A", "B", "C"] { PowerController.report(:recharging(string)) }
+    scheduler.run_for(1m)
+    id = scheduler.book(long_booking("A"))
+    scheduler.run_for(5h + 59m)
+    for string in ["A", "B", "C"] { PowerController.report(:floating(string)) }
+    scheduler.run_for(25h)
+    expect time_of(id, :waiting(:recharging)) == start + 1h + 1m
+    expect time_of(id, :waiting(:recovering)) == start + 7h
+    expect time_of(id, :started) == start + 31h
+  })
+}
