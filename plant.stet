@@ -215,6 +215,10 @@ pub fn Plant.is_reported_on_float(self, name: Str) -> Bool {
   @strings.get(name) is some(string) and string.report is not :off_float
 }
 
+pub fn Plant.is_recharging(self, name: Str) -> Bool {
+  @strings.get(name) is some(string) and string.is_recharging()
+}
+
 pub fn Plant.mark(self) -> Mark { @recovery.mark() }
 
 fn condition_of(mains: Mains, strings: Map<Text, BatteryString>) -> Condition {

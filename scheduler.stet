@@ -128,6 +128,12 @@ pub fn Scheduler.waiting_jobs(self) -> List<Job> { @waiting.map(waiting => waiti
 // The bookings that have a string off float, in the order they started.
 pub fn Scheduler.started_jobs(self) -> List<Job> { @started.map(started => started.job()) }
 
+// The strings that were recharging when the controller was last heard, in the order of the
+// settings.
+pub fn Scheduler.recharging_strings(self) -> List<Text> {
+  @settings.strings.filter(name => @plant.is_recharging(name))
+}
+
 fn Scheduler.owes_restore(self) -> Bool { @started.any(started => started.is_owed_restore()) }
 
 fn Scheduler.close(take self) fails NotRestored {

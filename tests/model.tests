@@ -222,6 +222,7 @@ fn settle_and_compare(edit scheduler: Scheduler, edit model: Model) {
 
   for name in Name.all {
     expect (PowerController.states[name.text()] is not :floating) == model.is_busy(name)
+    expect scheduler.recharging_strings().has(name.text()) == model.is_recharging(name)
   }
 }
 

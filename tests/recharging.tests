@@ -116,3 +116,15 @@ test "the 24 hours after an outage only begin once the strings are reported floa
     expect time_of(id, :started) == start + 31h
   })
 }
+
+test "the recharging strings are listed in the order of the settings, by their latest reports" {
+  upstest.run(upstest.Settings { ..keeping(1), strings: ["C", "A", "B"] }, (edit scheduler) => {
+    expect scheduler.recharging_strings().is_empty()
+    for string in ["A", "B", "C", "Z"] { PowerController.report(:recharging(string)) }
+    scheduler.step()
+    expect scheduler.recharging_strings() == ["C", "A", "B"]
+    PowerController.report(each(Event.floating("A"), :off_float("A")))
+    scheduler.step()
+    expect scheduler.recharging_strings() == ["C", "B"]
+  })
+}
