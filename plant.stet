@@ -37,6 +37,9 @@ type Mains = unknown | on | drill | failed
 // The latest of these that the controller has said of a string. The first two are both on float.
 type Report = floating | recharging | off_float
 
+// Where a string is with the recharge time that a test leaves it owing.
+type Recharge = not_owed | owed | counting(MonotonicTime)
+
 // A string is neither floating nor healthy until the controller has said that it is.
 type BatteryString {
   report: Report = :off_float,
@@ -44,6 +47,7 @@ type BatteryString {
   is_taken: Bool = false,
   // The duration of the longest test that it has failed since it was last cleared.
   longest_failed: Duration? = none,
+  recharge: Recharge = :not_owed,
 }
 
 // A string that's been taken doesn't count, though the controller may not have said so yet.
@@ -51,7 +55,11 @@ fn BatteryString.is_floating(self) -> Bool { @report is :floating and not @is_ta
 
 fn BatteryString.is_on_float(self) -> Bool { @report is not :off_float and not @is_taken }
 
-fn BatteryString.is_recharging(self) -> Bool { @report is :recharging }
+fn BatteryString.is_recharging(self) -> Bool {
+  @report is :recharging or @recharge is not :not_owed
+}
+
+fn BatteryString.is_taking_charge(self, mains: Mains) -> Bool { mains is :on and @is_on_float() }
 
 fn BatteryString.protects_load_if_full(self) -> Bool {
   @is_on_float() and @is_reported_healthy and @longest_failed is none
@@ -61,6 +69,7 @@ fn BatteryString.protects_load(self) -> Bool { @protects_load_if_full() and not 
 
 pub type Plant {
   pub readonly minimum_floating: Int,
+  pub readonly recharge_time: Duration,
   strings: Map<Text, BatteryString>,
   mains: Mains = :unknown,
   pub readonly is_in_touch: Bool = false,
@@ -114,7 +123,9 @@ spec fn is_on_guard(string: BatteryString) -> Bool {
   is_on_guard_if_full(string) and is_full(string)
 }
 
-spec fn is_full(string: BatteryString) -> Bool { string.report is :floating }
+spec fn is_full(string: BatteryString) -> Bool {
+  string.report is :floating and string.recharge is :not_owed
+}
 
 spec fn is_on_guard_if_full(string: BatteryString) -> Bool {
   string.report is :floating | :recharging
@@ -123,11 +134,16 @@ spec fn is_on_guard_if_full(string: BatteryString) -> Bool {
     and not string.is_taken
 }
 
-pub fn Plant.new(names: [Text], minimum_floating: Int, now: MonotonicTime) -> Plant {
+pub fn Plant.new(
+  names: [Text],
+  minimum_floating: Int,
+  recharge_time: Duration,
+  now: MonotonicTime,
+) -> Plant {
   claim result.minimum_floating == minimum_floating
 
   strings = Map<Text, BatteryString>.of(names, name => (name, BatteryString {}))
-  Plant { minimum_floating, strings, recovery: Recovery.new(), period_start: now }
+  Plant { minimum_floating, recharge_time, strings, recovery: Recovery.new(), period_start: now }
 }
 
 pub fn Plant.hear(edit self, event: Event) {
@@ -147,6 +163,12 @@ pub fn Plant.hear(edit self, event: Event) {
       },
       is_reported_healthy: event == :healthy(name)
         or (string.is_reported_healthy and event != :unhealthy(name)),
+      recharge: if string.recharge is :counting(_)
+          and (@mains is not :on or event == :off_float(name)) {
+        :owed
+      } else {
+        string.recharge
+      },
     }
   }
 
@@ -165,11 +187,18 @@ pub fn Plant.hear(edit self, event: Event) {
     :exhausted(_) => {}
   }
 
+  for _, edit string in @strings {
+    if string.recharge is :counting(_) and not string.is_taking_charge(@mains) {
+      string.recharge = :owed
+    }
+  }
+
   @period_condition = worse(@period_condition, condition_of(@mains, @strings))
 }
 
 // Says that every event from before `asked_at` has been heard. The time until the answer came isn't
-// counted at either end of a float, so a slow controller can't make one look longer than it was.
+// counted at either end of a float or a recharge, so a slow controller can't make one look longer
+// than it was.
 pub fn Plant.catch_up(edit self, asked_at: MonotonicTime, answered_at: MonotonicTime) {
   claim @recovery.history
     == old @recovery.history
@@ -180,6 +209,13 @@ pub fn Plant.catch_up(edit self, asked_at: MonotonicTime, answered_at: Monotonic
   @period_start = answered_at
   @period_condition = condition_of(@mains, @strings)
   @is_in_touch = true
+  for _, edit string in @strings {
+    match string.recharge {
+      :not_owed => {}
+      :owed => if string.is_taking_charge(@mains) { string.recharge = :counting(answered_at) }
+      :counting(since) => if asked_at - since >= @recharge_time { string.recharge = :not_owed }
+    }
+  }
 }
 
 pub fn Plant.lose_touch(edit self) { @is_in_touch = false }
@@ -309,13 +345,15 @@ pub fn Plant.take_off_float(edit self, job: Job, booked: Mark) -> OffFloat {
   OffFloat { job }
 }
 
-pub fn Plant.put_back(edit self, take off_float: OffFloat) {
+pub fn Plant.put_back(edit self, take off_float: OffFloat, may_be_discharged: Bool) {
   claim every name: Text {
     @is_taken(name) == ((old self).is_taken(name) and name != old off_float.job.string)
   }
 
   OffFloat { job } = take off_float
-  @strings[job.string].is_taken = false
+  edit string = @strings[job.string]
+  string.is_taken = false
+  if may_be_discharged and @recharge_time > 0s { string.recharge = :owed }
 }
 
 // Leaves the string taken for good, and returns its name.

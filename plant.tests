@@ -1,9 +1,9 @@
 import ./job { BookingId, Kind }
 
 // Three healthy strings on float, of which two have to protect the load.
-fn quiet_plant() -> Plant {
+fn quiet_plant(recharge_time: Duration = 0s) -> Plant {
   names: List<Text> = ["A", "B", "C"]
-  var plant = Plant.new(names, 2, Clock.monotonic())
+  var plant = Plant.new(names, 2, recharge_time, Clock.monotonic())
   plant.poll([:mains_on] + names.flat_map(name => [Event.floating(name), :healthy(name)].list()))
   plant
 }
@@ -16,7 +16,7 @@ fn Plant.poll(edit self, events: [Event], after: Duration = 1s) {
 }
 
 test "nothing is assumed until the controller says it" {
-  var plant = Plant.new(["A", "B"], 1, Clock.monotonic())
+  var plant = Plant.new(["A", "B"], 1, 0s, Clock.monotonic())
   expect plant.danger_without("A") == :controller_silent
   plant.poll([])
   expect plant.danger_without("A") == :no_mains
@@ -96,7 +96,7 @@ test "a string that's been taken can't be taken again, and doesn't protect the l
   plant.poll([:floating("A")])
   expect plant.verdict(job_for("A", each(Kind.all)), mark) == :wait(:string_busy)
   expect plant.verdict(job_for("B"), mark) == :wait(:too_few_floating)
-  plant.put_back(off_float)
+  plant.put_back(off_float, may_be_discharged: false)
   expect plant.verdict(job_for(each("A", "B")), mark) == :start
 }
 
@@ -127,7 +127,19 @@ test "taking a string breaks the float, even if the controller never mentions it
   mark = plant.mark()
   plant.poll([:mains_failed, :mains_on])
   off_float = plant.take_off_float(job_for("A", :equalize_charge), mark)
-  plant.put_back(off_float)
+  plant.put_back(off_float, may_be_discharged: false)
   plant.poll([], 24h)
   expect plant.verdict(job_for("B"), mark) == :drop
+}
+
+test "the time that the controller takes to answer doesn't shorten a recharge" {
+  var plant = quiet_plant(recharge_time: 10h)
+  start = plant.period_start
+  off_float = plant.take_off_float(job_for("A"), plant.mark())
+  plant.put_back(off_float, may_be_discharged: true)
+  plant.catch_up(start + 2h, start + 2h + 5s)
+  plant.catch_up(start + 12h + 5s - 1us, start + 12h + 9s)
+  expect plant.is_recharging("A")
+  plant.catch_up(start + 12h + 9s, start + 12h + 9s)
+  expect not plant.is_recharging("A")
 }

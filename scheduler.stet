@@ -62,13 +62,18 @@ pub NotRestored is Shown {
 // If `body` panics in a unit of work, the strings get the controller's `restore` instead.
 pub fn run<R: Owned, E: Owned>(settings: Settings, body: scope fn(edit Scheduler) -> R fails E) -> R
     fails E | SettingsError | NotRestored uses Clock, Logbook, PowerController, tasks {
-  claim before Plant.new(strings, minimum, _) {
+  claim before Plant.new(strings, minimum, _, _) {
     strings == settings.strings and minimum == settings.minimum_floating and minimum >= 1
   }
 
   settings.validate()
   runs.keeping(() => {
-    plant = Plant.new(settings.strings, settings.minimum_floating, Clock.monotonic())
+    plant = Plant.new(
+      settings.strings,
+      settings.minimum_floating,
+      settings.recharge_time,
+      Clock.monotonic(),
+    )
     var scheduler = Scheduler { settings, plant, fallback: Fallback {} }
     value = body(edit scheduler) catch e {
       scheduler.close()

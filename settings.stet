@@ -10,9 +10,16 @@ pub data Settings {
   action_limit: Duration = 1m,
   // How long `run` goes on trying to restore strings at its end. A canceled task only gets 5 s.
   shutdown_limit: Duration = forever,
+  // How long a string has to be on float after a test, with the mains on and without a break,
+  // before anything relies on it.
+  recharge_time: Duration = 0s,
 }
 
-pub type SettingsError = duplicate_string(Text) | minimum_out_of_range | time_not_positive
+pub type SettingsError =
+  | duplicate_string(Text)
+  | minimum_out_of_range
+  | time_not_positive
+  | negative_recharge_time
 
 pub SettingsError is Shown {
   fn text(self) -> Text {
@@ -21,6 +28,7 @@ pub SettingsError is Shown {
       :minimum_out_of_range =>
         "minimum_floating has to be at least 1, and less than the number of strings"
       :time_not_positive => "poll_interval and action_limit have to be above zero"
+      :negative_recharge_time => "recharge_time can't be negative"
     }
   }
 }
@@ -34,4 +42,5 @@ fn Settings.validate(self) fails SettingsError {
   // Any lower would leave the load unprotected, and with any higher no booking could ever start.
   if not (1 <= @minimum_floating < @strings.size) { fail :minimum_out_of_range }
   if @poll_interval <= 0s or @action_limit <= 0s { fail :time_not_positive }
+  if @recharge_time < 0s { fail :negative_recharge_time }
 }

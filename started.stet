@@ -28,6 +28,7 @@ pub unique type Started {
   last_problem: Text? = none,
   // When the discharge began, for a test that has ended with no result but may yet fall short.
   undecided_since: MonotonicTime? = none,
+  pub readonly has_tried_start: Bool = false,
 }
   claim if @undecided_since is not none {
     @off_float.job.kind is :capacity_test
@@ -92,6 +93,7 @@ pub spec fn Started.is_counting(self) -> Bool { @stage is :running(_) }
 pub fn Started.begin(edit self, plant: Plant, now: MonotonicTime) {
   claim if @stage is :running(since) { old @stage == :running(since) or since == now }
 
+  @has_tried_start = true
   if @stage is not :preparing { return }
   @stage = if @is_on_float(plant) { :leaving_float(now) } else { :running(now) }
 }
@@ -121,6 +123,7 @@ pub fn Started.end(edit self, outcome: Outcome) {
 pub fn Started.fail_to_start(edit self, outcome: Outcome, tried_at: MonotonicTime) {
   proved require outcome is :failed(_) | :shut_down
 
+  @has_tried_start = true
   if @stage is not :preparing { return }
   @stage = :ending(outcome)
   if @job().kind is :capacity_test { @undecided_since = tried_at }
@@ -252,7 +255,7 @@ fn Started.note_if_new(edit self, problem: Text) -> Text? {
   problem
 }
 
-// Lets other bookings have the string, and count on it.
+// Lets other bookings have the string, and count on it, once it has recharged.
 pub fn Started.finish(take self, edit plant: Plant) -> Outcome {
   proved require @stage is :restored(_)
 
@@ -266,7 +269,7 @@ pub fn Started.finish(take self, edit plant: Plant) -> Outcome {
       and has_passed == (@outcome() == :completed)
   }
 
-  Started { off_float, stage, .. } = take self
+  Started { off_float, stage, has_tried_start, .. } = take self
   :restored(outcome) = stage else panic("only a restored booking is finished")
   if off_float.job.kind is :capacity_test and outcome is :completed | :fell_short(_) {
     plant.record_test(
@@ -276,7 +279,8 @@ pub fn Started.finish(take self, edit plant: Plant) -> Outcome {
     )
   }
 
-  plant.put_back(off_float)
+  may_be_discharged = off_float.job.kind is :capacity_test and has_tried_start
+  plant.put_back(off_float, may_be_discharged)
   outcome
 }
 

@@ -12,6 +12,7 @@ const tick = 6h
 type Name = a | b | c
 type Ticks = Int where 1 <= it <= 6
 type Length = Int where 1 <= it <= 2
+type RechargeTicks = Int where 0 <= it <= 3
 type Minimum = Int where 1 <= it <= 2
 
 type Change =
@@ -33,9 +34,10 @@ data ModelString {
   is_reported_recharging: Bool = false,
   is_healthy: Bool = true,
   failed_lengths: List<Int> = [],  // Of the tests that it has failed since it was last cleared.
+  tested_in: Int? = none,          // The first snapshot after its latest test.
 }
 
-data Snapshot { at: Int, is_outage: Bool, is_all_floating: Bool }
+data Snapshot { at: Int, is_outage: Bool, is_all_floating: Bool, is_charging: List<Bool> }
 
 data ModelBooking {
   string: Name,
@@ -53,12 +55,15 @@ fn ModelBooking.is_running(self) -> Bool { @started is not none and @outcome is 
 data Model {
   minimum: Int,
   restores_to_recharging: Bool,
+  recharge_ticks: Int,
   now: Int = 0,
   is_outage: Bool = false,
   is_drill: Bool = false,
   strings: List<ModelString> = List.filled(3, ModelString {}),
   bookings: List<ModelBooking> = [],
-  history: List<Snapshot> = [Snapshot { at: 0, is_outage: false, is_all_floating: true }],
+  history: List<Snapshot> = [
+    Snapshot { at: 0, is_outage: false, is_all_floating: true, is_charging: [true, true, true] },
+  ],
 }
 
 fn Model.indexes(self) -> List<Int> { List.filled_by(@bookings.size, i => i) }
@@ -72,12 +77,30 @@ fn Model.is_floating(self, name: Name) -> Bool {
   string.is_on_charger and not string.is_reported_recharging and not @is_busy(name)
 }
 
-fn Model.is_recharging(self, name: Name) -> Bool { @strings[Int(name)].is_reported_recharging }
+fn Model.is_recharging(self, name: Name) -> Bool {
+  @strings[Int(name)].is_reported_recharging or @owes_recharge_time(name)
+}
+
+// Whether it's been tested, and hasn't since been charged for the whole time without a break.
+fn Model.owes_recharge_time(self, name: Name) -> Bool {
+  tested_in = @strings[Int(name)].tested_in else return false
+  for first in tested_in..@history.size {
+    end = @history[first..].first_where(snapshot => not snapshot.is_charging[Int(name)])?.at
+      else @now
+    if end - @history[first].at >= @recharge_ticks { return false }
+  }
+
+  true
+}
 
 // The same UPS, if its recharging strings were full.
 fn Model.if_full(self) -> Model {
   var full = copy self
-  for edit string in full.strings { string.is_reported_recharging = false }
+  for edit string in full.strings {
+    string.is_reported_recharging = false
+    string.tested_in = none
+  }
+
   full
 }
 
@@ -98,7 +121,8 @@ fn Model.can_start_on(self, name: Name) -> Bool {
 
 fn Model.remember(edit self) {
   is_all_floating = not @is_outage and not @is_drill and Name.all.all(name => @is_floating(name))
-  @history.push(Snapshot { at: @now, is_outage: @is_outage, is_all_floating })
+  is_charging = @strings.map(string => string.is_on_charger and not @is_outage and not @is_drill)
+  @history.push(Snapshot { at: @now, is_outage: @is_outage, is_all_floating, is_charging })
 }
 
 fn Model.must_drop(self, booking: ModelBooking) -> Bool {
@@ -123,6 +147,7 @@ fn Model.end(edit self, index: Int, outcome: Str) {
   if booking.is_running() {
     string.is_on_charger = true
     string.is_reported_recharging = @restores_to_recharging
+    if booking.kind is :capacity_test { string.tested_in = @history.size }
   }
 
   if outcome == "fell_short" { string.failed_lengths.push(booking.length) }
@@ -229,49 +254,53 @@ fn settle_and_compare(edit scheduler: Scheduler, edit model: Model) {
 test "the scheduler agrees with the model" (
   minimum: Minimum,
   restores_to_recharging: Bool,
+  recharge_ticks: RechargeTicks,
   steps: Steps,
 ) {
   if restores_to_recharging { PowerController.answer_restores_with_recharging() }
   sim.set_max_delay(0ms)
   start = Clock.now()
-  upstest.run(keeping(minimum), (edit scheduler) => {
-    var model = Model { minimum, restores_to_recharging }
-    for step in steps {
-      match step {
-        :book(string, kind, due_in, length) => {
-          due = model.now + (due_in else 0)
-          _ = scheduler.book(Booking {
-            kind,
-            string: string.text(),
-            due: start + due * tick,
-            duration: length * tick,
-          })
+  upstest.run(
+    upstest.Settings { ..keeping(minimum), recharge_time: recharge_ticks * tick },
+    (edit scheduler) => {
+      var model = Model { minimum, restores_to_recharging, recharge_ticks }
+      for step in steps {
+        match step {
+          :book(string, kind, due_in, length) => {
+            due = model.now + (due_in else 0)
+            _ = scheduler.book(Booking {
+              kind,
+              string: string.text(),
+              due: start + due * tick,
+              duration: length * tick,
+            })
 
-          model.bookings.push(ModelBooking {
-            string,
-            kind,
-            due,
-            length,
-            booked_in: model.history.size - 1,
-          })
+            model.bookings.push(ModelBooking {
+              string,
+              kind,
+              due,
+              length,
+              booked_in: model.history.size - 1,
+            })
+          }
+          :change(change) => change_both(edit model, change)
+          :blip => for change in [Change.outage, :mains_on] { change_both(edit model, change) }
+          :wait(ticks) => for _ in 0..ticks {
+            _ = tasks.sleep(tick)
+            model.now += 1
+            settle_and_compare(edit scheduler, edit model)
+          }
+          :cancel_last => {
+            is_open = model.bookings.last() is some(last) and last.outcome is none
+            expect scheduler.cancel(BookingId(model.bookings.size)) == is_open
+            if is_open { model.end(model.bookings.size - 1, "canceled") }
+          }
         }
-        :change(change) => change_both(edit model, change)
-        :blip => for change in [Change.outage, :mains_on] { change_both(edit model, change) }
-        :wait(ticks) => for _ in 0..ticks {
-          _ = tasks.sleep(tick)
-          model.now += 1
-          settle_and_compare(edit scheduler, edit model)
-        }
-        :cancel_last => {
-          is_open = model.bookings.last() is some(last) and last.outcome is none
-          expect scheduler.cancel(BookingId(model.bookings.size)) == is_open
-          if is_open { model.end(model.bookings.size - 1, "canceled") }
-        }
+
+        settle_and_compare(edit scheduler, edit model)
       }
-
-      settle_and_compare(edit scheduler, edit model)
-    }
-  })
+    },
+  )
 
   expect PowerController.is_all_floating()
 }

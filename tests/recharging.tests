@@ -8,8 +8,9 @@ with upstest
 test "a test ends once its string is recharging, and the next waits until that's full" {
   sim.set_max_delay(0ms)
   start = Clock.now()
+  (recharge_time, next_start) = each((0h, 12h), (4h, 12h), (14h, 16h))
   PowerController.answer_restores_with_recharging()
-  upstest.run(keeping(2), (edit scheduler) => {
+  upstest.run(upstest.Settings { ..keeping(2), recharge_time }, (edit scheduler) => {
     a = scheduler.book(long_booking("A"))
     b = scheduler.book(long_booking("B"))
     scheduler.run_for(12h)
@@ -18,7 +19,7 @@ test "a test ends once its string is recharging, and the next waits until that's
     expect PowerController.commands == ["isolate A", "discharge A", "restore A"]
     PowerController.report(:floating("A"))
     scheduler.run_for(5h)
-    expect time_of(b, :started) == start + 12h
+    expect time_of(b, :started) == start + next_start
   })
 }
 
