@@ -59,7 +59,9 @@ fn BatteryString.is_recharging(self) -> Bool {
   @report is :recharging or @recharge is not :not_owed
 }
 
-fn BatteryString.is_taking_charge(self, mains: Mains) -> Bool { mains is :on and @is_on_float() }
+fn BatteryString.is_taking_charge(self, mains: Mains) -> Bool {
+  mains is :on and @report is not :off_float
+}
 
 fn BatteryString.protects_load_if_full(self) -> Bool {
   @is_on_float() and @is_reported_healthy and @longest_failed is none
@@ -100,12 +102,25 @@ pub type Plant {
     every name: Text { @longest_failed(name) == (old self).longest_failed(name) }
   }
   claim every method { @minimum_floating == old @minimum_floating }
+  claim every method { @recharge_time == old @recharge_time }
+
+  // A recharge time is unbroken: it isn't being counted after any event that leaves the string off
+  // float or the mains off, and no booking has a string that owes it.
+  claim every _, string in @strings {
+    if string.recharge is :counting(_) { @mains is :on and string.report is not :off_float }
+  }
+  claim every _, string in @strings { string.recharge is :not_owed or not string.is_taken }
+  claim every method except [hear, catch_up, put_back] {
+    every name: Text { @recharge(name) == (old self).recharge(name) }
+  }
 
 pub spec fn Plant.is_taken(self, name: Str) -> Bool {
   @strings.get(name) is some(string) and string.is_taken
 }
 
 spec fn Plant.report(self, name: Str) -> Report? { @strings.get(name)?.report }
+
+spec fn Plant.recharge(self, name: Str) -> Recharge? { @strings.get(name)?.recharge }
 
 spec fn Plant.longest_failed(self, name: Str) -> Duration? { @strings.get(name)?.longest_failed }
 
@@ -140,7 +155,7 @@ pub fn Plant.new(
   recharge_time: Duration,
   now: MonotonicTime,
 ) -> Plant {
-  claim result.minimum_floating == minimum_floating
+  claim result.minimum_floating == minimum_floating and result.recharge_time == recharge_time
 
   strings = Map<Text, BatteryString>.of(names, name => (name, BatteryString {}))
   Plant { minimum_floating, recharge_time, strings, recovery: Recovery.new(), period_start: now }
@@ -151,7 +166,8 @@ pub fn Plant.hear(edit self, event: Event) {
   claim (@mains is :on)
     == (event is :mains_on or (old @mains is :on and event is not :mains_failed | :drill_began))
 
-  // A string's state is whatever was last reported of that string.
+  // A string's state is whatever was last reported of that string. No event makes a recharge time
+  // run out or brings one back, and only a break starts it again.
   claim every name, string in old @strings {
     @strings.get(name) == BatteryString {
       ..string,
@@ -205,15 +221,27 @@ pub fn Plant.catch_up(edit self, asked_at: MonotonicTime, answered_at: Monotonic
       + [Period { start: old @period_start, end: asked_at, condition: old @period_condition }]
   claim @period_start == answered_at
 
+  // A recharge time is never backdated, and runs out exactly when all of it has been counted.
+  claim every name, string in old @strings {
+    @strings.get(name) == BatteryString {
+      ..string,
+      recharge: match string.recharge {
+        :owed if @mains is :on and string.report is not :off_float => :counting(answered_at)
+        :counting(since) if asked_at - since >= @recharge_time => :not_owed
+        else => string.recharge
+      },
+    }
+  }
+
   @recovery.record(Period { start: @period_start, end: asked_at, condition: @period_condition })
   @period_start = answered_at
   @period_condition = condition_of(@mains, @strings)
   @is_in_touch = true
   for _, edit string in @strings {
-    match string.recharge {
-      :not_owed => {}
-      :owed => if string.is_taking_charge(@mains) { string.recharge = :counting(answered_at) }
-      :counting(since) => if asked_at - since >= @recharge_time { string.recharge = :not_owed }
+    if string.recharge is :counting(since) and asked_at - since >= @recharge_time {
+      string.recharge = :not_owed
+    } else if string.recharge is :owed and string.is_taking_charge(@mains) {
+      string.recharge = :counting(answered_at)
     }
   }
 }
@@ -252,6 +280,8 @@ pub fn Plant.is_reported_on_float(self, name: Str) -> Bool {
 }
 
 pub fn Plant.is_recharging(self, name: Str) -> Bool {
+  claim result == (@report(name) == :recharging or @recharge(name) is some(:owed | :counting(_)))
+
   @strings.get(name) is some(string) and string.is_recharging()
 }
 
@@ -305,6 +335,9 @@ pub fn Plant.verdict(self, job: Job, booked: Mark) -> Verdict {
   claim (result is :wait(:recovering)) == (is_otherwise_free and is_too_soon)
   claim (result is :wait(:recharging)) == (is_free_if_full and not is_otherwise_free)
 
+  // No booking starts on a string that callers are told is recharging.
+  claim if result is :start { not @is_recharging(job.string) }
+
   // A string that's only recharging is never the cause of another reason.
   claim if result is :wait(:too_few_floating) {
     @others_on_guard_if_full(job.string) < @minimum_floating
@@ -334,9 +367,6 @@ pub fn Plant.take_off_float(edit self, job: Job, booked: Mark) -> OffFloat {
   // The load still has the mains, and enough strings behind it.
   claim @mains is :on and @strings.count((_, string) => is_on_guard(string)) >= @minimum_floating
 
-  // No booking starts on a string that's recharging.
-  claim (old @strings).get(job.string) is some(string) and is_full(string)
-
   // No test is run on drained batteries, whenever it was booked.
   claim if job.kind is :capacity_test { not @recovery.is_under_way() }
 
@@ -348,6 +378,15 @@ pub fn Plant.take_off_float(edit self, job: Job, booked: Mark) -> OffFloat {
 pub fn Plant.put_back(edit self, take off_float: OffFloat, may_be_discharged: Bool) {
   claim every name: Text {
     @is_taken(name) == ((old self).is_taken(name) and name != old off_float.job.string)
+  }
+
+  // A string that may have been discharged owes the whole recharge time, and nothing else changes.
+  claim every name: Text {
+    if name == old off_float.job.string and may_be_discharged and @recharge_time > 0s {
+      @recharge(name) == :owed
+    } else {
+      @recharge(name) == (old self).recharge(name)
+    }
   }
 
   OffFloat { job } = take off_float

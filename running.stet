@@ -138,6 +138,9 @@ fn Scheduler.start(edit self, take waiting: Waiting) {
     attempt.calls.size == 2 and every attempt(_, _, _) returned problem { problem is none }
   }
 
+  // The booking remembers whether its start action was tried, whatever came of that.
+  claim @started.last() is some(last) and last.has_tried_start == (attempt.calls.size == 2)
+
   Waiting { job, unended, booked, isolate, start, restore, .. } = take waiting
   newest = @started.size
   @started.push(Started.new(@plant.take_off_float(job, booked), restore))

@@ -12,9 +12,11 @@ pub unique type Scheduler {
   started: List<Started> = [],
   fallback: Fallback,
 }
-  // The minimum that the plant's rules use is the one that was configured.
+  // The minimum and the recharge time that the plant's rules use are the configured ones.
   claim @plant.minimum_floating == @settings.minimum_floating
   claim every method { @settings.minimum_floating == old @settings.minimum_floating }
+  claim @plant.recharge_time == @settings.recharge_time
+  claim every method { @settings.recharge_time == old @settings.recharge_time }
 
   claim every each in @started { @plant.is_taken(each.job().string) }
 
@@ -64,6 +66,10 @@ pub fn run<R: Owned, E: Owned>(settings: Settings, body: scope fn(edit Scheduler
     fails E | SettingsError | NotRestored uses Clock, Logbook, PowerController, tasks {
   claim before Plant.new(strings, minimum, _, _) {
     strings == settings.strings and minimum == settings.minimum_floating and minimum >= 1
+  }
+
+  claim before Plant.new(_, _, recharge_time, _) {
+    recharge_time == settings.recharge_time and recharge_time >= 0s
   }
 
   settings.validate()

@@ -44,6 +44,8 @@ pub unique type Started {
     if @stage is :restored(_) { old @stage is :restored(_) }
   }
 
+  claim every method except [begin, fail_to_start] { @has_tried_start == old @has_tried_start }
+
   // Only a try at its restore can stop that from being owed.
   claim every method except [try_to_restore, doubt_restore, note_if_new] {
     @last_problem == old @last_problem and if old @stage is :ending(_) { @stage is :ending(_) }
@@ -267,6 +269,11 @@ pub fn Started.finish(take self, edit plant: Plant) -> Outcome {
     name == @job().string
       and duration == @job().duration
       and has_passed == (@outcome() == :completed)
+  }
+
+  // However a test ended, its string is taken to be discharged if its start action was tried.
+  claim before Plant.put_back(_, _, may_be_discharged) {
+    may_be_discharged == (@job().kind is :capacity_test and @has_tried_start)
   }
 
   Started { off_float, stage, has_tried_start, .. } = take self

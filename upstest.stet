@@ -26,3 +26,6 @@ claim never uses Started.confirm_restore except [restore_string]
 
 // Nor that it has passed or failed a test.
 claim never uses Plant.record_test except [Started.finish]
+
+// Nor give it back without saying whether it may have been discharged.
+claim never uses Plant.put_back except [Started.finish]
