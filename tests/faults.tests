@@ -1,7 +1,7 @@
 // Whatever is lost or delayed on the way to the controller, the rules hold at the controller.
 import tasks
 import upstest { Booking, BookingId, Logbook, PowerController }
-import ./helpers { booking, keeping }
+import ./helpers { booking, keeping, time_of }
 
 with upstest
 
@@ -32,6 +32,28 @@ test "under faults, the load is protected, and every booking ends once with its 
   expect not PowerController.commands.has("isolate C")
   for id in 1..=4 {
     expect Logbook.news(BookingId(id)).count(news => news is :ended(_)) == 1
+  }
+}
+
+fn test_two_strings() {
+  upstest.run(upstest.Settings { ..keeping(2), recharge_time: 3m }, (edit scheduler) => {
+    for string in ["A", "B"] {
+      _ = scheduler.book(Booking { ..booking(string), duration: 1m })
+    }
+
+    scheduler.run_for(7m)
+  })
+}
+
+// A discharge may have begun even if its confirmation was lost. Late commands are left out as
+// above.
+test "under faults, nothing relies on a string that was discharged until it has had time to recharge" {
+  set_time_limit(120s)
+  simulate(except: [:late_request], () => test_two_strings())
+  expect PowerController.is_all_floating()
+  if PowerController.commands.has("discharge A") and time_of(BookingId(2), :started) is some(next) {
+    outcome = Logbook.outcome(BookingId(1)) else panic("every booking ends")
+    expect time_of(BookingId(1), :ended(outcome)) is some(ended) and next - ended >= 3m
   }
 }
 
