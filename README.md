@@ -94,8 +94,8 @@ test "an outage drops the test, and the charge still runs" with upstest {
 
 These are proved, of what the scheduler has heard from the controller:
 - A booking takes its string only while the mains is on, and at least the configured minimum of other strings are floating, healthy, free of bookings and not recharging. Its own string isn't recharging either. That's judged on an answer that was asked for in the same step, after the latest action had ended. A string's state is what was last reported of it. That every event of an answer is passed on, once, is only tested.
-- Recharging is given as the reason for waiting exactly when a booking can't start, but could if the recharging strings were full, leaving aside the 24 hours. A string that's only recharging never causes "too few other strings" or "the string isn't floating" as that reason.
-- When a test whose start action was tried frees its string, that owes the configured recharge time, and no other booking's does. It's recharging until all of that has been counted, from an answer to a later request, with no event in between that left it off float or the mains off. The time then runs out, and no event brings it back. That `recharging_strings()` lists just those that are recharging is only tested.
+- Recharging is given as the reason for waiting exactly when a booking can't start, but could if the recharging strings were full, leaving aside the 24 hours. A booking is never said to be waiting for too few other strings, or for its own to float, just because of a recharge.
+- A string owes the configured recharge time exactly if it's freed by a test whose start action was tried. It's then recharging until all of that has been counted, from an answer to a later request, with no event in between that left it off float or the mains off. The time then runs out, and no event brings it back. That `recharging_strings()` lists just those that are recharging is only tested.
 - A test doesn't take its string if there's been a real outage, and no 24 unbroken hours of float after that. It's judged as dropped exactly if such an outage came since it was booked, provided the controller is answering. Otherwise it waits, and recovery is given as the reason exactly when nothing else holds it. That's proved of the recorded periods of outage and float, each of which runs from one answer to the next request. Placing a booking among them is only tested.
 - A string never has two started bookings at once.
 - Once a test has ended as falling short, its string isn't counted as healthy again in that `run` until it has passed a test at least as long. A pass as long as the longest that it failed does clear it.
