@@ -173,6 +173,10 @@ pub fn Started.hear(edit self, event: Event, plant: Plant, now: MonotonicTime) {
     @stage = :running(now)
   }
 
+  if @stage is :preparing | :leaving_float(_) and event == :recharging(@job().string) {
+    @end(:failed("the string was reported recharging before its {work_of(@job().kind)} had begun"))
+  }
+
   if plant.danger_without(@job().string) is some(danger) { @end(:interrupted(danger)) }
   @reconsider(event, now)
 }

@@ -43,12 +43,22 @@ test "a report of recharging confirms a restore after a panic, even one that was
         if is_already_heard { upstest.restore(job) }
       },
       start: _ => {},
+      restore: _ => fail upstest.ActionFailed { reason: "stuck" },
     })
 
     scheduler.step()
   })
 
-  expect Logbook.news(BookingId(1)) == [:booked, :started, :ended(:shut_down)]
+  // Hearing the report fails the booking, which its own restore action then leaves open.
+  failure =
+    upstest.Outcome.failed("the string was reported recharging before its discharge had begun")
+  expect Logbook.news(BookingId(1))
+    == if is_already_heard {
+      [:booked, :started, :restore_failed("stuck"), :ended(failure)]
+    } else {
+      [:booked, :started, :ended(:shut_down)]
+    }
+
   expect PowerController.restore.calls.size == if is_already_heard { 2 } else { 1 }
 }
 

@@ -52,20 +52,63 @@ test "a booking fails at once if its own string is reported recharging" {
   })
 }
 
-test "a booking's time doesn't count while its string is reported recharging" {
+test "a booking isn't begun if its string is reported recharging during its isolate action" {
+  (kind, work) = each((Kind.capacity_test, "discharge"), (Kind.equalize_charge, "charge"))
+  reports = each(
+    [Event.recharging("A")].list(),
+    [:recharging("A"), :floating("A")],
+    [:off_float("A"), :recharging("A")],
+  )
+  upstest.run(upstest.Settings { ..keeping(2), recharge_time: 10h }, (edit scheduler) => {
+    id = scheduler.book(Booking {
+      ..long_booking("A", kind: kind),
+      isolate: job => {
+        for report in reports { PowerController.report(report) }
+        upstest.isolate(job)
+      },
+    })
+
+    scheduler.step()
+    failure = Outcome.failed("the string was reported recharging before its {work} had begun")
+    expect Logbook.news(id) == [:booked, :started, :ended(failure)]
+    expect PowerController.commands == ["isolate A", "restore A"]
+    expect scheduler.recharging_strings().is_empty()
+  })
+}
+
+test "a booking fails at once if its string is reported recharging before it has left float" {
   sim.set_max_delay(0ms)
   start = Clock.now()
+  (kind, work) = each((Kind.capacity_test, "discharge"), (Kind.equalize_charge, "charge"))
   upstest.run(keeping(2), (edit scheduler) => {
     id = scheduler.book(Booking {
-      ..long_booking("A", kind: each(Kind.all)),
-      isolate: _ => PowerController.report(:recharging("A")),
+      ..long_booking("A", kind: kind),
+      isolate: _ => {},
       start: _ => {},
     })
 
     scheduler.run_for(30m)
-    PowerController.report(:off_float("A"))
+    PowerController.report(:recharging("A"))
+    if each(true, false) { PowerController.report(:off_float("A")) }
     scheduler.run_for(3h)
-    expect time_of(id, :ended(:completed)) == start + 2h + 30m
+    failure = Outcome.failed("the string was reported recharging before its {work} had begun")
+    expect time_of(id, :ended(failure)) == start + 30m
+  })
+}
+
+test "neither a report of floating nor another string's recharge fails a booking as it isolates" {
+  report = each(Event.floating("A"), :recharging("B"))
+  upstest.run(keeping(1), (edit scheduler) => {
+    id = scheduler.book(Booking {
+      ..booking("A"),
+      isolate: job => {
+        PowerController.report(report)
+        upstest.isolate(job)
+      },
+    })
+
+    scheduler.run_for(1h)
+    expect Logbook.outcome(id) == :completed
   })
 }
 
