@@ -103,7 +103,7 @@ fn Scheduler.start_next(edit self) -> Bool {
   while position < @waiting.size and @waiting[position].job.due <= now {
     decreases @waiting.size - position
 
-    match @plant.verdict(@waiting[position].job, @waiting[position].booked) {
+    match @plant.verdict(@waiting[position].job, @waiting[position].plan.booked) {
       :start => {
         @start(@waiting.remove(position))
         return true
@@ -125,7 +125,7 @@ fn Waiting.log_if_new(edit self, obstacle: Obstacle) {
 }
 
 fn Scheduler.start(edit self, take waiting: Waiting) {
-  proved require @plant.verdict(waiting.job, waiting.booked) is :start
+  proved require @plant.verdict(waiting.job, waiting.plan.booked) is :start
 
   claim before attempt(_, _, _) { Plant.take_off_float returned _ }
 
@@ -141,15 +141,15 @@ fn Scheduler.start(edit self, take waiting: Waiting) {
   // The booking remembers whether its start action was tried, whatever came of that.
   claim @started.last() is some(last) and last.has_tried_start == (attempt.calls.size == 2)
 
-  Waiting { job, unended, booked, isolate, start, restore, .. } = take waiting
+  Waiting { job, unended, plan, .. } = take waiting
   newest = @started.size
-  @started.push(Started.new(@plant.take_off_float(job, booked), restore))
+  @started.push(Started.new(@plant.take_off_float(job, plan.booked), plan))
   @fallback.renew(@started, @plant, @events_heard)
   unended.cancel_cleanup()
   log(job, :started)
 
   limit = @settings.action_limit
-  if prepare("isolate", isolate, job, limit) is some(outcome) {
+  if prepare("isolate", @started[newest].plan.isolate, job, limit) is some(outcome) {
     @started[newest].end(outcome)
     return
   }
@@ -159,7 +159,7 @@ fn Scheduler.start(edit self, take waiting: Waiting) {
   if @started[newest].stage is not :preparing { return }
 
   tried_at = Clock.monotonic()
-  if prepare("start", start, job, limit) is some(outcome) {
+  if prepare("start", @started[newest].plan.start, job, limit) is some(outcome) {
     @started[newest].fail_to_start(outcome, tried_at)
   } else {
     @started[newest].begin(@plant, Clock.monotonic())

@@ -43,10 +43,7 @@ pub unique type Scheduler {
 unique type Waiting {
   job: Job,
   unended: Unended,
-  booked: Mark,
-  isolate: Action,
-  start: Action,
-  restore: Action,
+  plan: Plan,
   logged_obstacles: Set<Obstacle> = Set(),
 }
 
@@ -102,19 +99,14 @@ pub fn Scheduler.book(edit self, take booking: Booking) -> BookingId fails Booki
 
   @last_id += 1
   job = Job { id: BookingId(@last_id), kind, string, due, duration }
-  position = @waiting.partition_point(other => other.job.due <= due)
-  unended = Unended { job }
-  @waiting.insert(position, Waiting {
-    job,
-    unended,
-    booked: @plant.mark(),
-    isolate,
-    start,
-    restore,
-  })
-
+  @enqueue(job, Plan.new(@plant.mark(), isolate, start, restore))
   log(job, :booked)
   job.id
+}
+
+fn Scheduler.enqueue(edit self, job: Job, take plan: Plan) {
+  position = @waiting.partition_point(other => other.job.due <= job.due)
+  @waiting.insert(position, Waiting { job, unended: Unended { job }, plan })
 }
 
 // Withdraws a booking, or stops it and restores its string. Returns false if it was already over.

@@ -1,6 +1,7 @@
 // A booking from when it takes its string off float until that's been restored.
-import ./action { Action, attempt }
+import ./action { attempt }
 import ./job { Job, Kind }
+import ./plan { Plan }
 import ./plant { Event, Obstacle, OffFloat, Plant }
 
 pub type Outcome =
@@ -23,7 +24,7 @@ pub type Stage =
 // This has to be finished, as the OffFloat in it does.
 pub unique type Started {
   off_float: OffFloat,
-  restore: Action,
+  pub readonly plan: Plan,
   pub readonly stage: Stage = :preparing,
   last_problem: Text? = none,
   // When the discharge began, for a test that has ended with no result but may yet fall short.
@@ -72,8 +73,8 @@ pub unique type Started {
     }
   }
 
-pub fn Started.new(take off_float: OffFloat, take restore: Action) -> Started {
-  Started { off_float, restore }
+pub fn Started.new(take off_float: OffFloat, take plan: Plan) -> Started {
+  Started { off_float, plan }
 }
 
 pub fn Started.job(self) -> read Job { @off_float.job }
@@ -230,7 +231,7 @@ pub fn Started.try_to_restore(edit self, limit: Duration) -> Text? {
   claim (attempt called) == (old @stage is :ending(_))
 
   :ending(outcome) = @stage else return none
-  problem = as_cleanup(() => attempt(@restore, @job(), limit)) else {
+  problem = as_cleanup(() => attempt(@plan.restore, @job(), limit)) else {
     @stage = :returning(outcome, Clock.monotonic())
     return none
   }

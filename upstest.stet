@@ -8,8 +8,8 @@ import runs
 import tasks
 import ./action { attempt }
 import ./job as jobs
+import ./plan { Plan }
 import ./plant as plants { Plant }
-import ./recovery { Mark }
 import ./started as started_bookings { Started }
 
 pub type BookingId = jobs.BookingId
