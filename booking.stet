@@ -10,15 +10,17 @@ pub data Booking {
   // This is run whenever `isolate` has been, even if that failed, and is repeated until it
   // has succeeded and the controller reports the string on float.
   restore: Action = job => restore(job),
+  retries: Int = 0,  // How many more times it may start, if it's interrupted.
 }
 
-pub type BookingError = unknown_string(Text) | no_duration
+pub type BookingError = unknown_string(Text) | no_duration | negative_retries
 
 pub BookingError is Shown {
   fn text(self) -> Text {
     match self {
       :unknown_string(name) => "there's no string named {name}"
       :no_duration => "a booking's duration has to be above zero"
+      :negative_retries => "a booking's retries can't be negative"
     }
   }
 }

@@ -12,8 +12,9 @@ pub type News =
   | waiting(Obstacle)  // It's due, but can't start yet.
   | started
   | restore_failed(Text)  // It will be tried again.
-  | ended(Outcome)        // If it had started, its string has been restored.
-  | abandoned(Outcome)    // `run` ended, and couldn't restore its string.
+  | retrying(Obstacle)  // It was interrupted. Its string has been restored, and it's waiting again.
+  | ended(Outcome)  // If it had started, its string has been restored.
+  | abandoned(Outcome)  // `run` ended, and couldn't restore its string.
 
 pub Entry is Shown {
   fn text(self) -> Text {
@@ -22,6 +23,7 @@ pub Entry is Shown {
       :waiting(obstacle) => "waiting: {obstacle.description}"
       :started => "started"
       :restore_failed(problem) => "couldn't restore the string: {problem}"
+      :retrying(danger) => "will be tried again, after it was interrupted: {danger.description}"
       :ended(outcome) => describe(outcome)
       :abandoned(outcome) => "{describe(outcome)}, and the string may still be off float"
     }

@@ -1,4 +1,4 @@
-// What a booking carries with it, both while it waits and once it has started.
+// What a booking carries from one try to the next.
 import ./action { Action }
 import ./recovery { Mark }
 
@@ -7,6 +7,8 @@ pub unique type Plan {
   pub readonly isolate: Action,
   pub readonly start: Action,
   pub readonly restore: Action,
+  pub readonly retries: Int,
+  pub readonly tries: Int = 0,  // How often it has started.
 }
 
 pub fn Plan.new(
@@ -14,6 +16,11 @@ pub fn Plan.new(
   take isolate: Action,
   take start: Action,
   take restore: Action,
+  retries: Int,
 ) -> Plan {
-  Plan { booked, isolate, start, restore }
+  Plan { booked, isolate, start, restore, retries }
 }
+
+pub fn Plan.has_try_left(self) -> Bool { @tries <= @retries }
+
+pub fn Plan.count_try(edit self) { @tries += 1 }

@@ -28,9 +28,15 @@ fn Scheduler.finish(edit self, position: Size) {
   claim @started.size == old @started.size - 1
 
   job = copy @started[position].job()
-  outcome = @started.remove(position).finish(edit @plant)
+  sequel = @started.remove(position).finish(edit @plant)
   @fallback.renew(@started, @plant, @events_heard)
-  log(job, :ended(outcome))
+  match take sequel {
+    :over(outcome) => log(job, :ended(outcome))
+    :retry(danger, plan) => {
+      @enqueue(job, plan)
+      log(job, :retrying(danger))
+    }
+  }
 }
 
 // Each string is asked about as soon as its own action is done. If that waited for all of them, one

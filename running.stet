@@ -119,7 +119,8 @@ fn Scheduler.start_next(edit self) -> Bool {
   false
 }
 
-// Each reason is logged only once, since in a queue it changes whenever another booking starts.
+// Each reason is logged only once a try, since in a queue it changes whenever another booking
+// starts.
 fn Waiting.log_if_new(edit self, obstacle: Obstacle) {
   if @logged_obstacles.add(obstacle) { log(@job, :waiting(obstacle)) }
 }

@@ -90,22 +90,25 @@ pub fn run<R: Owned, E: Owned>(settings: Settings, body: scope fn(edit Scheduler
 
 pub fn Scheduler.book(edit self, take booking: Booking) -> BookingId fails BookingError
     uses Clock, Logbook, PowerController, tasks {
-  Booking { kind, string, due, duration, isolate, start, restore } = take booking
+  Booking { kind, string, due, duration, isolate, start, restore, retries } = take booking
   if not @settings.strings.has(string) { fail :unknown_string(string) }
   if duration <= 0s { fail :no_duration }
+  if retries < 0 { fail :negative_retries }
 
   // Otherwise an outage that's already over would seem to have come after this booking.
   @tend()
 
   @last_id += 1
   job = Job { id: BookingId(@last_id), kind, string, due, duration }
-  @enqueue(job, Plan.new(@plant.mark(), isolate, start, restore))
+  @enqueue(job, Plan.new(@plant.mark(), isolate, start, restore, retries))
   log(job, :booked)
   job.id
 }
 
+// Ties go by id, so a booking that's to be tried again gets its old place.
 fn Scheduler.enqueue(edit self, job: Job, take plan: Plan) {
-  position = @waiting.partition_point(other => other.job.due <= job.due)
+  position =
+    @waiting.partition_point(other => (other.job.due, Int(other.job.id)) < (job.due, Int(job.id)))
   @waiting.insert(position, Waiting { job, unended: Unended { job }, plan })
 }
 
@@ -125,7 +128,7 @@ pub fn Scheduler.cancel(edit self, id: BookingId) -> Bool
   true
 }
 
-// The bookings that haven't started, earliest first.
+// The bookings that are waiting to start, or to be tried again, earliest first.
 pub fn Scheduler.waiting_jobs(self) -> List<Job> { @waiting.map(waiting => waiting.job) }
 
 // The bookings that have a string off float, in the order they started.

@@ -1,4 +1,4 @@
-// A booking from when it takes its string off float until that's been restored.
+// One try of a booking, from when it takes its string off float until that's been restored.
 import ./action { attempt }
 import ./job { Job, Kind }
 import ./plan { Plan }
@@ -9,7 +9,7 @@ pub type Outcome =
   | fell_short(Duration)  // The string was exhausted after this long, so it failed its test.
   | failed(Text)  // It couldn't be carried out, which says nothing of the string's capacity.
   | interrupted(Obstacle)  // The load may have needed the string back.
-  | dropped  // The test never started, as the strings hadn't recovered from an outage.
+  | dropped  // The test wasn't run, or tried again, as the strings hadn't recovered from an outage.
   | canceled  // Someone called `cancel`.
   | shut_down  // `run` ended first, or its task was canceled.
 
@@ -20,6 +20,9 @@ pub type Stage =
   | ending(Outcome)
   | returning(Outcome, MonotonicTime)  // Its restore action succeeded at this time.
   | restored(Outcome)                  // The controller has since reported its string on float.
+
+// What becomes of a booking once its string has been restored.
+pub type Sequel = over(Outcome) | retry(Obstacle, Plan)
 
 // This has to be finished, as the OffFloat in it does.
 pub unique type Started {
@@ -74,6 +77,7 @@ pub unique type Started {
   }
 
 pub fn Started.new(take off_float: OffFloat, take plan: Plan) -> Started {
+  plan.count_try()
   Started { off_float, plan }
 }
 
@@ -85,6 +89,11 @@ pub fn Started.outcome(self) -> Outcome? {
     :preparing | :leaving_float(_) | :running(_) => none
     :ending(outcome) | :returning(outcome, _) | :restored(outcome) => outcome
   }
+}
+
+// Whether it's to be tried again once its string has been restored.
+pub fn Started.will_retry(self) -> Bool {
+  @outcome() is some(:interrupted(_)) and @plan.has_try_left()
 }
 
 // Whether it has ended, and its restore hasn't been tried yet.
@@ -263,13 +272,17 @@ fn Started.note_if_new(edit self, problem: Text) -> Text? {
 }
 
 // Lets other bookings have the string, and count on it, once it has recharged.
-pub fn Started.finish(take self, edit plant: Plant) -> Outcome {
+pub fn Started.finish(take self, edit plant: Plant) -> Sequel {
   proved require @stage is :restored(_)
 
   // The log gets the booking's own outcome, and only a test's result changes a string's standing.
-  claim @outcome() == result
+  claim match result {
+    :over(outcome) => @outcome() == outcome
+    :retry(danger, _) => @outcome() == :interrupted(danger)
+  }
+
   claim (Plant.record_test called)
-    == (@job().kind is :capacity_test and result is :completed | :fell_short(_))
+    == (@job().kind is :capacity_test and @outcome() is some(:completed | :fell_short(_)))
   claim before Plant.record_test(_, name, duration, has_passed) {
     name == @job().string
       and duration == @job().duration
@@ -281,7 +294,8 @@ pub fn Started.finish(take self, edit plant: Plant) -> Outcome {
     may_be_discharged == (@job().kind is :capacity_test and @has_tried_start)
   }
 
-  Started { off_float, stage, has_tried_start, .. } = take self
+  will_retry = @will_retry()
+  Started { off_float, plan, stage, has_tried_start, .. } = take self
   :restored(outcome) = stage else panic("only a restored booking is finished")
   if off_float.job.kind is :capacity_test and outcome is :completed | :fell_short(_) {
     plant.record_test(
@@ -293,7 +307,7 @@ pub fn Started.finish(take self, edit plant: Plant) -> Outcome {
 
   may_be_discharged = off_float.job.kind is :capacity_test and has_tried_start
   plant.put_back(off_float, may_be_discharged)
-  outcome
+  if will_retry and outcome is :interrupted(danger) { :retry(danger, plan) } else { :over(outcome) }
 }
 
 // Gives up on the string, which stays taken. Returns its name, which someone has to be told.

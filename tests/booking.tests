@@ -22,10 +22,11 @@ test "settings that would be unsafe or useless are refused" {
   ) fails :negative_recharge_time
 }
 
-test "a booking needs a known string and a duration" {
+test "a booking needs a known string and a duration, and its retries can't be negative" {
   upstest.run(keeping(2), (edit scheduler) => {
     expect scheduler.book(booking("Z")) fails :unknown_string("Z")
     expect scheduler.book(Booking { ..booking("A"), duration: each(0s, -1s) }) fails :no_duration
+    expect scheduler.book(Booking { ..booking("A"), retries: -1 }) fails :negative_retries
     expect scheduler.waiting_jobs().is_empty()
   })
 

@@ -1,0 +1,249 @@
+// A booking that's interrupted with a retry left goes back to waiting.
+import sim
+import upstest {
+  Booking, BookingId, Event, Kind, Logbook, News, PowerController, Scheduler, Settings,
+}
+import ./helpers { keeping, long_booking, time_of }
+
+with upstest
+
+// A two-hour booking of A that's due now.
+fn retried(retries: Int, kind: Kind = :capacity_test) -> Booking {
+  Booking { ..long_booking("A", kind: kind), retries }
+}
+
+fn drill(edit scheduler: Scheduler, length: Duration) {
+  PowerController.report(:drill_began)
+  scheduler.run_for(length)
+  PowerController.report(:mains_on)
+}
+
+// All that's been logged of a booking, with how long after it was booked.
+fn timeline(id: BookingId) -> List<(Duration, News)> {
+  booked_at = time_of(id, :booked) else panic("it was booked")
+  Logbook.entries
+    .filter(entry => entry.job.id == id)
+    .map(entry => (entry.at - booked_at, entry.news))
+}
+
+fn count_starts(id: BookingId) -> Int { Logbook.news(id).count(news => news is :started) }
+
+test "a test that a drill interrupts waits under its own id, and is then run again in full" {
+  sim.set_max_delay(0ms)
+  upstest.run(keeping(2), (edit scheduler) => {
+    id = scheduler.book(retried(1))
+    jobs = scheduler.waiting_jobs()
+    scheduler.run_for(1h)
+    PowerController.report(:drill_began)
+    scheduler.run_for(15m)
+    expect scheduler.waiting_jobs() == jobs and scheduler.started_jobs().is_empty()
+    scheduler.run_for(15m)
+    PowerController.report(:mains_on)
+    scheduler.run_for(5h)
+    expect timeline(id) == [
+      (0h, :booked),
+      (0h, :started),
+      (1h, :retrying(:no_mains)),
+      (1h, :waiting(:no_mains)),
+      (90m, :started),
+      (210m, :ended(:completed)),
+    ]
+  })
+
+  one_try: List<Text> = ["isolate A", "discharge A", "restore A"]
+  expect PowerController.commands == one_try + one_try
+  expect "{Logbook.entries[2]}".ends_with(
+    "booking 1 (capacity test of string A): will be tried again, after it was interrupted: the mains isn't on"
+  )
+}
+
+test "a booking has no retries unless they're set" {
+  sim.set_max_delay(0ms)
+  upstest.run(keeping(2), (edit scheduler) => {
+    id = scheduler.book(long_booking("A"))
+    scheduler.run_for(1h)
+    drill(edit scheduler, 30m)
+    scheduler.run_for(5h)
+    expect timeline(id) == [(0h, :booked), (0h, :started), (1h, :ended(:interrupted(:no_mains)))]
+  })
+}
+
+test "each try runs the booking's own actions" {
+  upstest.run(keeping(2), (edit scheduler) => {
+    _ = scheduler.book(Booking {
+      ..retried(1),
+      isolate: job => for _ in 0..2 {
+        upstest.isolate(job) catch _ {}
+      },
+      start: job => upstest.start(upstest.Job { ..job, kind: :equalize_charge }),
+      restore: job => for _ in 0..2 { upstest.restore(job) },
+    })
+
+    scheduler.run_for(1h)
+    drill(edit scheduler, 30m)
+    scheduler.run_for(5h)
+  })
+
+  one_try: List<Text> = ["isolate A", "isolate A", "equalize A", "restore A", "restore A"]
+  expect PowerController.commands == one_try + one_try
+}
+
+test "each interruption uses up a retry, and the reasons for waiting are logged afresh" {
+  sim.set_max_delay(0ms)
+  retries = each(1, 2, Int.max_value())
+  upstest.run(keeping(2), (edit scheduler) => {
+    id = scheduler.book(retried(retries))
+    scheduler.run_for(1h)
+    drill(edit scheduler, 30m)
+    scheduler.run_for(30m)
+    drill(edit scheduler, 30m)
+    scheduler.run_for(5h)
+    expect timeline(id)[2..5]
+      == [(1h, :retrying(:no_mains)), (1h, :waiting(:no_mains)), (90m, :started)]
+    if retries == 1 {
+      expect timeline(id)[5..] == [(2h, :ended(:interrupted(:no_mains)))]
+    } else {
+      expect timeline(id)[5..] == [
+        (2h, :retrying(:no_mains)),
+        (2h, :waiting(:no_mains)),
+        (150m, :started),
+        (270m, :ended(:completed)),
+      ]
+    }
+  })
+}
+
+test "a test that a lost answer interrupts waits for its string to recharge" {
+  sim.set_max_delay(0ms)
+  upstest.run(Settings { ..keeping(2), recharge_time: 10h }, (edit scheduler) => {
+    id = scheduler.book(Booking { ..retried(1), duration: 8h })
+    scheduler.run_for(7h + 59m)
+    PowerController.events_after.answer_next(:down)
+    scheduler.run_for(20h)
+    expect timeline(id)[2..] == [
+      (7h + 59m, :retrying(:controller_silent)),
+      (7h + 59m, :waiting(:recharging)),
+      (17h + 59m, :started),
+      (25h + 59m, :ended(:completed)),
+    ]
+  })
+}
+
+test "a booking that's tried again keeps its place among ties" {
+  sim.set_max_delay(0ms)
+  upstest.run(keeping(2), (edit scheduler) => {
+    id = scheduler.book(retried(1))
+    charge = scheduler.book(long_booking("B", kind: :equalize_charge))
+    scheduler.run_for(1h)
+    drill(edit scheduler, 30m)
+    scheduler.run_for(5h)
+    expect timeline(id).has((90m, :started)) and timeline(charge).has((210m, :started))
+  })
+}
+
+test "a booking that's tried again stays behind those that it had overtaken" {
+  sim.set_max_delay(0ms)
+  PowerController.report(:off_float("B"))
+  upstest.run(keeping(1), (edit scheduler) => {
+    tied_before = scheduler.book(long_booking("B"))
+    id = scheduler.book(retried(1))
+    tied_after = scheduler.book(long_booking("B"))
+    earlier = scheduler.book(long_booking("B", -1h))
+    scheduler.run_for(1h)
+    drill(edit scheduler, 30m)
+    expect scheduler.waiting_jobs().map(job => job.id) == [earlier, tied_before, id, tied_after]
+  })
+}
+
+test "a charge that's waiting to be tried again starts once it can, or is canceled or shut down" {
+  sim.set_max_delay(0ms)
+  outcome = each(upstest.Outcome.completed, :canceled, :shut_down)
+  upstest.run(keeping(2), (edit scheduler) => {
+    id = scheduler.book(retried(1, :equalize_charge))
+    scheduler.run_for(1h)
+    PowerController.report(:unhealthy("C"))
+    scheduler.run_for(30m)
+    if outcome is :shut_down { return }
+    if outcome is :canceled { expect scheduler.cancel(id) }
+    scheduler.run_for(30m)
+    PowerController.report(:healthy("C"))
+    scheduler.run_for(5h)
+  })
+
+  entries = timeline(BookingId(1))
+  expect entries[2..4] == [(1h, :retrying(:too_few_floating)), (1h, :waiting(:too_few_floating))]
+  if outcome is :completed {
+    expect entries[4..] == [(2h, :started), (4h, :ended(:completed))]
+  } else {
+    expect entries[4..] == [(90m, :ended(outcome))]
+  }
+}
+
+test "no other outcome is retried" {
+  cause = each("start fails", "canceled", "exhausted", "interrupted and exhausted")
+  if cause == "start fails" {
+    PowerController.start_discharge.answer_next(:refused("no load bank"))
+  }
+
+  upstest.run(keeping(2), (edit scheduler) => {
+    id = scheduler.book(retried(3))
+    scheduler.run_for(1h)
+    if cause == "canceled" { expect scheduler.cancel(id) }
+    if cause == "interrupted and exhausted" { PowerController.report(:unhealthy("C")) }
+    if cause.ends_with("exhausted") { PowerController.report(:exhausted("A")) }
+    PowerController.report(:healthy("C"))
+    scheduler.run_for(5h)
+    expect count_starts(id) == 1
+    match cause {
+      "start fails" => expect Logbook.outcome(id) == :failed("couldn't start: no load bank")
+      "canceled" => expect Logbook.outcome(id) == :canceled
+      else => expect Logbook.outcome(id) is some(:fell_short(_))
+    }
+  })
+}
+
+test "a test whose string is reported recharging during its isolate action isn't tried again" {
+  upstest.run(keeping(2), (edit scheduler) => {
+    id = scheduler.book(Booking {
+      ..retried(1),
+      isolate: job => {
+        PowerController.report(:recharging("A"))
+        upstest.isolate(job)
+      },
+    })
+
+    scheduler.run_for(5h)
+    expect PowerController.commands == ["isolate A", "restore A"]
+    expect Logbook.outcome(id) is some(:failed(_))
+  })
+}
+
+test "a restore that's reported as recharging doesn't fail the retry" {
+  sim.set_max_delay(0ms)
+  PowerController.answer_restores_with_recharging()
+  upstest.run(keeping(2), (edit scheduler) => {
+    id = scheduler.book(retried(1))
+    scheduler.run_for(1h)
+    drill(edit scheduler, 30m)
+    scheduler.run_for(30m)
+    PowerController.report(:floating("A"))
+    scheduler.run_for(5h)
+    expect timeline(id)[4..]
+      == [(90m, :waiting(:recharging)), (2h, :started), (4h, :ended(:completed))]
+  })
+}
+
+test "after a real outage, a charge is tried again, but a test is dropped" {
+  kind = each(Kind.all)
+  upstest.run(keeping(2), (edit scheduler) => {
+    id = scheduler.book(retried(3, kind))
+    scheduler.run_for(1h)
+    for event in [Event.mains_failed, :mains_on] { PowerController.report(event) }
+    scheduler.run_for(30h)
+    expect Logbook.news(id)[..3] == [:booked, :started, :retrying(:no_mains)]
+    match kind {
+      :capacity_test => expect Logbook.news(id)[3..] == [:ended(:dropped)]
+      :equalize_charge => expect Logbook.news(id)[3..] == [:started, :ended(:completed)]
+    }
+  })
+}
