@@ -27,6 +27,9 @@ fn Scheduler.finish(edit self, position: Size) {
 
   claim @started.size == old @started.size - 1
 
+  // The task may have been canceled during the restore.
+  if tasks.is_canceled() { @started[position].end(:shut_down) }
+
   job = copy @started[position].job()
   sequel = @started.remove(position).finish(edit @plant)
   @fallback.renew(@started, @plant, @events_heard)

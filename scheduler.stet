@@ -113,7 +113,8 @@ fn Scheduler.enqueue(edit self, job: Job, take plan: Plan) {
 }
 
 // Withdraws a booking, or stops it and restores its string. Returns false if it was already over.
-// A test is still logged as falling short if its string turns out to have been exhausted.
+// A test is still logged as falling short if its string turns out to have been exhausted. A
+// booking that's only waiting for its restore in order to be tried again ends as interrupted.
 pub fn Scheduler.cancel(edit self, id: BookingId) -> Bool
     uses Clock, Logbook, PowerController, tasks {
   if @waiting.find_where(waiting => waiting.job.id == id) is some(position) {
@@ -122,7 +123,10 @@ pub fn Scheduler.cancel(edit self, id: BookingId) -> Bool
   }
 
   position = @started.find_where(started => started.job().id == id) else return false
-  if @started[position].outcome() is not none { return false }
+  if @started[position].outcome() is not none and not @started[position].will_retry() {
+    return false
+  }
+
   @started[position].end(:canceled)
   _ = @restore_ending()
   true

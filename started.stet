@@ -33,6 +33,8 @@ pub unique type Started {
   // When the discharge began, for a test that has ended with no result but may yet fall short.
   undecided_since: MonotonicTime? = none,
   pub readonly has_tried_start: Bool = false,
+  // It's been canceled or shut down, perhaps after it had ended for another reason.
+  pub readonly is_called_off: Bool = false,
 }
   claim if @undecided_since is not none {
     @off_float.job.kind is :capacity_test
@@ -93,7 +95,7 @@ pub fn Started.outcome(self) -> Outcome? {
 
 // Whether it's to be tried again once its string has been restored.
 pub fn Started.will_retry(self) -> Bool {
-  @outcome() is some(:interrupted(_)) and @plan.has_try_left()
+  @outcome() is some(:interrupted(_)) and @plan.has_try_left() and not @is_called_off
 }
 
 // Whether it has ended, and its restore hasn't been tried yet.
@@ -118,12 +120,13 @@ table work_of(kind: Kind) -> Str {
   :equalize_charge => "charge"
 }
 
-// Only the first reason for ending counts.
+// Only the first reason for ending counts, but a later cancel or shutdown still rules out a retry.
 pub fn Started.end(edit self, outcome: Outcome) {
   proved require outcome is not :completed | :fell_short(_)
 
   claim @can_fall_short() == (old self).can_fall_short()
 
+  if outcome is :canceled | :shut_down { @is_called_off = true }
   if @stage is :leaving_float(since) | :running(since) and @job().kind is :capacity_test {
     @undecided_since = since
   }

@@ -95,6 +95,31 @@ test "a restore that doesn't work after a panic is repeated, and the booking kee
   expect PowerController.is_all_floating() and Logbook.outcome(BookingId(1)) == :canceled
 }
 
+test "a panic ends an interrupted booking once, before or after it has gone back to waiting" {
+  is_restored = each(true, false)
+  if not is_restored { PowerController.restore.answer_next(:refused("stuck")) }
+  _ = tasks.all(
+    () => panic_after((edit scheduler) => {
+      _ = scheduler.book(Booking { ..booking("A"), retries: 1 })
+      scheduler.step()
+      _ = tasks.sleep(2m)
+      scheduler.step()
+    }),
+    () => {
+      _ = tasks.sleep(1m)
+      PowerController.report(:drill_began)
+    },
+  )
+
+  expect PowerController.is_all_floating()
+  expect Logbook.news(BookingId(1))[2..].list()
+    == if is_restored {
+      [:retrying(:no_mains), :waiting(:no_mains), :ended(:shut_down)]
+    } else {
+      [:restore_failed("stuck"), :ended(:interrupted(:no_mains))]
+    }
+}
+
 // It takes no notice when it's told to restore A.
 type StuckOnA { hangs: Bool }
 

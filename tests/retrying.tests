@@ -1,5 +1,6 @@
 // A booking that's interrupted with a retry left goes back to waiting.
 import sim
+import tasks
 import upstest {
   Booking, BookingId, Event, Kind, Logbook, News, PowerController, Scheduler, Settings,
 }
@@ -246,4 +247,89 @@ test "after a real outage, a charge is tried again, but a test is dropped" {
       :equalize_charge => expect Logbook.news(id)[3..] == [:started, :ended(:completed)]
     }
   })
+}
+
+// Books a test that a drill interrupts from 1:00 to 1:10, and whose restore fails until 1:30.
+// Returns at 1:20.
+fn get_stuck(edit scheduler: Scheduler, retries: Int = 1) -> BookingId {
+  sim.set_max_delay(0ms)
+  id = scheduler.book(Booking {
+    ..retried(retries),
+    restore: job => {
+      if Clock.now() < job.due + 90m { fail upstest.ActionFailed { reason: "stuck" } }
+      upstest.restore(job)
+    },
+  })
+
+  scheduler.run_for(1h)
+  drill(edit scheduler, 10m)
+  scheduler.run_for(10m)
+  id
+}
+
+fn expect_no_retry_once_unstuck() {
+  expect timeline(BookingId(1))[2..]
+    == [(1h, :restore_failed("stuck")), (90m, :ended(:interrupted(:no_mains)))]
+  expect PowerController.commands == ["isolate A", "discharge A", "restore A"]
+}
+
+test "a booking isn't tried again until its string has been restored" {
+  upstest.run(keeping(2), (edit scheduler) => {
+    id = get_stuck(edit scheduler)
+    scheduler.run_for(9m)
+    expect scheduler.started_jobs().map(job => job.id) == [id]
+      and scheduler.waiting_jobs().is_empty()
+    scheduler.run_for(5h)
+    expect timeline(id)[2..] == [
+      (1h, :restore_failed("stuck")),
+      (90m, :retrying(:no_mains)),
+      (90m, :started),
+      (210m, :ended(:completed)),
+    ]
+  })
+}
+
+test "a cancel between an interruption and its restore succeeds if it stops a retry" {
+  retries = each(0, 1)
+  upstest.run(keeping(2), (edit scheduler) => {
+    id = get_stuck(edit scheduler, retries)
+    expect scheduler.cancel(id) == (retries == 1)
+    expect not scheduler.cancel(id)
+    scheduler.run_for(5h)
+  })
+
+  expect_no_retry_once_unstuck()
+}
+
+test "a shutdown between an interruption and its restore stops the retry" {
+  _ = upstest.run(keeping(2), (edit scheduler) => get_stuck(edit scheduler))
+  expect_no_retry_once_unstuck()
+}
+
+test "so does a deadline for `run_for`, even if the scheduler then goes on" {
+  upstest.run(keeping(2), (edit scheduler) => {
+    _ = get_stuck(edit scheduler)
+    expect tasks.limit_waits(1m, () => scheduler.run_for(1h)) fails upstest.Canceled {}
+    scheduler.run_for(5h)
+  })
+
+  expect_no_retry_once_unstuck()
+}
+
+test "a booking isn't tried again if its task is canceled while its restore action is running" {
+  sim.set_max_delay(0ms)
+  expect tasks.limit_waits(1h + 1s, () => upstest.run(keeping(2), (edit scheduler) => {
+    _ = scheduler.book(Booking {
+      ..retried(1),
+      restore: job => {
+        _ = tasks.sleep(2s)
+        upstest.restore(job)
+      },
+    })
+
+    scheduler.run_for(1h)
+    drill(edit scheduler, 30m)
+  })) fails upstest.Canceled {}
+
+  expect Logbook.news(BookingId(1)) == [:booked, :started, :ended(:interrupted(:no_mains))]
 }
