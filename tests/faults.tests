@@ -57,6 +57,39 @@ test "under faults, nothing relies on a string that was discharged until it has 
   }
 }
 
+// Another task runs two drills, and between them the bookings are due to be tried again.
+fn retry_through_drills() {
+  _ = tasks.all(
+    () => upstest.run(keeping(2), (edit scheduler) => {
+      _ = scheduler.book(Booking { ..booking("A"), duration: 3m, retries: 1 })
+      _ = scheduler.book(Booking { ..booking("B", kind: :equalize_charge), retries: 2 })
+      scheduler.run_for(5m)
+    }),
+    () => for _ in 0..2 {
+      _ = tasks.sleep(90s)
+      for event in [upstest.Event.drill_began, :mains_on] { PowerController.report(event) }
+    },
+  )
+}
+
+// Late commands are left out as above.
+test "under faults, a booking keeps to its retries, is restored between tries, and ends once" {
+  set_time_limit(120s)
+  always(is_load_protected, () => simulate(except: [:late_request], () => retry_through_drills()))
+
+  expect PowerController.is_all_floating()
+  for (id, string, retries) in [(1, "A", 1), (2, "B", 2)] {
+    log = Logbook.news(BookingId(id))
+    expect log.count(news => news is :started) <= 1 + retries
+    expect log.count(news => news is :ended(_)) == 1 and log.last() is some(:ended(_))
+
+    commands = PowerController.commands.filter(command => command.ends_with(string))
+    for at in 1..commands.size {
+      if commands[at].starts_with("isolate") { expect commands[at - 1].starts_with("restore") }
+    }
+  }
+}
+
 test "each run asks for the events from the first, and never goes back" {
   for _ in 0..2 {
     earlier = PowerController.events_after.calls.size

@@ -13,6 +13,7 @@ type Name = a | b | c
 type Ticks = Int where 1 <= it <= 6
 type Length = Int where 1 <= it <= 2
 type RechargeTicks = Int where 0 <= it <= 3
+type Retries = Int where 0 <= it <= 2
 type Minimum = Int where 1 <= it <= 2
 
 type Change =
@@ -24,7 +25,13 @@ type Change =
   | healthy(Name, Bool)
   | exhausted(Name)
 
-type Step = book(Name, Kind, Ticks?, Length) | change(Change) | blip | wait(Ticks) | cancel_last
+type Step =
+  | book(Name, Kind, Ticks?, Length, Retries)
+  | change(Change)
+  | blip
+  | wait(Ticks)
+  | cancel_last
+
 type Steps = List<Step> where it.size <= 30
 
 fn Name.text(self) -> Text { @name.upper_ascii() }
@@ -44,10 +51,12 @@ data ModelBooking {
   kind: Kind,
   due: Int,
   length: Int,
+  retries_left: Int,
   booked_in: Int,  // The snapshot that was current.
   started: Int? = none,
   outcome: Text? = none,
-  has_waited_for_recharge: Bool = false,
+  retries_used: Int = 0,
+  tries_held_by_recharge: Set<Int> = Set(),
 }
 
 fn ModelBooking.is_running(self) -> Bool { @started is not none and @outcome is none }
@@ -156,7 +165,14 @@ fn Model.end(edit self, index: Int, outcome: Str) {
     string.failed_lengths.clear()
   }
 
-  booking.outcome = outcome
+  if outcome == "interrupted" and booking.retries_left > 0 {
+    booking.retries_left -= 1
+    booking.retries_used += 1
+    booking.started = none
+  } else {
+    booking.outcome = outcome
+  }
+
   @remember()
 }
 
@@ -206,7 +222,9 @@ fn Model.start_next(edit self) -> Bool {
     if @must_drop(booking) {
       @end(index, "dropped")
     } else if not @can_start_on(booking.string) {
-      if @if_full().can_start_on(booking.string) { @bookings[index].has_waited_for_recharge = true }
+      if @if_full().can_start_on(booking.string) {
+        @bookings[index].tries_held_by_recharge.add(booking.retries_used)
+      }
     } else if not @must_not_start(booking) {
       @bookings[index].started = @now
       @strings[Int(booking.string)].is_on_charger = false
@@ -241,9 +259,18 @@ fn settle_and_compare(edit scheduler: Scheduler, edit model: Model) {
   for index, booking in model.bookings {
     id = BookingId(index + 1)
     expect Logbook.outcome(id).map(outcome => Text(outcome.name)) == booking.outcome
-    expect Logbook.news(id).has(:started) == (booking.started is not none)
-    expect Logbook.news(id).has(:waiting(:recharging)) == booking.has_waited_for_recharge
+    log = Logbook.news(id)
+    starts = booking.retries_used + if booking.started is none { 0 } else { 1 }
+    expect log.count(news => news is :started) == starts
+    expect log.count(news => news is :retrying(_)) == booking.retries_used
+    expect log.count(news => news is :ended(_)) == if booking.outcome is none { 0 } else { 1 }
+    expect log.count(news => news is :waiting(:recharging)) == booking.tries_held_by_recharge.size
   }
+
+  waiting = model.indexes()
+    .filter(i => model.bookings[i].started is none and model.bookings[i].outcome is none)
+  expect scheduler.waiting_jobs().map(job => Int(job.id) - 1)
+    == waiting.sorted_by(i => model.bookings[i].due)
 
   for name in Name.all {
     expect (PowerController.states[name.text()] is not :floating) == model.is_busy(name)
@@ -266,13 +293,14 @@ test "the scheduler agrees with the model" (
       var model = Model { minimum, restores_to_recharging, recharge_ticks }
       for step in steps {
         match step {
-          :book(string, kind, due_in, length) => {
+          :book(string, kind, due_in, length, retries) => {
             due = model.now + (due_in else 0)
             _ = scheduler.book(Booking {
               kind,
               string: string.text(),
               due: start + due * tick,
               duration: length * tick,
+              retries,
             })
 
             model.bookings.push(ModelBooking {
@@ -280,6 +308,7 @@ test "the scheduler agrees with the model" (
               kind,
               due,
               length,
+              retries_left: retries,
               booked_in: model.history.size - 1,
             })
           }
