@@ -27,6 +27,12 @@ fn Scheduler.finish(edit self, position: Size) {
 
   claim @started.size == old @started.size - 1
 
+  // The log gets the booking's end exactly if it doesn't go back to waiting.
+  claim if succeeds { log.calls.size == 1 }
+  claim every log(_, news) returned _ {
+    @waiting.size == old @waiting.size + if news is :ended(_) { 0 } else { 1 }
+  }
+
   // The task may have been canceled during the restore.
   if tasks.is_canceled() { @started[position].end(:shut_down) }
 

@@ -142,6 +142,9 @@ fn Scheduler.start(edit self, take waiting: Waiting) {
   // The booking remembers whether its start action was tried, whatever came of that.
   claim @started.last() is some(last) and last.has_tried_start == (attempt.calls.size == 2)
 
+  // Each start counts as a try.
+  claim @started.last() is some(last) and last.plan.tries == old waiting.plan.tries + 1
+
   Waiting { job, unended, plan, .. } = take waiting
   newest = @started.size
   @started.push(Started.new(@plant.take_off_float(job, plan.booked), plan))

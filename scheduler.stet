@@ -46,6 +46,7 @@ unique type Waiting {
   plan: Plan,
   logged_obstacles: Set<Obstacle> = Set(),
 }
+  claim @plan.has_try_left()
 
 // These strings may still be off float, and someone has to see to them.
 pub data NotRestored { strings: List<Text> }
@@ -90,6 +91,9 @@ pub fn run<R: Owned, E: Owned>(settings: Settings, body: scope fn(edit Scheduler
 
 pub fn Scheduler.book(edit self, take booking: Booking) -> BookingId fails BookingError
     uses Clock, Logbook, PowerController, tasks {
+  claim Plan.new.calls.size <= 1
+  claim before Plan.new(_, _, _, _, allowed) { allowed == old booking.retries }
+
   Booking { kind, string, due, duration, isolate, start, restore, retries } = take booking
   if not @settings.strings.has(string) { fail :unknown_string(string) }
   if duration <= 0s { fail :no_duration }
@@ -107,6 +111,8 @@ pub fn Scheduler.book(edit self, take booking: Booking) -> BookingId fails Booki
 
 // Ties go by id, so a booking that's to be tried again gets its old place.
 fn Scheduler.enqueue(edit self, job: Job, take plan: Plan) {
+  proved require plan.has_try_left()
+
   position =
     @waiting.partition_point(other => (other.job.due, Int(other.job.id)) < (job.due, Int(job.id)))
   @waiting.insert(position, Waiting { job, unended: Unended { job }, plan })

@@ -43,6 +43,14 @@ pub unique type Started {
   }
 
   claim every method { @off_float.job == old @off_float.job }
+  claim every method {
+    @plan.tries == old @plan.tries
+      and @plan.retries == old @plan.retries
+      and @plan.booked == old @plan.booked
+  }
+  claim every method {
+    if old @is_called_off { @is_called_off }
+  }
   claim every method except [try_to_restore] {
     if @stage is :returning(_, _) { old @stage is :returning(_, _) }
   }
@@ -79,6 +87,10 @@ pub unique type Started {
   }
 
 pub fn Started.new(take off_float: OffFloat, take plan: Plan) -> Started {
+  proved require plan.has_try_left()
+
+  claim result.plan.tries == old plan.tries + 1
+
   plan.count_try()
   Started { off_float, plan }
 }
@@ -106,6 +118,11 @@ pub spec fn Started.is_counting(self) -> Bool { @stage is :running(_) }
 
 pub fn Started.begin(edit self, plant: Plant, now: MonotonicTime) {
   claim if @stage is :running(since) { old @stage == :running(since) or since == now }
+  claim if @is_counting() {
+    (old self).is_counting() or not plant.is_reported_on_float(@job().string)
+  }
+
+  claim @has_tried_start
 
   @has_tried_start = true
   if @stage is not :preparing { return }
@@ -125,6 +142,7 @@ pub fn Started.end(edit self, outcome: Outcome) {
   proved require outcome is not :completed | :fell_short(_)
 
   claim @can_fall_short() == (old self).can_fall_short()
+  claim if outcome is :canceled | :shut_down { not @will_retry() }
 
   if outcome is :canceled | :shut_down { @is_called_off = true }
   if @stage is :leaving_float(since) | :running(since) and @job().kind is :capacity_test {
@@ -166,6 +184,13 @@ pub fn Started.hear(edit self, event: Event, plant: Plant, now: MonotonicTime) {
   claim (@outcome() is some(:fell_short(_)))
     == ((old self).outcome() is some(:fell_short(_))
       or ((old self).can_fall_short() and event == :exhausted(@job().string)))
+
+  // However early it comes, a report that its string is recharging fails a try that's going on.
+  claim if (old self).outcome() is none
+      and event == :recharging(@job().string)
+      and plant.is_reported_on_float(@job().string) {
+    @outcome() is some(:failed(_))
+  }
 
   // No booking goes on while the load may need its string.
   claim if @stage is :preparing | :leaving_float(_) | :running(_) {
@@ -290,6 +315,17 @@ pub fn Started.finish(take self, edit plant: Plant) -> Sequel {
     name == @job().string
       and duration == @job().duration
       and has_passed == (@outcome() == :completed)
+  }
+
+  // Only an interruption is retried, and always if the booking may be.
+  claim (result is :retry(_, _))
+    == (@outcome() is some(:interrupted(_))
+      and @plan.tries < 1 + @plan.retries
+      and not @is_called_off)
+
+  // A retry forgets neither the earlier tries, nor any outage since the booking.
+  claim if result is :retry(_, next) {
+    next.tries == @plan.tries and next.retries == @plan.retries and next.booked == @plan.booked
   }
 
   // However a test ended, its string is taken to be discharged if its start action was tried.

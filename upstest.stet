@@ -29,3 +29,7 @@ claim never uses Plant.record_test except [Started.finish]
 
 // Nor give it back without saying whether it may have been discharged.
 claim never uses Plant.put_back except [Started.finish]
+
+// A booking only gets its retries once, and only takes a string by using a try.
+claim never uses Plan.new except [Scheduler.book]
+claim never uses Plant.take_off_float except [Scheduler.start]
