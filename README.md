@@ -1,6 +1,6 @@
 # upstest
 
-A Stet package that schedules capacity tests and equalize charges for the parallel battery strings of one UPS. It starts a booking only when the load can spare its string, drops a test that an outage has overtaken, holds later tests until the strings have recovered, puts each string back on float, lets it recharge before anything relies on it, and logs the result.
+A Stet package that schedules capacity tests and equalize charges for the parallel battery strings of one UPS. It starts a booking only when the load can spare its string, drops a test that an outage has overtaken, holds later tests until the strings have recovered, puts each string back on float, lets it recharge before anything relies on it, tries an interrupted booking again if you allow that, and logs the result.
 
 Add it with `stet add PATH/TO/upstest acme/upstest`, and write `may use tasks, Log, Clock` under its entry in your package.stet.
 
@@ -13,7 +13,7 @@ pub fn maintain() {
   settings = Settings { strings: ["A", "B", "C"], minimum_floating: 2, recharge_time: 10h }
   upstest.run(settings, (edit scheduler) => {
     due = Clock.now() + 1h
-    _ = scheduler.book(Booking { kind: :capacity_test, string: "A", due, duration: 2h })
+    _ = scheduler.book(Booking { kind: :capacity_test, string: "A", due, duration: 2h, retries: 1 })
     _ = scheduler.book(Booking { kind: :equalize_charge, string: "B", due, duration: 4h })
     scheduler.run_for(18h)
   })
@@ -22,17 +22,17 @@ pub fn maintain() {
 
 Call that with providers for two ports. demo/main.stet is a whole program that does, and `stet run demo/main.stet` runs it in a few seconds.
 
-- `PowerController` (controller.stet) is your hardware. It reports outages, drills and each string's float and health, and carries out commands. Each `run` asks for its events from the first. It has to carry them out in order, or not at all. A test or a charge only completes if it reports the string off float for the whole duration, so a charge that it ends early by itself is logged as failed. A booking isn't over until it reports the string on float again, which is either `floating` or `recharging` (back on the float charger, but not yet full).
+- `PowerController` (controller.stet) is your hardware. It reports outages, drills and each string's float and health, and carries out commands. Each `run` asks for its events from the first. It has to carry them out in order, or not at all. A test or a charge only completes if it reports the string off float for the whole duration, so a charge that it ends early by itself is logged as failed. So is a booking whose string it reports `recharging` before that has left float. A booking isn't over until it reports the string on float again, which is either `floating` or `recharging` (back on the float charger, but not yet full).
 - `Logbook` (logbook.stet) is told all that happens to each booking. `PlainLog {}` writes that to the program's log.
 
 | Call | What it does |
 |-|-|
 | `run(settings, body)` | Lends `body` a scheduler. When `body` returns or fails, it ends every booking and restores the strings. |
 | `book(booking)` | Adds a booking, and returns its id. |
-| `cancel(id)` | Withdraws a booking, or stops it and restores its string. |
+| `cancel(id)` | Withdraws a booking, or stops it and restores its string. It isn't tried again. |
 | `step()` | Hears from the controller, and ends and starts bookings. |
 | `run_for(duration)` | Takes a step every `poll_interval`, which is 1 s unless you set it. |
-| `waiting_jobs()`, `started_jobs()` | List the bookings that aren't over. |
+| `waiting_jobs()`, `started_jobs()` | List the bookings that aren't over. One that's to be tried again is waiting once its string has been restored. |
 | `recharging_strings()` | Lists the strings that are recharging, in the order of the settings. |
 
 **Nothing happens between steps,** not even the end of a discharge. To take bookings from other tasks, loop: book whatever they've queued, and call `run_for(1s)`. Don't use a race or a deadline to get out of `run_for` early, since that counts as a shutdown for the started bookings. Have only one `run` at a time for a UPS, since two would each count on the other's string.
@@ -41,7 +41,11 @@ Call that with providers for two ports. demo/main.stet is a whole program that d
 
 **A recharging string doesn't count toward the minimum, and no booking starts on it.** A string is recharging while the controller says so. After any test whose start action was tried, it's also recharging until it has been on float, with the mains on, for an unbroken `recharge_time`. An outage, a drill or its going off float starts that again. The setting is zero by default, so set it if your controller says "floating" as soon as a string is restored. In the example, B's charge waits for 10 hours after A's test has been logged.
 
-**After a real outage, no test starts until all the strings have floated for 24 unbroken hours.** One that was booked before the outage ended is dropped if it falls due in that time, and a later one waits. Charges aren't held, but each starts the 24 hours again, as does a report of recharging. Events carry no time, so an outage that's first heard of at startup counts too, however old it is, and its 24 hours begin then. Leave a string that's out of service out of the settings, since otherwise the 24 hours never come.
+**An interrupted booking is tried again if it has a retry left.** `retries` is zero unless you set it. Once the string is restored, the log gets `retrying` with the reason, in place of an end, and the booking waits in its old place under the same id. It starts as soon as it can, from its isolate action and for its whole duration. No other outcome is retried. If it's canceled or shut down before that restore has worked, it ends as interrupted.
+
+**Set a `recharge_time` if your tests have retries.** Otherwise, unless the controller reports the string recharging, a test starts again on the string that it has just partly discharged. A good string may then fall short, and stop counting as healthy.
+
+**After a real outage, no test starts until all the strings have floated for 24 unbroken hours.** One that was booked before the outage ended is dropped if it falls due in that time, and a later one waits. So a test that a real outage interrupts is dropped, even if it has retries. Charges aren't held, but each starts the 24 hours again, as does a report of recharging. Events carry no time, so an outage that's first heard of at startup counts too, however old it is, and its 24 hours begin then. Leave a string that's out of service out of the settings, since otherwise the 24 hours never come.
 
 A booking holds three actions, `isolate`, `start` and `restore`, which call the controller unless you give it others. Yours may use your own ports, and should return promptly, since the scheduler waits for each one. One that fails, panics or takes longer than `action_limit` has failed.
 
@@ -61,8 +65,9 @@ Booking {
 
 - **An outage waits for any action that's running.** While one string's restore hangs, another's discharge can go on for `action_limit` into an outage, which is a minute by default.
 - **Any loss of mains is a real outage,** however short, unless the controller reports it as a drill.
+- **There's no pause between tries,** apart from any recharge. If each try is interrupted as it starts, one step can use up all the retries, so keep their number small.
 - **Exhaustion counts when it's heard.** So a good string can fail its test if steps are far apart. It doesn't count once the mains has been lost, so a bad string can be missed then.
-- **The controller's latest report confirms a restore, even an old one.** If it's slow to report that a string left float, a booking that's stopped at once ends on its restore action's word.
+- **The controller's latest report confirms a restore, even an old one.** If it's slow to report that a string left float, a booking that's stopped at once ends on its restore action's word. The late reports can then fail its next try.
 - **A string isn't restored until it's reported floating or recharging.** If the controller says neither during a recharge or an outage, the booking stays open for that long, its restore is repeated, and `run` waits for it.
 - **Only a test leaves recharge time owing.** A string that an outage or a drill has drained is only recharging if the controller says so.
 - **Everything is kept only in memory, for one `run`.** After a restart, the bookings are gone, any recharge time that was owed is forgotten, a string that fell short counts as healthy again, and one that was left off float isn't restored. A test that you book again counts as new, so an earlier outage can only hold it, and only if the controller reports that again.
@@ -98,6 +103,8 @@ These are proved, of what the scheduler has heard from the controller:
 - A string owes the configured recharge time exactly if it's freed by a test whose start action was tried. It's then recharging until all of that has been counted, from an answer to a later request, with no event in between that left it off float or the mains off. The time then runs out, and no event brings it back. That `recharging_strings()` lists just those that are recharging is only tested.
 - A test doesn't take its string if there's been a real outage, and no 24 unbroken hours of float after that. It's judged as dropped exactly if such an outage came since it was booked, provided the controller is answering. Otherwise it waits, and recovery is given as the reason exactly when nothing else holds it. That's proved of the recorded periods of outage and float, each of which runs from one answer to the next request. Placing a booking among them is only tested.
 - A string never has two started bookings at once.
+- A booking never takes its string more often than once plus its number of retries, and only goes back to waiting once that string has been restored. It goes back exactly if it was interrupted, has a retry left and hasn't been called off, and the log then gets no end for it. Any outage since it was first booked still counts against it. That `cancel` and the shutdown call it off, and that it keeps its id, actions and place, is only tested.
+- A report that a booking's own string is recharging fails any try that has no outcome yet. That its start action then isn't run is only tested.
 - Once a test has ended as falling short, its string isn't counted as healthy again in that `run` until it has passed a test at least as long. A pass as long as the longest that it failed does clear it.
 - A test or a charge completes only if its isolate and start actions both succeeded, and its whole duration was counted before a request that the controller answered. The count only goes on while the string is reported off float. Which time it starts from is only tested, and so is that a string which gives out always fails its test.
 - A started booking frees its string only after its restore action has succeeded, and the controller, asked after that, has it floating or recharging. That's its latest report, which is an old one if the controller hasn't yet said that the string left float. The compiler refuses any path that loses a started booking, and the shutdown fails if it gives up on one.
@@ -105,4 +112,4 @@ These are proved, of what the scheduler has heard from the controller:
 - The three default actions succeed only if the controller confirmed their command. Running an action and reading its result are only tested.
 - Whenever your code has the scheduler, the cleanup for a panic lists exactly the started bookings. What happens after a panic is only tested.
 
-The rest is tested: the order of bookings, interruptions, the other results, cancels (of a booking or of its task), time limits and the log, including that each booking ends once. The tests include a comparison with a model on three strings, every minimum on eight, and simulations of a controller whose calls are lost, slow or refused.
+The rest is tested: the order of bookings, interruptions, the other results, cancels (of a booking or of its task), time limits and the log, including that each booking ends once, however many tries it has. The tests include a comparison with a model on three strings, every minimum on eight, and simulations of a controller whose calls are lost, slow or refused.
