@@ -33,6 +33,11 @@ fn Scheduler.finish(edit self, position: Size) {
     @waiting.size == old @waiting.size + if news is :ended(_) { 0 } else { 1 }
   }
 
+  // It goes back to waiting exactly if its try has called for that.
+  claim every Started.finish(_, _) returned sequel {
+    (@waiting.size > old @waiting.size) == (sequel is :retry(_, _))
+  }
+
   // The task may have been canceled during the restore.
   if tasks.is_canceled() { @started[position].end(:shut_down) }
 

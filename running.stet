@@ -87,6 +87,14 @@ fn Scheduler.listen(edit self) {
 fn Scheduler.hear(edit self, event: Event, now: MonotonicTime) {
   claim @events_heard == old @events_heard
 
+  // No booking outlasts a report that its own string is recharging.
+  claim @started.size == old @started.size
+  claim every i in 0..@started.size {
+    if (old @started)[i].outcome() is none and event == :recharging(@started[i].job().string) {
+      @started[i].outcome() is some(:failed(_))
+    }
+  }
+
   @plant.hear(event)
   for edit started in @started { started.hear(event, @plant, now) }
 }
