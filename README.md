@@ -97,19 +97,22 @@ test "an outage drops the test, and the charge still runs" with upstest {
 
 ## What's proved, and what's tested
 
-These are proved, of what the scheduler has heard from the controller:
-- A booking takes its string only while the mains is on, and at least the configured minimum of other strings are floating, healthy, free of bookings and not recharging. Its own string isn't recharging either. That's judged on an answer that was asked for in the same step, after the latest action had ended. A string's state is what was last reported of it. That every event of an answer is passed on, once, is only tested.
-- Recharging is given as the reason for waiting exactly when a booking can't start, but could if the recharging strings were full, leaving aside the 24 hours. A booking is never said to be waiting for too few other strings, or for its own to float, just because of a recharge.
-- A string owes the configured recharge time exactly if it's freed by a test whose start action was tried. It's then recharging until all of that has been counted, from an answer to a later request, with no event in between that left it off float or the mains off. The time then runs out, and no event brings it back. That `recharging_strings()` lists just those that are recharging is only tested.
-- A test doesn't take its string if there's been a real outage, and no 24 unbroken hours of float after that. It's judged as dropped exactly if such an outage came since it was booked, provided the controller is answering. Otherwise it waits, and recovery is given as the reason exactly when nothing else holds it. That's proved of the recorded periods of outage and float, each of which runs from one answer to the next request. Placing a booking among them is only tested.
-- A string never has two started bookings at once.
-- A booking never takes its string more often than once plus its number of retries, and only goes back to waiting once that string has been restored. It goes back exactly if it was interrupted, has a retry left and hasn't been called off, and the log then gets no end for it. Any outage since it was first booked still counts against it. That `cancel` and the shutdown call it off, and that it keeps its id, actions and place, is only tested.
-- A report that a booking's own string is recharging fails any try that has no outcome yet. That its start action then isn't run is only tested.
-- Once a test has ended as falling short, its string isn't counted as healthy again in that `run` until it has passed a test at least as long. A pass as long as the longest that it failed does clear it.
-- A test or a charge completes only if its isolate and start actions both succeeded, and its whole duration was counted before a request that the controller answered. The count only goes on while the string is reported off float. Which time it starts from is only tested, and so is that a string which gives out always fails its test.
-- A started booking frees its string only after its restore action has succeeded, and the controller, asked after that, has it floating or recharging. That's its latest report, which is an old one if the controller hasn't yet said that the string left float. The compiler refuses any path that loses a started booking, and the shutdown fails if it gives up on one.
-- `step` doesn't return until the restore of each booking that has ended has been tried. That `cancel` and the shutdown try it, and that it's repeated until it works, is only tested.
-- The three default actions succeed only if the controller confirmed their command. Running an action and reading its result are only tested.
-- Whenever your code has the scheduler, the cleanup for a panic lists exactly the started bookings. What happens after a panic is only tested.
+The proofs are about what the scheduler has heard from the controller, and a string's state is whatever was last reported of it. Three things that they rely on are only tested: that each event is heard exactly once, that the right action is run, and that its success or failure is read correctly.
 
-The rest is tested: the order of bookings, interruptions, the other results, cancels (of a booking or of its task), time limits and the log, including that each booking ends once, however many tries it has. The tests include a comparison with a model on three strings, every minimum on eight, and simulations of a controller whose calls are lost, slow or refused.
+These are proved:
+- **Starting.** A booking takes its string only while the mains is on, that string isn't recharging, and at least the configured minimum of other strings are floating, healthy, free of bookings and not recharging. That's judged on an answer that was asked for in the same step, after the latest action had ended.
+- **One at a time.** A string never has two started bookings at once.
+- **Outages.** After a real outage, no test takes its string until the strings have floated for 24 unbroken hours. In that time, a due test is marked for dropping exactly if the outage came since it was booked, and the controller is answering. It's only tested that the test is then dropped, that the outage is put on the right side of the booking, and that nothing else, such as a drill, is taken for an outage.
+- **Recharge time.** A string owes the configured recharge time after each test whose start action was tried, and after nothing else. It's then recharging until it has been on float, with the mains on, for that long without a break. Once the time has run out, no event brings it back. That `recharging_strings()` lists the right strings is only tested.
+- **Reasons for waiting.** The reason is `recharging` exactly when a booking can't start, but could if the recharging strings were full, leaving aside the 24 hours. A recharge alone is never given as too few other strings, or as a string that isn't floating. The reason is `recovering` exactly when only the 24 hours hold a test.
+- **Completing.** A booking completes only if its isolate and start actions succeeded, and its whole duration was counted while its string was reported off float. That the count begins at the right time is only tested.
+- **Failing.** A report that a booking's own string is recharging fails any try that has no outcome yet. That its start action then isn't run is only tested.
+- **Falling short.** Once a test has ended as falling short, its string isn't counted as healthy again in that `run` until it has passed a test at least as long. A pass as long as the longest that it failed does clear it. That a string which gives out fails its test is only tested.
+- **Retries.** A booking never takes its string more often than once plus its number of retries. It goes back to waiting only if it was interrupted and its string has been restored, and the log then gets no end for it. It's still judged on the outages since it was first booked. It's only tested that it does go back when it should, that a cancel or the shutdown stops that, and that it keeps its id, actions and place.
+- **Trying a restore.** `step` doesn't return until the restore of each booking that has ended has been tried. That `cancel` and the shutdown try it, and that it's repeated until it works, is only tested.
+- **Confirming a restore.** A booking frees its string only after its restore action has succeeded, and the controller has answered a later request. If that answer has news of the string's float, the latest has to be floating or recharging. If it has none, the report before it has to be one of those, but that's only tested.
+- **No forgotten string.** Unless there's a panic, a started booking can only end by freeing its string or by giving up on it. That only the shutdown gives up, and that `run` then fails with `NotRestored`, is only tested.
+- **Panics.** If your code panics between its calls to the scheduler, the cleanup knows of exactly the started bookings. What it then does is only tested.
+- **Default actions.** Each of the three succeeds only if the controller confirmed its command.
+
+The rest is tested: that bookings do start when they may, their order, interruptions, the other results, cancels (of a booking or of its task), time limits and the log, including that each booking ends once, however many tries it has. The tests include a comparison with a model on three strings, every minimum on eight, and simulations of a controller whose calls are lost, slow or refused.
