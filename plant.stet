@@ -190,6 +190,14 @@ pub fn Plant.hear(edit self, event: Event) {
 
   claim @strings.size == old @strings.size
 
+  // Whatever else is true of a flat string, it doesn't protect the load, and none of its recharge
+  // time has been counted.
+  claim every name, string in @strings {
+    if event == :exhausted(name) and @recharge_time > 0s {
+      not is_on_guard(string) and string.recharge is :owed
+    }
+  }
+
   match event {
     :mains_on => @mains = :on
     :mains_failed => @mains = :failed

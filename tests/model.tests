@@ -41,7 +41,7 @@ data ModelString {
   is_reported_recharging: Bool = false,
   is_healthy: Bool = true,
   failed_lengths: List<Int> = [],  // Of the tests that it has failed since it was last cleared.
-  tested_in: Int? = none,          // The first snapshot after its latest test.
+  drained_in: Int? = none,         // The first snapshot after its latest test or exhaustion.
 }
 
 data Snapshot { at: Int, is_outage: Bool, is_all_floating: Bool, is_charging: List<Bool> }
@@ -90,10 +90,10 @@ fn Model.is_recharging(self, name: Name) -> Bool {
   @strings[Int(name)].is_reported_recharging or @owes_recharge_time(name)
 }
 
-// Whether it's been tested, and hasn't since been charged for the whole time without a break.
+// Whether it's been drained, and hasn't since been charged for the whole time without a break.
 fn Model.owes_recharge_time(self, name: Name) -> Bool {
-  tested_in = @strings[Int(name)].tested_in else return false
-  for first in tested_in..@history.size {
+  drained_in = @strings[Int(name)].drained_in else return false
+  for first in drained_in..@history.size {
     end = @history[first..].first_where(snapshot => not snapshot.is_charging[Int(name)])?.at
       else @now
     if end - @history[first].at >= @recharge_ticks { return false }
@@ -107,7 +107,7 @@ fn Model.if_full(self) -> Model {
   var full = copy self
   for edit string in full.strings {
     string.is_reported_recharging = false
-    string.tested_in = none
+    string.drained_in = none
   }
 
   full
@@ -156,7 +156,7 @@ fn Model.end(edit self, index: Int, outcome: Str) {
   if booking.is_running() {
     string.is_on_charger = true
     string.is_reported_recharging = @restores_to_recharging
-    if booking.kind is :capacity_test { string.tested_in = @history.size }
+    if booking.kind is :capacity_test { string.drained_in = @history.size }
   }
 
   if outcome == "fell_short" { string.failed_lengths.push(booking.length) }
@@ -195,8 +195,11 @@ fn Model.change(edit self, change: Change) {
       if is_on_charger and @running_on(name) is some(index) { @end(index, "failed") }
     }
     :healthy(name, is_healthy) => @strings[Int(name)].is_healthy = is_healthy
-    :exhausted(name) => if @running_on(name) is some(index) {
-      if @bookings[index].kind is :capacity_test { @end(index, "fell_short") }
+    :exhausted(name) => {
+      @strings[Int(name)].drained_in = @history.size
+      if @running_on(name) is some(index) and @bookings[index].kind is :capacity_test {
+        @end(index, "fell_short")
+      }
     }
   }
 
