@@ -13,7 +13,7 @@
 7. "Completed" means that the string was off float for the booking's whole duration.
 8. No test starts between a real outage and the end of 24 unbroken hours of float.
 9. A recharging string never counts as protecting the load, and no booking starts on it.
-10. A string that a test may have discharged is recharging until it has had the whole recharge time, unbroken.
+10. A string that a test may have discharged, or that's been reported exhausted, is recharging until it has had the whole recharge time, unbroken.
 11. A booking never starts more often than once plus its number of retries.
 12. A booking's string is restored after every try, before the next one begins.
 
@@ -22,7 +22,8 @@
 - The mains isn't on, and no string is floating or healthy, until the controller has said so. Events about strings that aren't in the settings are ignored.
 - The latest of a string's reports of floating, recharging and off float stands. It's on float if that's either of the first two.
 - A string is recharging while the controller says so, or while it owes recharge time. That's zero unless it's set, and can't be negative.
-- The recharge time is owed after each try of a test whose start action was tried, however it ended, from when its restore has worked and the try is over. A charge owes none, nor does a try that ended before its start action.
+- The recharge time is owed after each try of a test whose start action was tried, however it ended, from when its restore has worked and the try is over. A charge doesn't leave it owing, nor does a try that ended before its start action.
+- The whole recharge time is also owed from each report that a string is exhausted, whatever drained it. If a booking has the string, it's listed as recharging at once, but the time only runs once that try is over. Owing it changes neither that booking's result nor the string's health.
 - The recharge time runs out once the string has been on float, with the mains on, for that long without a break. It's counted as the 24 hours are. An outage, a drill or that string going off float starts it again, but doesn't bring it back once it has run out.
 - A booking's own string has to be floating and not recharging, but needn't be healthy.
 - A booking waits with the reason `recharging` if it could start were the recharging strings full, leaving aside the 24 hours after an outage. Otherwise its reason is the one that it would have if they were full. Being full wouldn't put a string on float, or make it healthy.

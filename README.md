@@ -39,7 +39,7 @@ Call that with providers for two ports. demo/main.stet is a whole program that d
 
 **A canceled task gets only 5 s to restore its strings,** which is all that Stet allows a package. A restore that takes longer is cut off, and its string may go on discharging. If yours are that slow, call `run` inside `tasks.uncanceled`, and have `body` return when it's time to stop.
 
-**A recharging string doesn't count toward the minimum, and no booking starts on it.** A string is recharging while the controller says so. After any test whose start action was tried, it's also recharging until it has been on float, with the mains on, for an unbroken `recharge_time`. An outage, a drill or its going off float starts that again. The setting is zero by default, so set it if your controller says "floating" as soon as a string is restored. In the example, B's charge waits for 10 hours after A's test has been logged.
+**A recharging string doesn't count toward the minimum, and no booking starts on it.** A string is recharging while the controller says so. After any test whose start action was tried, and after any report that it's exhausted, it's also recharging until it has been on float, with the mains on and free of bookings, for an unbroken `recharge_time`. An outage, a drill, its going off float or another such report starts that again. The setting is zero by default, so set it if your controller says "floating" as soon as a string is restored. In the example, B's charge waits for 10 hours after A's test has been logged.
 
 **An interrupted booking is tried again if it has a retry left.** `retries` is zero unless you set it. Once the string is restored, the log gets `retrying` with the reason, in place of an end, and the booking waits in its old place under the same id. It starts as soon as it can, from its isolate action and for its whole duration. No other outcome is retried. If it's canceled or shut down before that restore has worked, it ends as interrupted.
 
@@ -69,7 +69,7 @@ Booking {
 - **Exhaustion counts when it's heard.** So a good string can fail its test if steps are far apart. It doesn't count once the mains has been lost, so a bad string can be missed then.
 - **The controller's latest report confirms a restore, even an old one.** If it's slow to report that a string left float, a booking that's stopped at once ends on its restore action's word. The late reports can then fail its next try.
 - **A string isn't restored until it's reported floating or recharging.** If the controller says neither during a recharge or an outage, the booking stays open for that long, its restore is repeated, and `run` waits for it.
-- **Only a test leaves recharge time owing.** A string that an outage or a drill has drained is only recharging if the controller says so.
+- **Only a test or a report of exhaustion leaves recharge time owing.** A string that an outage or a drill has partly drained is only recharging if the controller says so. Events carry no time, so a report that's first heard at startup counts, however old it is.
 - **Everything is kept only in memory, for one `run`.** After a restart, the bookings are gone, any recharge time that was owed is forgotten, a string that fell short counts as healthy again, and one that was left off float isn't restored. A test that you book again counts as new, so an earlier outage can only hold it, and only if the controller reports that again.
 - **No string is restored if the process is killed,** or if a panic outside any unit of work ends it. Each command carries its booking's duration, so give the hardware a timeout somewhat longer than that.
 
@@ -103,7 +103,7 @@ These are proved:
 - **Starting.** A booking takes its string only while the mains is on, that string isn't recharging, and at least the configured minimum of other strings are floating, healthy, free of bookings and not recharging. That's judged on an answer that was asked for in the same step, after the latest action had ended.
 - **One at a time.** A string never has two started bookings at once.
 - **Outages.** After a real outage, no test takes its string until the strings have floated for 24 unbroken hours. In that time, a due test is marked for dropping exactly if the outage came since it was booked, and the controller is answering. It's only tested that the test is then dropped, that the outage is put on the right side of the booking, and that nothing else, such as a drill, is taken for an outage.
-- **Recharge time.** A string owes the configured recharge time after each test whose start action was tried, and after nothing else. It's then recharging until it has been on float, with the mains on, for that long without a break. Once the time has run out, no event brings it back. That `recharging_strings()` lists the right strings is only tested.
+- **Recharge time.** A string owes the configured recharge time after each test whose start action was tried, after each report that it's exhausted, and after nothing else. It's then recharging until it has been on float, with the mains on and free of bookings, for that long without a break. Once the time has run out, no other event brings it back. That `recharging_strings()` lists the right strings is only tested.
 - **Reasons for waiting.** The reason is `recharging` exactly when a booking can't start, but could if the recharging strings were full, leaving aside the 24 hours. A recharge alone is never given as too few other strings, or as a string that isn't floating. The reason is `recovering` exactly when only the 24 hours hold a test.
 - **Completing.** A booking completes only if its isolate and start actions succeeded, and its whole duration was counted while its string was reported off float. That the count begins at the right time is only tested.
 - **Failing.** A report that a booking's own string is recharging fails any try that has no outcome yet. That its start action then isn't run is only tested.

@@ -37,7 +37,7 @@ type Mains = unknown | on | drill | failed
 // The latest of these that the controller has said of a string. The first two are both on float.
 type Report = floating | recharging | off_float
 
-// Where a string is with the recharge time that a test leaves it owing.
+// Where a string is with the recharge time that a test or its exhaustion leaves it owing.
 type Recharge = not_owed | owed | counting(MonotonicTime)
 
 // A string is neither floating nor healthy until the controller has said that it is.
@@ -59,9 +59,7 @@ fn BatteryString.is_recharging(self) -> Bool {
   @report is :recharging or @recharge is not :not_owed
 }
 
-fn BatteryString.is_taking_charge(self, mains: Mains) -> Bool {
-  mains is :on and @report is not :off_float
-}
+fn BatteryString.is_taking_charge(self, mains: Mains) -> Bool { mains is :on and @is_on_float() }
 
 fn BatteryString.protects_load_if_full(self) -> Bool {
   @is_on_float() and @is_reported_healthy and @longest_failed is none
@@ -105,11 +103,12 @@ pub type Plant {
   claim every method { @recharge_time == old @recharge_time }
 
   // A recharge time is unbroken: it isn't being counted after any event that leaves the string off
-  // float or the mains off, and no booking has a string that owes it.
+  // float or the mains off, or while a booking has the string.
   claim every _, string in @strings {
-    if string.recharge is :counting(_) { @mains is :on and string.report is not :off_float }
+    if string.recharge is :counting(_) {
+      @mains is :on and string.report is not :off_float and not string.is_taken
+    }
   }
-  claim every _, string in @strings { string.recharge is :not_owed or not string.is_taken }
   claim every method except [hear, catch_up, put_back] {
     every name: Text { @recharge(name) == (old self).recharge(name) }
   }
@@ -167,7 +166,7 @@ pub fn Plant.hear(edit self, event: Event) {
     == (event is :mains_on or (old @mains is :on and event is not :mains_failed | :drill_began))
 
   // A string's state is whatever was last reported of that string. No event makes a recharge time
-  // run out or brings one back, and only a break starts it again.
+  // run out, only exhaustion brings one back, and only that or a break starts it again.
   claim every name, string in old @strings {
     @strings.get(name) == BatteryString {
       ..string,
@@ -179,8 +178,9 @@ pub fn Plant.hear(edit self, event: Event) {
       },
       is_reported_healthy: event == :healthy(name)
         or (string.is_reported_healthy and event != :unhealthy(name)),
-      recharge: if string.recharge is :counting(_)
-          and (@mains is not :on or event == :off_float(name)) {
+      recharge: if (event == :exhausted(name) and @recharge_time > 0s)
+          or (string.recharge is :counting(_)
+            and (@mains is not :on or event == :off_float(name))) {
         :owed
       } else {
         string.recharge
@@ -208,7 +208,9 @@ pub fn Plant.hear(edit self, event: Event) {
     :healthy(name) | :unhealthy(name) => if edit @strings.get(name) is some(string) {
       string.is_reported_healthy = event is :healthy(_)
     }
-    :exhausted(_) => {}
+    :exhausted(name) => if edit @strings.get(name) is some(string) {
+      if @recharge_time > 0s { string.recharge = :owed }
+    }
   }
 
   for _, edit string in @strings {
@@ -234,7 +236,8 @@ pub fn Plant.catch_up(edit self, asked_at: MonotonicTime, answered_at: Monotonic
     @strings.get(name) == BatteryString {
       ..string,
       recharge: match string.recharge {
-        :owed if @mains is :on and string.report is not :off_float => :counting(answered_at)
+        :owed if @mains is :on and string.report is not :off_float and not string.is_taken =>
+          :counting(answered_at)
         :counting(since) if asked_at - since >= @recharge_time => :not_owed
         else => string.recharge
       },

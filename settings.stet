@@ -10,8 +10,8 @@ pub data Settings {
   action_limit: Duration = 1m,
   // How long `run` goes on trying to restore strings at its end. A canceled task only gets 5 s.
   shutdown_limit: Duration = forever,
-  // How long a string has to be on float after a test, with the mains on and without a break,
-  // before anything relies on it.
+  // How long a string has to be on float after a test or a report that it's exhausted, with the
+  // mains on and without a break, before anything relies on it.
   recharge_time: Duration = 0s,
 }
 
