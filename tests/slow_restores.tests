@@ -78,3 +78,84 @@ test "a restore that hangs past the shutdown limit doesn't leave another string 
 
   expect_b_restored_by(start + 1m)
 }
+
+type Tenths = Int where 0 <= it <= 35
+
+// A booking may have ended this many seconds before the cancel, or still be running.
+type HeadStart = Int where 0 <= it <= 3
+type Pace = takes(Tenths) | takes_30s | hangs
+
+data Neighbor { head_start: HeadStart?, pace: Pace, works: Bool }
+
+fn ending_before(canceled_at: Moment, string: Str, head_start: HeadStart?) -> Booking {
+  duration = head_start.map(seconds => canceled_at - Clock.now() - seconds * 1s) else 2h
+  Booking { ..long_booking(string), duration }
+}
+
+fn Neighbor.booking(self, string: Str, canceled_at: Moment) -> Booking {
+  time = match @pace {
+    :takes(tenths) => tenths * 100ms
+    :takes_30s => 30s
+    :hangs => forever
+  }
+
+  works = @works
+  Booking {
+    ..ending_before(canceled_at, string, @head_start),
+    restore: job => {
+      _ = tasks.sleep(time)
+      if not works { fail ActionFailed { reason: "stuck" } }
+      upstest.restore(job)
+    },
+  }
+}
+
+// It refuses to restore B at first, and gives no events for a while after the cancel.
+type Reluctant { canceled_at: Moment, refuses_for: Duration, silent_for: Duration }
+
+Reluctant is PowerController {
+  fn events_after(self, count: Size) -> PowerController.events_after {
+    if 0s <= Clock.now() - @canceled_at < @silent_for { return :down }
+    PowerController.events_after(count)
+  }
+
+  fn restore(self, job: upstest.Job) -> PowerController.restore {
+    if job.string == "B" and Clock.now() - @canceled_at < @refuses_for { return :refused("busy") }
+    PowerController.restore(job)
+  }
+
+  forward isolate, start_discharge, start_equalize
+}
+
+// Of the 5 s, B always has more than a second in which it can be restored.
+test "whatever the other restores do, a canceled task restores a string that can be" (
+  a: Neighbor,
+  c: Neighbor,
+  head_start: HeadStart?,
+  refuses_for: Tenths,
+  silent_for: Tenths,
+  offset: Tenths,
+) with PowerController = upstest.FakeController.new(["A", "B", "C", "D"]) {
+  sim.set_max_delay(0ms)
+  end = Clock.now() + 10s
+  canceled_at = end + offset * 100ms
+  settings = Settings { strings: ["A", "B", "C", "D"], minimum_floating: 1 }
+  with PowerController = Reluctant {
+    canceled_at,
+    refuses_for: refuses_for * 100ms,
+    silent_for: silent_for * 100ms,
+  } {
+    tasks.limit_waits(canceled_at - Clock.now(), () => upstest.run(settings, (edit scheduler) => {
+      _ = scheduler.book(a.booking("A", end))
+      _ = scheduler.book(ending_before(end, "B", head_start))
+      _ = scheduler.book(c.booking("C", end))
+      scheduler.run_for(forever)
+    })) catch e {
+      expect e is upstest.Canceled(_) or (e is NotRestored(left) and not left.strings.has("B"))
+    }
+  }
+
+  expect PowerController.states["B"] is :floating
+  expect Logbook.outcome(BookingId(2)) is some(:shut_down | :completed)
+  expect Clock.now() <= canceled_at + 5s
+}
