@@ -16,6 +16,7 @@
 10. A string that a test may have discharged, or that's been reported exhausted, is recharging until it has had the whole recharge time, unbroken.
 11. A booking never starts more often than once plus its number of retries.
 12. A booking's string is restored after every try, before the next one begins.
+13. Once the task is canceled, one string's slow restore never keeps another from being restored, or from being logged as restored.
 
 ## Other rules
 - The minimum is at least 1, and less than the number of strings.
@@ -50,6 +51,8 @@
 - A restore that fails is logged, and repeated at each step. Until it works, the booking isn't over and its string doesn't count as floating.
 - A canceled task starts nothing, and gives no reasons for waiting. Its steps log only the ends of its bookings, and any restore that fails on the way there.
 - At its end, `run` repeats a restore until it works. It only gives up at `shutdown_limit`, if that's set, or 5 s after its task is canceled, and then fails with `NotRestored`.
+- In the shutdown, and once the task is canceled, each string's restore is repeated or checked every second, even while another's is running. A string that's restored meanwhile is logged once no restore is running.
+- If the task is canceled before or during any restore, even in `cancel`, every running booking is shut down at once.
 - After a panic in the caller's code, a string gets the controller's `restore`, in place of its booking's own action.
 - After a panic, a booking that had no outcome yet ends as shut down. One whose string isn't reported on float within 5 s is logged as abandoned, whatever `shutdown_limit` is.
 - Bookings and their results are kept only in memory. After a restart, a string that fell short counts as healthy again, any recharge time that was owed is forgotten, and a string that was left off float isn't restored. A test that's booked again counts as new, so an outage from before the restart doesn't drop it, and only holds it if the controller reports that outage again.

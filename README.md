@@ -37,7 +37,7 @@ Call that with providers for two ports. demo/main.stet is a whole program that d
 
 **Nothing happens between steps,** not even the end of a discharge. To take bookings from other tasks, loop: book whatever they've queued, and call `run_for(1s)`. Don't use a race or a deadline to get out of `run_for` early, since that counts as a shutdown for the started bookings. Have only one `run` at a time for a UPS, since two would each count on the other's string.
 
-**A canceled task gets only 5 s to restore its strings,** which is all that Stet allows a package. A restore that takes longer is cut off, and its string may go on discharging. If yours are that slow, call `run` inside `tasks.uncanceled`, and have `body` return when it's time to stop.
+**A canceled task gets only 5 s to restore its strings,** which is all that Stet allows a package. A restore that takes longer is cut off, and its string may go on discharging, though the other strings don't wait for it. If yours are that slow, call `run` inside `tasks.uncanceled`, and have `body` return when it's time to stop.
 
 **A recharging string doesn't count toward the minimum, and no booking starts on it.** A string is recharging while the controller says so. After any test whose start action was tried, and after any report that it's exhausted, it's also recharging until it has been on float, with the mains on and free of bookings, for an unbroken `recharge_time`. An outage, a drill, its going off float or another such report starts that again. The setting is zero by default, so set it if your controller says "floating" as soon as a string is restored. In the example, B's charge waits for 10 hours after A's test has been logged.
 

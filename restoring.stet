@@ -2,16 +2,19 @@ part of upstest
 
 // Restores the strings of the bookings that have ended, and returns whether there were any. They're
 // restored side by side, so that one which hangs doesn't keep the others off float.
-fn Scheduler.restore_ending(edit self) -> Bool {
+fn Scheduler.restore_ending(edit self, repeat_for: Duration = 0s) -> Bool {
   claim result or attempt never called
   claim result or not @owes_restore()
 
   if @started.all(started => started.outcome() is none) { return false }
   @fallback.renew(@started, @plant, @events_heard)
-  tasks.each(edit @started, (_, edit started) => {
-    was_on_float = @plant.is_reported_on_float(started.job().string)
-    restore_string(edit started, was_on_float, @events_heard, @settings.action_limit)
-  })
+  repeat_until = Clock.monotonic() + repeat_for
+  with Round = Turns.new(@started.size) {
+    tasks.each(edit @started, (_, edit started) => {
+      was_on_float = @plant.is_reported_on_float(started.job().string)
+      take_turns(edit started, was_on_float, @events_heard, @settings.action_limit, repeat_until)
+    })
+  }
 
   while @started.find_where(started => started.stage is :restored(_)) is some(position) {
     decreases @started.size
@@ -50,6 +53,34 @@ fn Scheduler.finish(edit self, position: Size) {
       @enqueue(job, plan)
       log(job, :retrying(danger))
     }
+  }
+}
+
+// A booking gets one turn in a round, and the next step brings another. But there may be no next
+// step before the scheduler has to give up. So until `repeat_until`, and once the task is canceled,
+// it goes on taking turns for as long as another booking keeps the round going.
+fn take_turns(
+  edit started: Started,
+  was_on_float: Bool,
+  events_heard: Size,
+  limit: Duration,
+  repeat_until: MonotonicTime,
+) {
+  claim started.job() == (old started).job()
+  claim if started.is_counting() { (old started).is_counting() }
+
+  loop {
+    if tasks.is_canceled() { started.end(:shut_down) }
+    restore_string(edit started, was_on_float, events_heard, limit)
+    Round.end_turn()
+    if started.stage is :restored(_) { return }
+    has_turn = if tasks.is_canceled() or Clock.monotonic() < repeat_until {
+      round.next_turn_after(shutdown_retry_interval)
+    } else {
+      round.next_turn_if_canceled()
+    }
+
+    if not has_turn { return }
   }
 }
 

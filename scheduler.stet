@@ -176,8 +176,15 @@ fn Scheduler.restore_all(edit self) {
   for edit started in @started { started.end(:shut_down) }
   deadline = Clock.monotonic() + @settings.shutdown_limit
   loop {
-    _ = @restore_ending()
-    if @started.is_empty() or Clock.monotonic() >= deadline { return }
-    if as_cleanup(() => tasks.sleep(shutdown_retry_interval)) is not :woke { return }
+    began = Clock.monotonic()
+
+    // The strings that are restored aren't logged until the round is over, so it has to end.
+    _ = @restore_ending(repeat_for: min(deadline - began, @settings.action_limit))
+    now = Clock.monotonic()
+    if @started.is_empty() or now >= deadline { return }
+
+    // This is counted from the round's start, so that a slow restore doesn't cost the others a try.
+    pause = max(shutdown_retry_interval - (now - began), 0s)
+    if as_cleanup(() => tasks.sleep(pause)) is not :woke { return }
   }
 }

@@ -10,6 +10,7 @@ import ./action { attempt }
 import ./job as jobs
 import ./plan { Plan }
 import ./plant as plants { Plant }
+import ./round { Round, Turns }
 import ./started as started_bookings { Started }
 
 pub type BookingId = jobs.BookingId

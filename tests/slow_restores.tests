@@ -159,3 +159,30 @@ test "whatever the other restores do, a canceled task restores a string that can
   expect Logbook.outcome(BookingId(2)) is some(:shut_down | :completed)
   expect Clock.now() <= canceled_at + 5s
 }
+
+test "in any order of tasks, a canceled task restores a string beside one that's slow" {
+  (head_start, pace) = each<(HeadStart?, Pace)>((none, :hangs), (0, :takes(10)), (2, :takes(20)))
+  neighbor = Neighbor { head_start, pace, works: false }
+  canceled_at = Clock.now() + 10s
+  with PowerController = Reluctant { canceled_at, refuses_for: 2s, silent_for: 0s } {
+    simulate(only: [], () => cancel_two_tests(10s, () => neighbor.booking("A", canceled_at)))
+  }
+
+  expect PowerController.states["B"] is :floating and Logbook.outcome(BookingId(2)) == :shut_down
+}
+
+test "a shutdown logs a restored string, even if one or another restore is always running"
+    with PowerController = upstest.FakeController.new(["A", "B", "C", "D"]) {
+  start = Clock.now()
+  settings = Settings { strings: ["A", "B", "C", "D"], minimum_floating: 1, shutdown_limit: 1h }
+  expect upstest.run(settings, (edit scheduler) => {
+    _ = scheduler.book(hanging("A"))
+    _ = scheduler.book(long_booking("B"))
+    _ = scheduler.book(
+      Neighbor { head_start: none, pace: :takes(35), works: false }.booking("C", start)
+    )
+    scheduler.step()
+  }) fails NotRestored { strings: ["A", "C"] }
+
+  expect_b_restored_by(start + 2m + 5s)
+}
