@@ -1,0 +1,119 @@
+// A test that's been stopped is judged in the same way, whatever stopped it.
+import sim
+import tasks
+import upstest {
+  ActionFailed, Booking, BookingId, Event, Logbook, News, NotRestored, PowerController, Settings,
+}
+import ./helpers { keeping, long_booking }
+
+with upstest
+
+// What a restore action does until it can work.
+type Fault = fails_at_once | does_nothing | waits
+
+fn stuck_until(works_at: Moment, fault: Fault, duration: Duration = 2h) -> Booking {
+  Booking {
+    ..long_booking("A"),
+    duration,
+    restore: job => {
+      if fault is :waits { _ = tasks.sleep(max(works_at - Clock.now(), 0s)) }
+      if Clock.now() >= works_at {
+        upstest.restore(job)
+      } else if fault is not :does_nothing {
+        fail ActionFailed { reason: "stuck" }
+      }
+    },
+  }
+}
+
+// Reports each event this long after the start, if A is still discharging then.
+fn report_all(start: Moment, reports: [(Duration, Event)]) {
+  for (time, event) in reports.sorted_by(report => report.0) {
+    _ = tasks.sleep(max(start + time - Clock.now(), 0s))
+    if PowerController.states["A"] is :discharging { PowerController.report(event) }
+  }
+}
+
+// Tests A for two hours, but shuts down after one. Returns the strings that weren't restored.
+fn shut_down(
+  shutdown_limit: Duration,
+  fault: Fault,
+  works_after: Duration,
+  reports: [(Duration, Event)],
+) -> List<Text> {
+  sim.set_max_delay(0ms)
+  start = Clock.now()
+  (left, _) = tasks.all(
+    () => {
+      upstest.run(Settings { ..keeping(2), shutdown_limit }, (edit scheduler) => {
+        _ = scheduler.book(stuck_until(start + works_after, fault))
+        scheduler.run_for(1h)
+        _ = tasks.sleep(2ms)
+      }) catch NotRestored(failure) {
+        return failure.strings
+      }
+
+      List<Text>()
+    },
+    () => report_all(start, reports),
+  )
+
+  left
+}
+
+fn is_soon_after(time: Duration, earliest: Duration) -> Bool { 0s <= time - earliest <= 2s }
+
+// The last that was logged, with how long after the first.
+fn last_news() -> (Duration, News) {
+  last = Logbook.entries.last() else panic("something was logged")
+  (last.at - Logbook.entries[0].at, last.news)
+}
+
+test "a shutdown that gives up on a string still logs that it fell short" {
+  gave_out = each(70m, 1h + 1ms)
+  expect shut_down(30m, :fails_at_once, 99h, [(gave_out, :exhausted("A"))]) == ["A"]
+  (time, news) = last_news()
+  expect is_soon_after(time, 90m)
+  expect news is :abandoned(:fell_short(lasted)) and is_soon_after(lasted, gave_out)
+}
+
+test "so does a shutdown that gives up at once" {
+  expect shut_down(0s, :fails_at_once, 99h, [(1h + 1ms, :exhausted("A"))]) == ["A"]
+  expect last_news().1 == :abandoned(:fell_short(1h + 2ms))
+}
+
+test "so does a canceled task, even if the restore uses up all of its time" {
+  sim.set_max_delay(0ms)
+  start = Clock.now()
+  fault = each(Fault.all)
+  gave_out = 1h + 30s + each(-10s, 0s, 3s)
+  _ = tasks.all(
+    () => {
+      expect tasks.limit_waits(1h + 30s, () => upstest.run(keeping(2), (edit scheduler) => {
+        _ = scheduler.book(stuck_until(start + 99h, fault))
+        scheduler.run_for(forever)
+      })) fails NotRestored { strings: ["A"] }
+    },
+    () => report_all(start, [(gave_out, :exhausted("A"))]),
+  )
+
+  expect last_news().1 is :abandoned(:fell_short(lasted))
+    and is_soon_after(lasted, max(gave_out, 1h + 30s))
+}
+
+test "a string that a drill may have drained during the shutdown hasn't fallen short" {
+  reports: List<(Duration, Event)> = [(65m, :drill_began), (70m, :exhausted("A"))]
+  expect shut_down(30m, :fails_at_once, 99h, reports) == ["A"]
+  expect last_news().1 == :abandoned(:shut_down)
+}
+
+test "a string that outlasts its test during the shutdown hasn't fallen short" {
+  expect shut_down(forever, each(Fault.all), 4h, [(3h, :exhausted("A"))]).is_empty()
+  (time, news) = last_news()
+  expect news == :ended(:shut_down) and 4h <= time <= 4h + 1m
+}
+
+test "a string that gives out during the shutdown lasted until then, and not until its restore" {
+  expect shut_down(forever, each(Fault.all), 4h, [(90m, :exhausted("A"))]).is_empty()
+  expect last_news().1 is :ended(:fell_short(lasted)) and is_soon_after(lasted, 90m)
+}
