@@ -117,3 +117,74 @@ test "a string that gives out during the shutdown lasted until then, and not unt
   expect shut_down(forever, each(Fault.all), 4h, [(90m, :exhausted("A"))]).is_empty()
   expect last_news().1 is :ended(:fell_short(lasted)) and is_soon_after(lasted, 90m)
 }
+
+type Stop = cancel | shutdown
+
+// In tens of seconds from the start.
+type Slot = Int where 1 <= it <= 8
+
+// A's test would last 45 s, and is stopped after 11 s. The run gives up on it after 95 s.
+test "a stopped test falls short exactly if its string gave out in time, with the mains on" (
+  fault: Fault,
+  works_in: Slot?,
+  exhausted_in: Slot,
+  drill_in: Slot?,
+  has_hanging_neighbor: Bool,
+  has_slow_line: Bool,
+) {
+  sim.set_max_delay(0ms)
+  start = Clock.now()
+  stop = each(Stop.all)
+  gave_out = exhausted_in * 10s
+  works_after = works_in.map(slot => slot * 10s + 5s) else 99h
+  var reports: List<(Duration, Event)> = [(gave_out, :exhausted("A"))]
+  if drill_in is some(slot) { reports.push((slot * 10s + 3s, :drill_began)) }
+
+  shutdown_limit = if stop is :shutdown { 84s } else { 0s }
+  settings = Settings { ..keeping(1), poll_interval: 1s, action_limit: 25s, shutdown_limit }
+  line = Line { slow_from: start + 11s, delay: if has_slow_line { 1500ms } else { 0s } }
+  _ = tasks.all(
+    () => with PowerController = line {
+      upstest.run(settings, (edit scheduler) => {
+        ids = [
+          scheduler.book(stuck_until(start + works_after, fault, duration: 45s)),
+          scheduler.book(Booking {
+            ..long_booking("B", if has_hanging_neighbor { 0s } else { 99h }),
+            restore: _ => { _ = tasks.sleep(forever) },
+          }),
+        ]
+
+        scheduler.step()
+        _ = tasks.sleep(11s)
+        if stop is :cancel {
+          for id in ids { _ = scheduler.cancel(id) }
+          scheduler.run_for(start + 95s - Clock.now())
+        }
+      }) catch NotRestored(_) {}
+    },
+    () => report_all(start, reports),
+  )
+
+  was_reported = PowerController.events_after(0) is :events(events) and events.has(:exhausted("A"))
+  was_in_drill = drill_in is some(slot) and slot < exhausted_in
+  is_short = was_reported and gave_out < 45s and not was_in_drill
+  (:ended(outcome) | :abandoned(outcome)) = Logbook.news(BookingId(1)).last() else panic("it ended")
+  if is_short {
+    expect outcome is :fell_short(lasted) and gave_out <= lasted <= gave_out + 4s
+  } else {
+    expect outcome == if stop is :cancel { :canceled } else { :shut_down }
+  }
+}
+
+// From some time on, each answer to a request for events takes this long to come back.
+type Line { slow_from: Moment, delay: Duration }
+
+Line is PowerController {
+  fn events_after(self, count: Size) -> PowerController.events_after {
+    answer = PowerController.events_after(count)
+    if Clock.now() >= @slow_from { _ = tasks.sleep(@delay) }
+    answer
+  }
+
+  forward isolate, start_discharge, start_equalize, restore
+}
