@@ -17,6 +17,7 @@
 11. A booking never starts more often than once plus its number of retries.
 12. A booking's string is restored after every try, before the next one begins.
 13. Once the task is canceled, one string's slow restore never keeps another from being restored, or from being logged as restored.
+14. A shutdown judges a string's exhaustion by the same rules as a cancel does, however long the restore takes, and even if it never works.
 
 ## Other rules
 - The minimum is at least 1, and less than the number of strings.
@@ -35,7 +36,7 @@
 - A real outage is any loss of mains, however short, that the controller doesn't report as a drill. One that's still going on when a test is booked counts as happening since.
 - All the strings have to float over the same 24 hours. Those needn't be the latest 24: once the strings have recovered, only another real outage undoes that. A string that's reported floating counts for them, even if it still owes recharge time.
 - A drill, a booking, or any string being reported off float or recharging starts the 24 hours again. They're counted from when the scheduler heard that all was floating, and setting the clock doesn't change them, or a booking's duration.
-- A running booking is interrupted by an outage, a drill, too few other strings (even if that's because one is recharging), or a single request for events that the controller doesn't answer, unless that was only checking a restore. While any booking's action is running, that has to wait, even in an outage, but the string's restore is always tried in the step that hears of it.
+- A running booking is interrupted by an outage, a drill, too few other strings (even if that's because one is recharging), or a single request for events that the controller doesn't answer, unless that was made during a restore, or to check one. While any booking's action is running, that has to wait, even in an outage, but the string's restore is always tried in the step that hears of it.
 - A booking has no retries unless they're set, and a negative number is refused at booking.
 - A booking that's interrupted with a retry left doesn't end. Once its string is restored, it uses up a retry, is logged as `retrying` with the reason for the interruption, and waits again. No other outcome is retried, so neither is an interrupted test that turns out to have fallen short.
 - A booking that waits again keeps its id, its actions, its due time and its place among ties, and any outage since it was first booked counts against it. It starts as soon as it can, even in the same step, from its isolate action and for its whole duration.
@@ -45,6 +46,7 @@
 - A test or a charge completes if its string stays off float for the whole duration, which is counted from when the work has begun and the string has been heard to be off float. It ends as failed as soon as the string is reported back on float, or if that hasn't left float by the end of the duration.
 - A test that completes has passed. It falls short if the string is reported exhausted before the scheduler has passed it, even if that's first heard of after its time was up. Exhaustion doesn't count once the mains has been lost, since the load may have drained the string. A charge never falls short, or changes a string's health.
 - A test that was canceled, interrupted or shut down, or that failed, still falls short if its string is reported exhausted before that try is over. That's unless the mains was lost first, or the string was heard to last its duration.
+- While such a test could still fall short, the controller is asked for events every second during any restore and throughout the shutdown, and once more before `run` gives up on the string. So the test's time ends when its exhaustion is heard, and not when its restore works.
 - A string that fell short isn't healthy, whatever the controller says, until it passes a test whose duration is at least that of the longest it has failed since it was last cleared. That's the duration that was booked, and not how long the string lasted. A shorter pass is still logged as completed.
 - A restore has only worked once its action has succeeded, and the controller's latest report of the string is that it's floating or recharging. If that isn't so within `action_limit` of the action's end, the restore has failed. The report needn't be a new one, since a string that never left float gets no other.
 - A booking ends, and its result is logged, without waiting for its string to recharge. That goes for the shutdown and a panic too.

@@ -35,6 +35,8 @@ Call that with providers for two ports. demo/main.stet is a whole program that d
 | `waiting_jobs()`, `started_jobs()` | List the bookings that aren't over. One that's to be tried again is waiting once its string has been restored. |
 | `recharging_strings()` | Lists the strings that are recharging, in the order of the settings. |
 
+**A test that's canceled or shut down still falls short if its string gives out** before it's restored, within the test's duration and with the mains on. That's logged even if the string is never restored.
+
 **Nothing happens between steps,** not even the end of a discharge. To take bookings from other tasks, loop: book whatever they've queued, and call `run_for(1s)`. Don't use a race or a deadline to get out of `run_for` early, since that counts as a shutdown for the started bookings. Have only one `run` at a time for a UPS, since two would each count on the other's string.
 
 **A canceled task gets only 5 s to restore its strings,** which is all that Stet allows a package. A restore that takes longer is cut off, and its string may go on discharging, though the other strings don't wait for it. If yours are that slow, call `run` inside `tasks.uncanceled`, and have `body` return when it's time to stop.

@@ -5,8 +5,9 @@ part of upstest
 pub port PowerController {
   // Returns all the events so far, in order, apart from the first `count`. So a lost answer loses
   // no outage. The first events give the state at startup. The same count may be asked for again,
-  // even by several tasks at once. It never goes down during a `run`, but each `run` begins at 0,
-  // so a provider that forgets the events before `count` can only serve one.
+  // even by several tasks at once, and a request that's no longer needed is canceled. The count
+  // never goes down during a `run`, but each `run` begins at 0, so a provider that forgets the
+  // events before `count` can only serve one.
   events_after(count: Size) within 10s -> events(List<Event>) | down
 
   isolate(job: Job) within 30s -> done | refused(Text)

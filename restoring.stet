@@ -1,14 +1,65 @@
 part of upstest
 
-// Restores the strings of the bookings that have ended, and returns whether there were any. They're
-// restored side by side, so that one which hangs doesn't keep the others off float.
-fn Scheduler.restore_ending(edit self, repeat_for: Duration = 0s) -> Bool {
+const shutdown_retry_interval = 1s
+
+// Restores the strings of the bookings that have ended, and returns whether there were any. Each is
+// tried at least once, and then until it's restored or the time is up.
+fn Scheduler.restore_ending(edit self, keep_trying_for: Duration = 0s) -> Bool {
   claim result or attempt never called
   claim result or not @owes_restore()
 
   if @started.all(started => started.outcome() is none) { return false }
+  events_heard = @events_heard
+  has_undecided_test = @has_undecided_test()
+  with Overheard = overheard.Record.new() {
+    _ = tasks.all(
+      () => {
+        @restore_until(Clock.monotonic() + keep_trying_for)
+        Overheard.close()
+      },
+      () => keep_asking(events_heard, has_undecided_test),
+    )
+
+    answers = Overheard.answers()
+    for edit started in @started { started.review(answers) }
+  }
+
+  true
+}
+
+fn Scheduler.has_undecided_test(self) -> Bool { @started.any(started => started.is_undecided()) }
+
+// Asks for events every second until the restores are over. It does so if a test is undecided, or
+// from when the task is canceled, which may leave one so. In a task of its own, it neither waits
+// for a restore that hangs, nor holds one up if the controller is slow.
+fn keep_asking(events_heard: Size, has_undecided_test: Bool) {
+  closed = Overheard.key()
+  if not has_undecided_test { _ = closed.wait_until(forever, () => Overheard.is_closed()) }
+  as_cleanup(() => tasks.cancel_on_wake(closed, () => {
+    while not Overheard.is_closed() and tasks.sleep(shutdown_retry_interval) is :woke {
+      _ = overhear(events_heard)
+    }
+  }))
+}
+
+fn Scheduler.restore_until(edit self, deadline: MonotonicTime) {
+  loop {
+    began = Clock.monotonic()
+
+    // The strings that are restored aren't logged until the round is over, so it has to end.
+    @restore_in_round(repeat_until: min(deadline, began + @settings.action_limit))
+    now = Clock.monotonic()
+    if @started.is_empty() or now >= deadline { return }
+
+    // This is counted from the round's start, so that a slow restore doesn't cost the others a try.
+    pause = max(shutdown_retry_interval - (now - began), 0s)
+    if as_cleanup(() => tasks.sleep(pause)) is not :woke { return }
+  }
+}
+
+// The strings are restored side by side, so that one which hangs doesn't keep the others off float.
+fn Scheduler.restore_in_round(edit self, repeat_until: MonotonicTime) {
   @fallback.renew(@started, @plant, @events_heard)
-  repeat_until = Clock.monotonic() + repeat_for
   with Round = Turns.new(@started.size) {
     tasks.each(edit @started, (_, edit started) => {
       was_on_float = @plant.is_reported_on_float(started.job().string)
@@ -21,8 +72,6 @@ fn Scheduler.restore_ending(edit self, repeat_for: Duration = 0s) -> Bool {
 
     @finish(position)
   }
-
-  true
 }
 
 fn Scheduler.finish(edit self, position: Size) {
@@ -103,10 +152,9 @@ fn restore_string(edit started: Started, was_on_float: Bool, events_heard: Size,
   job = copy started.job()
   if started.try_to_restore(limit) is some(problem) { log(job, :restore_failed(problem)) }
   if started.stage is not :returning(_, _) { return }
-  if unheard_events(events_heard) is some(events) {
+  if as_cleanup(() => overhear(events_heard)) is some(events) {
     // The booking may be over before `listen` hears these.
-    now = Clock.monotonic()
-    for event in events { started.reconsider(event, now) }
+    started.review(Overheard.answers())
     if is_on_float(events, job.string, was_on_float) { started.confirm_restore() }
   }
 
@@ -115,15 +163,22 @@ fn restore_string(edit started: Started, was_on_float: Bool, events_heard: Size,
   }
 }
 
-// Asks for the latest events, even if the task has been canceled. They're left for `listen` to
-// hear.
+// Asks for the latest events, and notes when they were heard.
+fn overhear(events_heard: Size) -> List<Event>? {
+  asked_at = Clock.monotonic()
+  events = try unheard_events(events_heard)
+  Overheard.note(events, asked_at, Clock.monotonic())
+  events
+}
+
+// Asks for the latest events. They're left for `listen` to hear.
 fn unheard_events(events_heard: Size) -> List<Event>? {
   claim (result is not none) == (PowerController.events_after returned :events(_))
   claim if result is some(events) {
     PowerController.events_after(events_heard) returned :events(events)
   }
 
-  :events(events) = as_cleanup(() => PowerController.events_after(events_heard)) else return none
+  :events(events) = PowerController.events_after(events_heard) else return none
   events
 }
 

@@ -1,7 +1,5 @@
 part of upstest
 
-const shutdown_retry_interval = 1s
-
 // The bookings of one UPS. `run` makes one, and lends it to your code.
 pub unique type Scheduler {
   settings: Settings,
@@ -174,17 +172,8 @@ fn Scheduler.close(take self) fails NotRestored {
 // Ends the started bookings, and keeps trying to restore their strings for as long as it may.
 fn Scheduler.restore_all(edit self) {
   for edit started in @started { started.end(:shut_down) }
-  deadline = Clock.monotonic() + @settings.shutdown_limit
-  loop {
-    began = Clock.monotonic()
+  _ = @restore_ending(keep_trying_for: @settings.shutdown_limit)
 
-    // The strings that are restored aren't logged until the round is over, so it has to end.
-    _ = @restore_ending(repeat_for: min(deadline - began, @settings.action_limit))
-    now = Clock.monotonic()
-    if @started.is_empty() or now >= deadline { return }
-
-    // This is counted from the round's start, so that a slow restore doesn't cost the others a try.
-    pause = max(shutdown_retry_interval - (now - began), 0s)
-    if as_cleanup(() => tasks.sleep(pause)) is not :woke { return }
-  }
+  // No later step will hear whether a string that's given up on has given out.
+  if @has_undecided_test() { as_cleanup(() => @listen()) }
 }

@@ -1,6 +1,7 @@
 // One try of a booking, from when it takes its string off float until that's been restored.
 import ./action { attempt }
 import ./job { Job, Kind }
+import ./overheard { Answer }
 import ./plan { Plan }
 import ./plant { Event, Obstacle, OffFloat, Plant }
 
@@ -113,6 +114,9 @@ pub fn Started.will_retry(self) -> Bool {
 // Whether it has ended, and its restore hasn't been tried yet.
 pub fn Started.is_owed_restore(self) -> Bool { @stage is :ending(_) and @last_problem is none }
 
+// Whether it's a test that has ended with no result, but may yet fall short.
+pub fn Started.is_undecided(self) -> Bool { @undecided_since is not none }
+
 // Whether the time that's passing counts toward its duration.
 pub spec fn Started.is_counting(self) -> Bool { @stage is :running(_) }
 
@@ -221,7 +225,7 @@ pub fn Started.hear(edit self, event: Event, plant: Plant, now: MonotonicTime) {
 
 // A test can be stopped before its string's exhaustion has been heard of, and it discharges until
 // its restore has worked. It's safe to pass the same run of events again.
-pub fn Started.reconsider(edit self, event: Event, now: MonotonicTime) {
+fn Started.reconsider(edit self, event: Event, now: MonotonicTime) {
   claim @stage.name == old @stage.name
   claim (@outcome() is some(:fell_short(_)))
     == ((old self).outcome() is some(:fell_short(_))
@@ -255,9 +259,24 @@ pub fn Started.catch_up(edit self, heard_until: MonotonicTime) {
     else => {}
   }
 
-  // A string that gives out after its time is up hasn't fallen short.
+  @clear_if_lasted(heard_until)
+}
+
+// A string that gives out after its time is up hasn't fallen short.
+fn Started.clear_if_lasted(edit self, heard_until: MonotonicTime) {
   if @undecided_since is some(since) and heard_until - since >= @job().duration {
     @undecided_since = none
+  }
+}
+
+// Judges an undecided test as `hear` and `catch_up` would have, had there been a step for each of
+// these answers. It's safe to pass the same ones again.
+pub fn Started.review(edit self, answers: [Answer]) {
+  claim @stage.name == old @stage.name
+
+  for answer in answers {
+    for event in answer.events { @reconsider(event, answer.heard_at) }
+    @clear_if_lasted(answer.heard_until)
   }
 }
 

@@ -8,6 +8,7 @@ import runs
 import tasks
 import ./action { attempt }
 import ./job as jobs
+import ./overheard { Overheard }
 import ./plan { Plan }
 import ./plant as plants { Plant }
 import ./round { Round, Turns }
