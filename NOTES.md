@@ -1,7 +1,7 @@
 # Notes
 
 ## Open questions about the spec
-- **Should a test's retry outlast a real outage?** The ticket retries a booking that's interrupted "for whatever reason", but SPEC.md drops a test that's due before the strings have recovered from an outage since its booking. Here SPEC.md wins: the test is logged as to be tried again, and is then dropped at once. The alternative is to have it wait out the 24 hours, as a test that's booked after the outage does.
+- **Does rule 13 have to cover a restore action that never waits?** One that loops, or is stuck in a blocking call, holds up every task on its core, and can use up a canceled task's 5 s. Here that's a limit, since the way to run a loop in time slices (`tasks.isolated_yielding`) would stop actions from using files or sockets directly.
 
 ## Rules that must always hold
 1. The load is never left unprotected for maintenance: no booking starts while the mains is off, or while fewer than the minimum of other strings are floating and healthy.
@@ -16,7 +16,7 @@
 10. A string that a test may have discharged, or that's been reported exhausted, is recharging until it has had the whole recharge time, unbroken.
 11. A booking never starts more often than once plus its number of retries.
 12. A booking's string is restored after every try, before the next one begins.
-13. Once the task is canceled, one string's slow restore never keeps another from being restored, or from being logged as restored.
+13. Once the task is canceled, one string's slow restore never keeps another from being restored, or from being logged as restored, so long as it's slow because it waits.
 14. A shutdown judges a string's exhaustion by the same rules as a cancel does, however long the restore takes, and even if it never works.
 
 ## Other rules
@@ -40,20 +40,21 @@
 - A booking has no retries unless they're set, and a negative number is refused at booking.
 - A booking that's interrupted with a retry left doesn't end. Once its string is restored, it uses up a retry, is logged as `retrying` with the reason for the interruption, and waits again. No other outcome is retried, so neither is an interrupted test that turns out to have fallen short.
 - A booking that waits again keeps its id, its actions, its due time and its place among ties, and any outage since it was first booked counts against it. It starts as soon as it can, even in the same step, from its isolate action and for its whole duration.
+- A test that a real outage interrupts is never tried again. If it has a retry left, it's logged as `retrying`, and is then dropped.
 - A booking with a retry left that's canceled or shut down after its interruption, but before its string is restored, isn't tried again, and ends as interrupted. Its task's cancel counts as a shutdown. That `cancel` returns true, but a second one returns false, as does one of an interrupted booking with no retry left.
 - A booking fails at once if its string is reported recharging after it has been taken, even before that has left float, and its start action isn't run if it hasn't been. A try that has already ended, as by an interruption, keeps its outcome, since that's also how a restore is reported.
 - A booking whose isolate or start action is cut off because its task was canceled ends as shut down, and not as failed.
-- A test or a charge completes if its string stays off float for the whole duration, which is counted from when the work has begun and the string has been heard to be off float. It ends as failed as soon as the string is reported back on float, or if that hasn't left float by the end of the duration.
+- A test or a charge completes if its string stays off float for the whole duration, which is counted from when the work has begun and the string has been heard to be off float. It ends as failed as soon as the string is reported back on float during that count, or if the count hasn't begun a whole duration after the start action.
 - A test that completes has passed. It falls short if the string is reported exhausted before the scheduler has passed it, even if that's first heard of after its time was up. Exhaustion doesn't count once the mains has been lost, since the load may have drained the string. A charge never falls short, or changes a string's health.
-- A test that was canceled, interrupted or shut down, or that failed, still falls short if its string is reported exhausted before that try is over. That's unless the mains was lost first, or the string was heard to last its duration.
+- A test that was canceled, interrupted or shut down, or that failed, still falls short if its string is reported exhausted before that try is over. That's unless the mains was lost first, or the string was heard to last its duration. After a panic, its exhaustion may be missing from the log.
 - While such a test could still fall short, the controller is asked for events every second during any restore and throughout the shutdown, and once more before `run` gives up on the string. So the test's time ends when its exhaustion is heard, and not when its restore works.
 - A string that fell short isn't healthy, whatever the controller says, until it passes a test whose duration is at least that of the longest it has failed since it was last cleared. That's the duration that was booked, and not how long the string lasted. A shorter pass is still logged as completed.
 - A restore has only worked once its action has succeeded, and the controller's latest report of the string is that it's floating or recharging. If that isn't so within `action_limit` of the action's end, the restore has failed. The report needn't be a new one, since a string that never left float gets no other.
 - A booking ends, and its result is logged, without waiting for its string to recharge. That goes for the shutdown and a panic too.
-- A restore that fails is logged, and repeated at each step. Until it works, the booking isn't over and its string doesn't count as floating.
+- A restore that has failed is logged, and repeated at each step. Until it works, the booking isn't over and its string doesn't count as floating.
 - A canceled task starts nothing, and gives no reasons for waiting. Its steps log only the ends of its bookings, and any restore that fails on the way there.
-- At its end, `run` repeats a restore until it works. It only gives up at `shutdown_limit`, if that's set, or 5 s after its task is canceled, and then fails with `NotRestored`.
-- In the shutdown, and once the task is canceled, each string's restore is repeated or checked every second, even while another's is running. A string that's restored meanwhile is logged once no restore is running.
+- At its end, `run` repeats a restore that has failed until it works. It only gives up once `shutdown_limit` has passed and the actions and requests under way have ended, or 5 s after its task is canceled, and then fails with `NotRestored`.
+- In the shutdown, and once the task is canceled, a restore that has failed is repeated every second, and one whose action succeeded is checked as often, even while another's is running. A string that's restored meanwhile is logged once the others' running actions have ended. Until the task is canceled, those repeats pause after each `action_limit` to let that happen.
 - If the task is canceled before or during any restore, even in `cancel`, every running booking is shut down at once.
 - After a panic in the caller's code, a string gets the controller's `restore`, in place of its booking's own action.
 - After a panic, a booking that had no outcome yet ends as shut down. One whose string isn't reported on float within 5 s is logged as abandoned, whatever `shutdown_limit` is.

@@ -35,7 +35,7 @@ Call that with providers for two ports. demo/main.stet is a whole program that d
 | `waiting_jobs()`, `started_jobs()` | List the bookings that aren't over. One that's to be tried again is waiting once its string has been restored. |
 | `recharging_strings()` | Lists the strings that are recharging, in the order of the settings. |
 
-**A test that's canceled or shut down still falls short if its string gives out** before it's restored, within the test's duration and with the mains on. That's logged even if the string is never restored.
+**A test that's canceled or shut down still falls short if its string gives out** before it's restored, within the test's duration and before any loss of mains. That's logged even if the string is never restored.
 
 **Nothing happens between steps,** not even the end of a discharge. To take bookings from other tasks, loop: book whatever they've queued, and call `run_for(1s)`. Don't use a race or a deadline to get out of `run_for` early, since that counts as a shutdown for the started bookings. Have only one `run` at a time for a UPS, since two would each count on the other's string.
 
@@ -66,9 +66,14 @@ Booking {
 ## Limits to plan for
 
 - **An outage waits for any action that's running.** While one string's restore hangs, another's discharge can go on for `action_limit` into an outage, which is a minute by default.
+- **The shutdown limit doesn't cut off an action that's running.** So `run` can go on for `action_limit` longer, and for the controller's last answers.
+- **A restore that's acknowledged but not carried out is only repeated after `action_limit`.** By default, that's longer than a canceled task has, so its string gets just the one try.
+- **An action that never waits holds up every string.** If a restore loops, or is stuck in a blocking call, it can use up a canceled task's 5 s before the others have been restored.
+- **A report of floating that comes before the start action doesn't fail the booking at once.** The start action is still run. If the string then stays on float, the booking keeps it for the whole duration, and only then fails.
+- **After a panic, a test's exhaustion may be missing from the log.** The test may be logged as canceled or shut down, say, though its string gave out.
 - **Any loss of mains is a real outage,** however short, unless the controller reports it as a drill.
 - **There's no pause between tries,** apart from any recharge. If each try is interrupted as it starts, one step can use up all the retries, so keep their number small.
-- **Exhaustion counts when it's heard.** So a good string can fail its test if steps are far apart. It doesn't count once the mains has been lost, so a bad string can be missed then.
+- **Exhaustion counts when it's heard.** So a good string can fail its test if steps are far apart, or are held up by an action. It doesn't count once the mains has been lost, so a bad string can be missed then.
 - **The controller's latest report confirms a restore, even an old one.** If it's slow to report that a string left float, a booking that's stopped at once ends on its restore action's word. The late reports can then fail its next try.
 - **A string isn't restored until it's reported floating or recharging.** If the controller says neither during a recharge or an outage, the booking stays open for that long, its restore is repeated, and `run` waits for it.
 - **Only a test or a report of exhaustion leaves recharge time owing.** A string that an outage or a drill has partly drained is only recharging if the controller says so. Events carry no time, so a report that's first heard at startup counts, however old it is.
@@ -117,4 +122,4 @@ These are proved:
 - **Panics.** If your code panics between its calls to the scheduler, the cleanup knows of exactly the started bookings. What it then does is only tested.
 - **Default actions.** Each of the three succeeds only if the controller confirmed its command.
 
-The rest is tested: that bookings do start when they may, their order, interruptions, the other results, cancels (of a booking or of its task), time limits and the log, including that each booking ends once, however many tries it has. The tests include a comparison with a model on three strings, every minimum on eight, and simulations of a controller whose calls are lost, slow or refused.
+The rest is tested: that bookings do start when they may, their order, interruptions, the other results, cancels (of a booking or of its task), that a slow restore doesn't cost another string its own, that a shutdown judges exhaustion as a cancel does, time limits and the log, including that each booking ends once, however many tries it has. The tests include a comparison with a model on three strings, every minimum on eight, and simulations of a controller whose calls are lost, slow or refused.

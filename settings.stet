@@ -8,7 +8,8 @@ pub data Settings {
   // An action that takes longer is interrupted, and has failed. So has a restore whose string
   // isn't reported on float within this time of its end.
   action_limit: Duration = 1m,
-  // How long `run` goes on trying to restore strings at its end. A canceled task only gets 5 s.
+  // How long `run` goes on trying to restore strings at its end. It doesn't cut off an action
+  // that's running. A canceled task only gets 5 s.
   shutdown_limit: Duration = forever,
   // How long a string has to be on float after a test or a report that it's exhausted, with the
   // mains on and without a break, before anything relies on it.
