@@ -1,8 +1,5 @@
 # Notes
 
-## Open questions about the spec
-- **Does rule 13 have to cover a restore action that never waits?** One that loops, or is stuck in a blocking call, holds up every task on its core, and can use up a canceled task's 5 s. Here that's a limit, since the way to run a loop in time slices (`tasks.isolated_yielding`) would stop actions from using files or sockets directly.
-
 ## Rules that must always hold
 1. The load is never left unprotected for maintenance: no booking starts while the mains is off, or while fewer than the minimum of other strings are floating and healthy.
 2. A test is dropped, not run, if there's been a real outage since it was booked and the strings haven't since floated for 24 unbroken hours.
