@@ -1,5 +1,5 @@
 import tasks
-import upstest { Booking, BookingId, Logbook, PowerController, Settings }
+import upstest { Booking, Logbook, PowerController, Settings }
 import ./helpers { booking, keeping }
 
 with upstest
@@ -16,10 +16,7 @@ test "settings that would be unsafe or useless are refused" {
     Settings { ..keeping(1), action_limit: 0s },
     (edit _) => {},
   ) fails :time_not_positive
-  expect upstest.run(
-    Settings { ..keeping(1), recharge_time: -1us },
-    (edit _) => {},
-  ) fails :negative_recharge_time
+  expect upstest.run(keeping(1, recharge_time: -1us), (edit _) => {}) fails :negative_recharge_time
 }
 
 test "a booking needs a known string and a duration, and its retries can't be negative" {

@@ -1,8 +1,7 @@
 // A canceled task starts nothing, and logs only the ends of its bookings.
-import sim
 import tasks
-import upstest { ActionFailed, Booking, BookingId, Kind, Logbook, PowerController, Settings }
-import ./helpers { booking, keeping }
+import upstest { ActionFailed, Booking, BookingId, Job, Kind, Logbook, PowerController, Settings }
+import ./helpers { begin_timing, booking, keeping }
 
 with upstest
 
@@ -26,8 +25,7 @@ test "a task that reaches its deadline doesn't blame the controller for a bookin
 }
 
 test "whenever a task reaches its deadline, all that follows is the shutdown of its bookings" {
-  sim.set_max_delay(0ms)
-  start = Clock.now()
+  start = begin_timing()
   deadline = each(1..45) * 1m
   run_until(deadline, poll_interval: each(1m, 7m, 1h), plans: [
     Plan { string: "A", due_in: 0s },
@@ -54,13 +52,13 @@ fn run_briefly(plan: scope fn() -> Booking) {
 type SlowToConfirm { command: Text }
 
 SlowToConfirm is PowerController {
-  fn isolate(self, job: upstest.Job) -> PowerController.isolate {
+  fn isolate(self, job: Job) -> PowerController.isolate {
     answer = PowerController.isolate(job)
     if @command == "isolate A" { _ = tasks.sleep(20s) }
     answer
   }
 
-  fn start_discharge(self, job: upstest.Job) -> PowerController.start_discharge {
+  fn start_discharge(self, job: Job) -> PowerController.start_discharge {
     answer = PowerController.start_discharge(job)
     if @command == "discharge A" { _ = tasks.sleep(20s) }
     answer

@@ -1,8 +1,7 @@
 // An equalize charge is timed as a test is.
-import sim
 import tasks
 import upstest { Booking, Kind, Logbook, Outcome, PowerController }
-import ./helpers { booking, keeping, time_of }
+import ./helpers { begin_timing, booking, keeping, time_of }
 
 with upstest
 
@@ -11,8 +10,7 @@ fn charge_of_a() -> Booking {
 }
 
 test "a charge whose string goes back on float fails at once, and frees the next booking" {
-  sim.set_max_delay(0ms)
-  start = Clock.now()
+  start = begin_timing()
   upstest.run(keeping(2), (edit scheduler) => {
     charge = scheduler.book(charge_of_a())
     next = scheduler.book(booking("B"))
@@ -28,8 +26,7 @@ test "a charge whose string goes back on float fails at once, and frees the next
 }
 
 test "a charge is timed from when its string leaves float, and fails if it never does" {
-  sim.set_max_delay(0ms)
-  start = Clock.now()
+  start = begin_timing()
   (leaves_float, outcome, end) = each(
     (false, Outcome.failed("the string was found on float at the end of its charge"), 4h),
     (true, Outcome.completed, 4h + 30m),

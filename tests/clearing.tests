@@ -1,7 +1,6 @@
 // What it takes for a string that fell short to be counted on again.
-import sim
 import upstest { Booking, Logbook, PowerController, Scheduler }
-import ./helpers { booking, keeping, time_of }
+import ./helpers { begin_timing, booking, keeping, time_of }
 
 with upstest
 
@@ -24,8 +23,7 @@ fn is_a_counted_on(edit scheduler: Scheduler) -> Bool {
 }
 
 test "a one-second pass is completed, but doesn't make up for failing an 8-hour test" {
-  sim.set_max_delay(0ms)
-  start = Clock.now()
+  start = begin_timing()
   upstest.run(keeping(2), (edit scheduler) => {
     _ = scheduler.book(Booking { ..booking("A"), duration: 8h })
     scheduler.run_for(1h)

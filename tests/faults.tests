@@ -1,6 +1,6 @@
 // Whatever is lost or delayed on the way to the controller, the rules hold at the controller.
 import tasks
-import upstest { Booking, BookingId, Logbook, PowerController }
+import upstest { Booking, BookingId, Event, Logbook, PowerController }
 import ./helpers { booking, keeping, time_of }
 
 with upstest
@@ -17,7 +17,7 @@ fn work_through_an_outage() {
     _ = scheduler.book(booking("B", 3m, :equalize_charge))
     scheduler.run_for(2m)
     _ = scheduler.book(booking("C"))
-    for event in [upstest.Event.mains_failed, :mains_on] { PowerController.report(event) }
+    for event in [Event.mains_failed, :mains_on] { PowerController.report(event) }
     scheduler.run_for(2m)
   })
 }
@@ -36,7 +36,7 @@ test "under faults, the load is protected, and every booking ends once with its 
 }
 
 fn test_two_strings() {
-  upstest.run(upstest.Settings { ..keeping(2), recharge_time: 3m }, (edit scheduler) => {
+  upstest.run(keeping(2, recharge_time: 3m), (edit scheduler) => {
     for string in ["A", "B"] {
       _ = scheduler.book(Booking { ..booking(string), duration: 1m })
     }
@@ -67,7 +67,7 @@ fn retry_through_drills() {
     }),
     () => for _ in 0..2 {
       _ = tasks.sleep(90s)
-      for event in [upstest.Event.drill_began, :mains_on] { PowerController.report(event) }
+      for event in [Event.drill_began, :mains_on] { PowerController.report(event) }
     },
   )
 }

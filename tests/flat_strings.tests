@@ -1,14 +1,8 @@
 // A string that's reported exhausted owes the recharge time, whatever drained it.
-import sim
-import upstest { Event, Kind, Logbook, PowerController, Scheduler, Settings }
-import ./helpers { keeping, long_booking, time_of }
+import upstest { ActionFailed, Booking, Event, Kind, Logbook, Outcome, PowerController, Scheduler }
+import ./helpers { begin_timing, keeping, long_booking, time_of }
 
 with upstest
-
-fn recharging_for(recharge_time: Duration, minimum_floating: Int = 2) -> Settings {
-  sim.set_max_delay(0ms)
-  Settings { ..keeping(minimum_floating), recharge_time }
-}
 
 // The mains is off for two hours, and these strings give out ten minutes before it's back.
 fn drain(edit scheduler: Scheduler, cause: Event, strings: [Text]) {
@@ -22,8 +16,8 @@ fn drain(edit scheduler: Scheduler, cause: Event, strings: [Text]) {
 test "no booking starts on a flat string, or relies on one, until it has had the recharge time" {
   flat = each<List<Text>>(["B", "C"], ["A"])
   (cause, kind) = each((Event.mains_failed, Kind.equalize_charge), (:drill_began, :capacity_test))
-  start = Clock.now()
-  upstest.run(recharging_for(10h), (edit scheduler) => {
+  start = begin_timing()
+  upstest.run(keeping(2, recharge_time: 10h), (edit scheduler) => {
     id = scheduler.book(long_booking("A", 1h, kind))
     drain(edit scheduler, cause, flat)
     scheduler.run_for(1h)
@@ -37,8 +31,8 @@ test "no booking starts on a flat string, or relies on one, until it has had the
 test "an outage holds no charge if no string gave out, there's no recharge time, or enough are left" {
   (flat, recharge_time, minimum) =
     each<(List<Text>, Duration, Int)>(([], 10h, 2), (["B", "C"], 0s, 2), (["B"], 10h, 1))
-  start = Clock.now()
-  upstest.run(recharging_for(recharge_time, minimum), (edit scheduler) => {
+  start = begin_timing()
+  upstest.run(keeping(minimum, recharge_time), (edit scheduler) => {
     id = scheduler.book(long_booking("A", 1h, :equalize_charge))
     drain(edit scheduler, :mains_failed, flat)
     scheduler.step()
@@ -47,12 +41,13 @@ test "an outage holds no charge if no string gave out, there's no recharge time,
 }
 
 test "a flat string's recharge time starts again with each report, and after a drill" {
+  _ = begin_timing()
   (trouble, end) = each<(Event?, Duration)>(
     (none, 11h),
     (Event.exhausted("B"), 15h),
     (Event.drill_began, 15h + 30m),
   )
-  upstest.run(recharging_for(10h), (edit scheduler) => {
+  upstest.run(keeping(2, recharge_time: 10h), (edit scheduler) => {
     scheduler.run_for(1h)
     PowerController.report(:exhausted("B"))
     scheduler.run_for(4h)
@@ -67,12 +62,12 @@ test "a flat string's recharge time starts again with each report, and after a d
 }
 
 test "a test is interrupted if a string that it relies on gives out, and owes recharge time" {
-  (recharge_time, outcome, end) = each<(Duration, upstest.Outcome, Duration)>(
+  (recharge_time, outcome, end) = each<(Duration, Outcome, Duration)>(
     (10h, :interrupted(:too_few_floating), 1h),
     (0s, :completed, 2h),
   )
-  start = Clock.now()
-  upstest.run(recharging_for(recharge_time), (edit scheduler) => {
+  start = begin_timing()
+  upstest.run(keeping(2, recharge_time), (edit scheduler) => {
     id = scheduler.book(long_booking("A"))
     scheduler.run_for(1h)
     PowerController.report(:exhausted("B"))
@@ -82,8 +77,8 @@ test "a test is interrupted if a string that it relies on gives out, and owes re
 }
 
 test "a string that gives out during its charge owes the recharge time from its restore" {
-  start = Clock.now()
-  upstest.run(recharging_for(10h), (edit scheduler) => {
+  start = begin_timing()
+  upstest.run(keeping(2, recharge_time: 10h), (edit scheduler) => {
     id = scheduler.book(long_booking("A", kind: :equalize_charge))
     scheduler.run_for(1h)
     PowerController.report(:exhausted("A"))
@@ -96,13 +91,13 @@ test "a string that gives out during its charge owes the recharge time from its 
 }
 
 test "that time doesn't run while the booking still has the string, even if it's on float" {
-  start = Clock.now()
-  upstest.run(recharging_for(10h), (edit scheduler) => {
-    _ = scheduler.book(upstest.Booking {
+  start = begin_timing()
+  upstest.run(keeping(2, recharge_time: 10h), (edit scheduler) => {
+    _ = scheduler.book(Booking {
       ..long_booking("A", kind: :equalize_charge),
       restore: job => {
         upstest.restore(job)
-        if Clock.now() < start + 13h { fail upstest.ActionFailed { reason: "no answer" } }
+        if Clock.now() < start + 13h { fail ActionFailed { reason: "no answer" } }
       },
     })
 
@@ -115,8 +110,8 @@ test "that time doesn't run while the booking still has the string, even if it's
 }
 
 test "a flat string still counts for the 24 hours after an outage" {
-  start = Clock.now()
-  upstest.run(recharging_for(10h), (edit scheduler) => {
+  start = begin_timing()
+  upstest.run(keeping(2, recharge_time: 10h), (edit scheduler) => {
     drain(edit scheduler, :mains_failed, ["B"])
     id = scheduler.book(long_booking("A"))
     scheduler.run_for(5h)

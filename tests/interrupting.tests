@@ -1,7 +1,6 @@
-import sim
 import tasks
-import upstest { Booking, Event, Logbook, Obstacle, PowerController }
-import ./helpers { booking, keeping }
+import upstest { Booking, Event, Kind, Logbook, Obstacle, PowerController, Settings }
+import ./helpers { begin_timing, booking, keeping }
 
 with upstest
 
@@ -13,7 +12,7 @@ test "a running booking is interrupted when the load may need its string, howeve
     (:off_float("C"), :floating("C"), :too_few_floating),
   )
   upstest.run(keeping(2), (edit scheduler) => {
-    id = scheduler.book(booking("A", kind: each(upstest.Kind.all)))
+    id = scheduler.book(booking("A", kind: each(Kind.all)))
     scheduler.run_for(5m)
     PowerController.report(trouble)
     if each(true, false) { PowerController.report(relief) }
@@ -70,7 +69,7 @@ test "trouble during one booking's start keeps the next from isolating its strin
       },
     })
 
-    next = scheduler.book(booking("B", kind: each(upstest.Kind.all)))
+    next = scheduler.book(booking("B", kind: each(Kind.all)))
     scheduler.step()
     expect not PowerController.commands.has("isolate B") and not Logbook.news(next).has(:started)
   })
@@ -111,9 +110,9 @@ test "a step that hears of an outage after one restore doesn't leave other strin
 }
 
 test "every running booking is interrupted within the configured poll interval" {
-  sim.set_max_delay(0ms)
+  _ = begin_timing()
   is_silent = each(true, false)
-  settings = upstest.Settings { ..keeping(1), poll_interval: 2s }
+  settings = Settings { ..keeping(1), poll_interval: 2s }
   upstest.run(settings, (edit scheduler) => {
     ids = ["A", "B"].map(string => scheduler.book(booking(string)))
     _ = tasks.all(

@@ -1,9 +1,8 @@
 // Compares the scheduler with a slow model that keeps the whole history, and goes by the words of
 // SPEC.md and NOTES.md.
-import sim
 import tasks
-import upstest { Booking, BookingId, Event, Kind, Logbook, Outcome, PowerController, Scheduler }
-import ./helpers { keeping }
+import upstest { Booking, BookingId, Event, Kind, Logbook, PowerController, Scheduler }
+import ./helpers { begin_timing, keeping }
 
 with upstest
 
@@ -288,51 +287,47 @@ test "the scheduler agrees with the model" (
   steps: Steps,
 ) {
   if restores_to_recharging { PowerController.answer_restores_with_recharging() }
-  sim.set_max_delay(0ms)
-  start = Clock.now()
-  upstest.run(
-    upstest.Settings { ..keeping(minimum), recharge_time: recharge_ticks * tick },
-    (edit scheduler) => {
-      var model = Model { minimum, restores_to_recharging, recharge_ticks }
-      for step in steps {
-        match step {
-          :book(string, kind, due_in, length, retries) => {
-            due = model.now + (due_in else 0)
-            _ = scheduler.book(Booking {
-              kind,
-              string: string.text(),
-              due: start + due * tick,
-              duration: length * tick,
-              retries,
-            })
+  start = begin_timing()
+  upstest.run(keeping(minimum, recharge_time: recharge_ticks * tick), (edit scheduler) => {
+    var model = Model { minimum, restores_to_recharging, recharge_ticks }
+    for step in steps {
+      match step {
+        :book(string, kind, due_in, length, retries) => {
+          due = model.now + (due_in else 0)
+          _ = scheduler.book(Booking {
+            kind,
+            string: string.text(),
+            due: start + due * tick,
+            duration: length * tick,
+            retries,
+          })
 
-            model.bookings.push(ModelBooking {
-              string,
-              kind,
-              due,
-              length,
-              retries_left: retries,
-              booked_in: model.history.size - 1,
-            })
-          }
-          :change(change) => change_both(edit model, change)
-          :blip => for change in [Change.outage, :mains_on] { change_both(edit model, change) }
-          :wait(ticks) => for _ in 0..ticks {
-            _ = tasks.sleep(tick)
-            model.now += 1
-            settle_and_compare(edit scheduler, edit model)
-          }
-          :cancel_last => {
-            is_open = model.bookings.last() is some(last) and last.outcome is none
-            expect scheduler.cancel(BookingId(model.bookings.size)) == is_open
-            if is_open { model.end(model.bookings.size - 1, "canceled") }
-          }
+          model.bookings.push(ModelBooking {
+            string,
+            kind,
+            due,
+            length,
+            retries_left: retries,
+            booked_in: model.history.size - 1,
+          })
         }
-
-        settle_and_compare(edit scheduler, edit model)
+        :change(change) => change_both(edit model, change)
+        :blip => for change in [Change.outage, :mains_on] { change_both(edit model, change) }
+        :wait(ticks) => for _ in 0..ticks {
+          _ = tasks.sleep(tick)
+          model.now += 1
+          settle_and_compare(edit scheduler, edit model)
+        }
+        :cancel_last => {
+          is_open = model.bookings.last() is some(last) and last.outcome is none
+          expect scheduler.cancel(BookingId(model.bookings.size)) == is_open
+          if is_open { model.end(model.bookings.size - 1, "canceled") }
+        }
       }
-    },
-  )
+
+      settle_and_compare(edit scheduler, edit model)
+    }
+  })
 
   expect PowerController.is_all_floating()
 }

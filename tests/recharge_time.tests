@@ -1,27 +1,16 @@
 // A string that a test may have discharged is recharging for the time that the settings give.
 import clock { FakeClock }
-import sim
 import tasks
-import upstest { Booking, Event, Kind, Logbook, PowerController, Scheduler, Settings }
-import ./helpers { keeping, long_booking, time_of }
+import upstest { ActionFailed, Booking, Event, Kind, Logbook, PowerController, Scheduler }
+import ./helpers { begin_timing, keeping, long_booking, time_of }
 
 with upstest
-
-fn recharging_for_10h(minimum_floating: Int = 2) -> Settings {
-  Settings { ..keeping(minimum_floating), recharge_time: 10h }
-}
-
-// Returns the time now. From here on, each step is taken exactly on time.
-fn begin_timing() -> Moment {
-  sim.set_max_delay(0ms)
-  Clock.now()
-}
 
 fn run_until(edit scheduler: Scheduler, end: Moment) { scheduler.run_for(end - Clock.now()) }
 
 test "tests that are due together each wait for the last one's string to recharge" {
   start = begin_timing()
-  upstest.run(recharging_for_10h(), (edit scheduler) => {
+  upstest.run(keeping(2, recharge_time: 10h), (edit scheduler) => {
     ids = ["A", "B", "C"].map(string => scheduler.book(long_booking(string)))
     listings: List<(Duration, List<Text>)> = [(1h, []), (5h, ["A"]), (15h, ["B"]), (36h, [])]
     for (time, strings) in listings {
@@ -45,7 +34,7 @@ test "only an outage, a drill or its own string going off float starts a recharg
     (:unhealthy("A"), :healthy("A"), 12h),
     (:off_float("C"), :floating("C"), 12h),
   )
-  upstest.run(recharging_for_10h(), (edit scheduler) => {
+  upstest.run(keeping(2, recharge_time: 10h), (edit scheduler) => {
     _ = scheduler.book(long_booking("A"))
     next = scheduler.book(long_booking("B", kind: :equalize_charge))
     scheduler.run_for(6h)
@@ -60,7 +49,7 @@ test "only an outage, a drill or its own string going off float starts a recharg
 test "a drill holds the next test for a whole recharge time, unless that had run out" {
   start = begin_timing()
   (due, drill, next_start) = each((0h, 6h, 16h + 30m), (14h, 13h, 14h))
-  upstest.run(recharging_for_10h(), (edit scheduler) => {
+  upstest.run(keeping(2, recharge_time: 10h), (edit scheduler) => {
     _ = scheduler.book(long_booking("A"))
     next = scheduler.book(long_booking("B", due))
     scheduler.run_for(drill)
@@ -75,7 +64,7 @@ test "a drill holds the next test for a whole recharge time, unless that had run
 test "a canceled test owes the recharge time, and a canceled charge doesn't" {
   start = begin_timing()
   kind = each(Kind.all)
-  upstest.run(recharging_for_10h(), (edit scheduler) => {
+  upstest.run(keeping(2, recharge_time: 10h), (edit scheduler) => {
     first = scheduler.book(long_booking("A", kind: kind))
     charge = scheduler.book(long_booking("A", 1h, :equalize_charge))
     scheduler.run_for(30m)
@@ -98,19 +87,19 @@ test "a test that doesn't get going owes the recharge time only if its start act
     (Mishap.start_fails, 10h),
     (Mishap.start_is_cut_off, 10h + 10s),
   )
-  upstest.run(recharging_for_10h(), (edit scheduler) => {
+  upstest.run(keeping(2, recharge_time: 10h), (edit scheduler) => {
     _ = scheduler.book(Booking {
       ..long_booking("A"),
       isolate: job => {
         upstest.isolate(job)
-        if mishap is :isolate_fails { fail upstest.ActionFailed { reason: "stuck" } }
+        if mishap is :isolate_fails { fail ActionFailed { reason: "stuck" } }
         if mishap is :drill_during_isolate {
           for event in [Event.drill_began, :mains_on] { PowerController.report(event) }
         }
       },
       start: _ => {
         if mishap is :start_is_cut_off { _ = tasks.sleep(20s) }
-        fail upstest.ActionFailed { reason: "no load bank" }
+        fail ActionFailed { reason: "no load bank" }
       },
     })
 
@@ -123,7 +112,7 @@ test "a test that doesn't get going owes the recharge time only if its start act
 
 test "a string that owes recharge time doesn't keep a booking going" {
   start = begin_timing()
-  upstest.run(recharging_for_10h(minimum_floating: 1), (edit scheduler) => {
+  upstest.run(keeping(1, recharge_time: 10h), (edit scheduler) => {
     _ = scheduler.book(long_booking("A"))
     id = scheduler.book(long_booking("B", 3h))
     scheduler.run_for(4h)
@@ -137,7 +126,7 @@ test "a string that owes recharge time doesn't keep a booking going" {
 
 test "a string that's reported floating counts for the 24 hours, though it owes recharge time" {
   start = begin_timing()
-  upstest.run(recharging_for_10h(), (edit scheduler) => {
+  upstest.run(keeping(2, recharge_time: 10h), (edit scheduler) => {
     _ = scheduler.book(long_booking("A"))
     scheduler.run_for(1h)
     for event in [Event.mains_failed, :mains_on] { PowerController.report(event) }
@@ -150,7 +139,7 @@ test "a string that's reported floating counts for the 24 hours, though it owes 
 }
 
 test "setting the clock forward doesn't count as recharge time" with Clock = FakeClock.new() {
-  upstest.run(recharging_for_10h(), (edit scheduler) => {
+  upstest.run(keeping(2, recharge_time: 10h), (edit scheduler) => {
     _ = scheduler.book(long_booking("A"))
     Clock.jump_after(3h, 48h)
     scheduler.run_for(11h)

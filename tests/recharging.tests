@@ -1,16 +1,16 @@
 // The controller reports a string as back on the float charger, but not yet full.
-import sim
-import upstest { Booking, BookingId, Event, Kind, Logbook, Obstacle, Outcome, PowerController }
-import ./helpers { booking, keeping, long_booking, time_of }
+import upstest {
+  Booking, BookingId, Event, Kind, Logbook, Obstacle, Outcome, PowerController, Settings,
+}
+import ./helpers { begin_timing, booking, keeping, long_booking, time_of }
 
 with upstest
 
 test "a test ends once its string is recharging, and the next waits until that's full" {
-  sim.set_max_delay(0ms)
-  start = Clock.now()
+  start = begin_timing()
   (recharge_time, next_start) = each((0h, 12h), (4h, 12h), (14h, 16h))
   PowerController.answer_restores_with_recharging()
-  upstest.run(upstest.Settings { ..keeping(2), recharge_time }, (edit scheduler) => {
+  upstest.run(keeping(2, recharge_time), (edit scheduler) => {
     a = scheduler.book(long_booking("A"))
     b = scheduler.book(long_booking("B"))
     scheduler.run_for(12h)
@@ -24,8 +24,7 @@ test "a test ends once its string is recharging, and the next waits until that's
 }
 
 test "the shutdown doesn't wait for a recharge" {
-  sim.set_max_delay(0ms)
-  start = Clock.now()
+  start = begin_timing()
   (time, outcome) = each((1h, Outcome.shut_down), (3h, Outcome.completed))
   PowerController.answer_restores_with_recharging()
   upstest.run(keeping(2), (edit scheduler) => {
@@ -38,8 +37,7 @@ test "the shutdown doesn't wait for a recharge" {
 }
 
 test "a booking fails at once if its own string is reported recharging" {
-  sim.set_max_delay(0ms)
-  start = Clock.now()
+  start = begin_timing()
   (kind, work) = each((Kind.capacity_test, "discharge"), (Kind.equalize_charge, "charge"))
   upstest.run(keeping(2), (edit scheduler) => {
     id = scheduler.book(long_booking("A", kind: kind))
@@ -59,7 +57,7 @@ test "a booking isn't begun if its string is reported recharging during its isol
     [:recharging("A"), :floating("A")],
     [:off_float("A"), :recharging("A")],
   )
-  upstest.run(upstest.Settings { ..keeping(2), recharge_time: 10h }, (edit scheduler) => {
+  upstest.run(keeping(2, recharge_time: 10h), (edit scheduler) => {
     id = scheduler.book(Booking {
       ..long_booking("A", kind: kind),
       isolate: job => {
@@ -77,8 +75,7 @@ test "a booking isn't begun if its string is reported recharging during its isol
 }
 
 test "a booking fails at once if its string is reported recharging before it has left float" {
-  sim.set_max_delay(0ms)
-  start = Clock.now()
+  start = begin_timing()
   (kind, work) = each((Kind.capacity_test, "discharge"), (Kind.equalize_charge, "charge"))
   upstest.run(keeping(2), (edit scheduler) => {
     id = scheduler.book(Booking {
@@ -143,8 +140,7 @@ test "recharging is only given as the reason for waiting if being full would be 
 }
 
 test "the 24 hours after an outage only begin once the strings are reported floating" {
-  sim.set_max_delay(0ms)
-  start = Clock.now()
+  start = begin_timing()
   upstest.run(keeping(2), (edit scheduler) => {
     PowerController.report(:mains_failed)
     scheduler.run_for(1h)
@@ -162,7 +158,7 @@ test "the 24 hours after an outage only begin once the strings are reported floa
 }
 
 test "the recharging strings are listed in the order of the settings, by their latest reports" {
-  upstest.run(upstest.Settings { ..keeping(1), strings: ["C", "A", "B"] }, (edit scheduler) => {
+  upstest.run(Settings { ..keeping(1), strings: ["C", "A", "B"] }, (edit scheduler) => {
     expect scheduler.recharging_strings().is_empty()
     for string in ["A", "B", "C", "Z"] { PowerController.report(:recharging(string)) }
     scheduler.step()

@@ -1,13 +1,13 @@
 // A test that's booked after an outage waits for the strings to recover.
-import sim
-import upstest { Booking, BookingId, Event, Logbook, PowerController, Scheduler }
-import ./helpers { booking, keeping, time_of }
+import upstest {
+  Booking, BookingId, Event, Logbook, Obstacle, PowerController, Scheduler, Settings,
+}
+import ./helpers { begin_timing, booking, keeping, time_of }
 
 with upstest
 
 // The mains is lost for three hours. A minute later, a 2-hour test of A is booked, due at once.
 fn book_after(edit scheduler: Scheduler, cause: Event = :mains_failed) -> BookingId {
-  sim.set_max_delay(0ms)
   PowerController.report(cause)
   scheduler.run_for(3h)
   PowerController.report(:mains_on)
@@ -16,7 +16,7 @@ fn book_after(edit scheduler: Scheduler, cause: Event = :mains_failed) -> Bookin
 }
 
 test "a test that's booked after an outage waits for 24 hours of float, and says why once" {
-  start = Clock.now()
+  start = begin_timing()
   upstest.run(keeping(2), (edit scheduler) => {
     id = book_after(edit scheduler)
     scheduler.run_for(27h)
@@ -27,7 +27,7 @@ test "a test that's booked after an outage waits for 24 hours of float, and says
 }
 
 test "a test that's booked after a drill doesn't wait" {
-  start = Clock.now()
+  start = begin_timing()
   upstest.run(keeping(2), (edit scheduler) => {
     id = book_after(edit scheduler, :drill_began)
     scheduler.run_for(3h)
@@ -37,7 +37,7 @@ test "a test that's booked after a drill doesn't wait" {
 }
 
 test "a charge isn't held after an outage, and starts a waiting test's 24 hours again" {
-  start = Clock.now()
+  start = begin_timing()
   upstest.run(keeping(2), (edit scheduler) => {
     id = book_after(edit scheduler)
     charge =
@@ -51,7 +51,7 @@ test "a charge isn't held after an outage, and starts a waiting test's 24 hours 
 }
 
 test "another outage drops a test that's waiting for the strings to recover" {
-  start = Clock.now()
+  start = begin_timing()
   upstest.run(keeping(2), (edit scheduler) => {
     id = book_after(edit scheduler)
     scheduler.run_for(6h + 59m)
@@ -63,8 +63,9 @@ test "another outage drops a test that's waiting for the strings to recover" {
 }
 
 test "recovery is only given as the reason for waiting when nothing else holds the test" {
+  _ = begin_timing()
   (trouble, relief, obstacle) = each(
-    (Event.drill_began, Event.mains_on, upstest.Obstacle.no_mains),
+    (Event.drill_began, Event.mains_on, Obstacle.no_mains),
     (:unhealthy("B"), :healthy("B"), :too_few_floating),
     (:off_float("A"), :floating("A"), :string_not_floating),
   )
@@ -80,9 +81,8 @@ test "recovery is only given as the reason for waiting when nothing else holds t
 }
 
 test "an outage that's first heard of at startup holds tests for 24 hours from then" {
-  sim.set_max_delay(0ms)
   for event in [Event.mains_failed, :mains_on] { PowerController.report(event) }
-  start = Clock.now()
+  start = begin_timing()
   upstest.run(keeping(2), (edit scheduler) => {
     id = scheduler.book(booking("A"))
     scheduler.run_for(25h)
@@ -91,10 +91,11 @@ test "an outage that's first heard of at startup holds tests for 24 hours from t
 }
 
 test "a string that's out of service holds tests for good, unless it's left out of the settings" {
+  _ = begin_timing()
   is_listed = each(true, false)
   strings: List<Text> = if is_listed { ["A", "B", "C"] } else { ["A", "B"] }
   PowerController.report(:off_float("C"))
-  upstest.run(upstest.Settings { ..keeping(1), strings }, (edit scheduler) => {
+  upstest.run(Settings { ..keeping(1), strings }, (edit scheduler) => {
     id = book_after(edit scheduler)
     scheduler.run_for(50h)
     expect Logbook.news(id).last()

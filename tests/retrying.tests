@@ -1,10 +1,10 @@
 // A booking that's interrupted with a retry left goes back to waiting.
-import sim
 import tasks
 import upstest {
-  Booking, BookingId, Event, Kind, Logbook, News, PowerController, Scheduler, Settings,
+  ActionFailed, Booking, BookingId, Event, Job, Kind, Logbook, News, Outcome, PowerController,
+  Scheduler,
 }
-import ./helpers { keeping, long_booking, time_of }
+import ./helpers { begin_timing, keeping, long_booking, time_of }
 
 with upstest
 
@@ -30,7 +30,7 @@ fn timeline(id: BookingId) -> List<(Duration, News)> {
 fn count_starts(id: BookingId) -> Int { Logbook.news(id).count(news => news is :started) }
 
 test "a test that a drill interrupts waits under its own id, and is then run again in full" {
-  sim.set_max_delay(0ms)
+  _ = begin_timing()
   upstest.run(keeping(2), (edit scheduler) => {
     id = scheduler.book(retried(1))
     jobs = scheduler.waiting_jobs()
@@ -59,7 +59,7 @@ test "a test that a drill interrupts waits under its own id, and is then run aga
 }
 
 test "a booking has no retries unless they're set" {
-  sim.set_max_delay(0ms)
+  _ = begin_timing()
   upstest.run(keeping(2), (edit scheduler) => {
     id = scheduler.book(long_booking("A"))
     scheduler.run_for(1h)
@@ -76,7 +76,7 @@ test "each try runs the booking's own actions" {
       isolate: job => for _ in 0..2 {
         upstest.isolate(job) catch _ {}
       },
-      start: job => upstest.start(upstest.Job { ..job, kind: :equalize_charge }),
+      start: job => upstest.start(Job { ..job, kind: :equalize_charge }),
       restore: job => for _ in 0..2 { upstest.restore(job) },
     })
 
@@ -90,7 +90,7 @@ test "each try runs the booking's own actions" {
 }
 
 test "each interruption uses up a retry, and the reasons for waiting are logged afresh" {
-  sim.set_max_delay(0ms)
+  _ = begin_timing()
   retries = each(1, 2, Int.max_value())
   upstest.run(keeping(2), (edit scheduler) => {
     id = scheduler.book(retried(retries))
@@ -115,8 +115,8 @@ test "each interruption uses up a retry, and the reasons for waiting are logged 
 }
 
 test "a test that a lost answer interrupts waits for its string to recharge" {
-  sim.set_max_delay(0ms)
-  upstest.run(Settings { ..keeping(2), recharge_time: 10h }, (edit scheduler) => {
+  _ = begin_timing()
+  upstest.run(keeping(2, recharge_time: 10h), (edit scheduler) => {
     id = scheduler.book(Booking { ..retried(1), duration: 8h })
     scheduler.run_for(7h + 59m)
     PowerController.events_after.answer_next(:down)
@@ -131,7 +131,7 @@ test "a test that a lost answer interrupts waits for its string to recharge" {
 }
 
 test "a booking that's tried again keeps its place among ties" {
-  sim.set_max_delay(0ms)
+  _ = begin_timing()
   upstest.run(keeping(2), (edit scheduler) => {
     id = scheduler.book(retried(1))
     charge = scheduler.book(long_booking("B", kind: :equalize_charge))
@@ -143,7 +143,7 @@ test "a booking that's tried again keeps its place among ties" {
 }
 
 test "a booking that's tried again stays behind those that it had overtaken" {
-  sim.set_max_delay(0ms)
+  _ = begin_timing()
   PowerController.report(:off_float("B"))
   upstest.run(keeping(1), (edit scheduler) => {
     tied_before = scheduler.book(long_booking("B"))
@@ -157,8 +157,8 @@ test "a booking that's tried again stays behind those that it had overtaken" {
 }
 
 test "a charge that's waiting to be tried again starts once it can, or is canceled or shut down" {
-  sim.set_max_delay(0ms)
-  outcome = each(upstest.Outcome.completed, :canceled, :shut_down)
+  _ = begin_timing()
+  outcome = each(Outcome.completed, :canceled, :shut_down)
   upstest.run(keeping(2), (edit scheduler) => {
     id = scheduler.book(retried(1, :equalize_charge))
     scheduler.run_for(1h)
@@ -220,7 +220,7 @@ test "a test whose string is reported recharging during its isolate action isn't
 }
 
 test "a restore that's reported as recharging doesn't fail the retry" {
-  sim.set_max_delay(0ms)
+  _ = begin_timing()
   PowerController.answer_restores_with_recharging()
   upstest.run(keeping(2), (edit scheduler) => {
     id = scheduler.book(retried(1))
@@ -252,11 +252,11 @@ test "after a real outage, a charge is tried again, but a test is dropped" {
 // Books a test that a drill interrupts from 1:00 to 1:10, and whose restore fails until 1:30.
 // Returns at 1:20.
 fn get_stuck(edit scheduler: Scheduler, retries: Int = 1) -> BookingId {
-  sim.set_max_delay(0ms)
+  _ = begin_timing()
   id = scheduler.book(Booking {
     ..retried(retries),
     restore: job => {
-      if Clock.now() < job.due + 90m { fail upstest.ActionFailed { reason: "stuck" } }
+      if Clock.now() < job.due + 90m { fail ActionFailed { reason: "stuck" } }
       upstest.restore(job)
     },
   })
@@ -317,7 +317,7 @@ test "so does a deadline for `run_for`, even if the scheduler then goes on" {
 }
 
 test "a booking isn't tried again if its task is canceled while its restore action is running" {
-  sim.set_max_delay(0ms)
+  _ = begin_timing()
   expect tasks.limit_waits(1h + 1s, () => upstest.run(keeping(2), (edit scheduler) => {
     _ = scheduler.book(Booking {
       ..retried(1),

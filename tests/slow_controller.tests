@@ -1,8 +1,7 @@
 // A controller's answer is already old when it arrives, and the scheduler mustn't take it for more.
-import sim
 import tasks
-import upstest { Booking, Logbook, PowerController, Scheduler }
-import ./helpers { booking, keeping }
+import upstest { Booking, Event, Logbook, PowerController, Scheduler }
+import ./helpers { begin_timing, booking, keeping }
 
 with upstest
 
@@ -25,11 +24,11 @@ fn step_slowly(edit scheduler: Scheduler) {
 }
 
 test "a slow controller doesn't lengthen the 24 hours of float" {
-  sim.set_max_delay(0ms)
+  _ = begin_timing()
   (pause, has_recovered) = each((24h - 1ms, false), (24h, true))
   upstest.run(keeping(2), (edit scheduler) => {
     id = scheduler.book(booking("A", 1h))
-    for event in [upstest.Event.mains_failed, :mains_on] { PowerController.report(event) }
+    for event in [Event.mains_failed, :mains_on] { PowerController.report(event) }
     step_slowly(edit scheduler)
     _ = tasks.sleep(pause)
     step_slowly(edit scheduler)
@@ -38,7 +37,7 @@ test "a slow controller doesn't lengthen the 24 hours of float" {
 }
 
 test "a test doesn't pass until its last seconds have been heard of" {
-  sim.set_max_delay(0ms)
+  _ = begin_timing()
   upstest.run(keeping(2), (edit scheduler) => {
     id = scheduler.book(booking("A"))
     scheduler.step()
@@ -60,7 +59,7 @@ test "a test doesn't pass until its last seconds have been heard of" {
 }
 
 test "a string that leaves float during a slow request is timed from the answer" {
-  sim.set_max_delay(0ms)
+  _ = begin_timing()
   upstest.run(keeping(2), (edit scheduler) => {
     id = scheduler.book(Booking {
       ..booking("A"),

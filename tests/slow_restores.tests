@@ -1,8 +1,10 @@
 // When the scheduler is stopping, each string is restored however long another's restore takes.
-import sim
 import tasks
-import upstest { ActionFailed, Booking, BookingId, Logbook, NotRestored, PowerController, Settings }
-import ./helpers { keeping, long_booking, time_of }
+import upstest {
+  ActionFailed, Booking, BookingId, FakeController, Job, Logbook, NotRestored, PowerController,
+  Settings,
+}
+import ./helpers { begin_timing, keeping, long_booking, time_of }
 
 with upstest
 
@@ -22,8 +24,7 @@ fn expect_b_restored_by(deadline: Moment) {
 }
 
 test "a cancel during one string's slow restore has the other restored too" {
-  sim.set_max_delay(0ms)
-  start = Clock.now()
+  start = begin_timing()
   (time, works, canceled_at) = each((30s, false, 90m), (8s, true, 1h + 2s))
   cancel_two_tests(canceled_at, () => Booking {
     ..long_booking("A"),
@@ -44,16 +45,14 @@ fn hanging(string: Str) -> Booking {
 }
 
 test "in a canceled task, a refused restore is repeated while another hangs" {
-  sim.set_max_delay(0ms)
-  start = Clock.now()
+  start = begin_timing()
   PowerController.restore.answer_next(:refused("busy"))
   cancel_two_tests(1h, () => hanging("A"))
   expect_b_restored_by(start + 1h + 5s)
 }
 
 test "in a canceled task, a string that's reported floating late is waited for while another hangs" {
-  sim.set_max_delay(0ms)
-  start = Clock.now()
+  start = begin_timing()
   PowerController.restore.answer_next(:done)
   _ = tasks.all(
     () => cancel_two_tests(1h, () => hanging("A")),
@@ -67,8 +66,7 @@ test "in a canceled task, a string that's reported floating late is waited for w
 }
 
 test "a restore that hangs past the shutdown limit doesn't leave another string only one try" {
-  sim.set_max_delay(0ms)
-  start = Clock.now()
+  start = begin_timing()
   PowerController.restore.answer_next(:refused("busy"))
   expect upstest.run(Settings { ..keeping(1), shutdown_limit: 10s }, (edit scheduler) => {
     _ = scheduler.book(hanging("A"))
@@ -119,7 +117,7 @@ Reluctant is PowerController {
     PowerController.events_after(count)
   }
 
-  fn restore(self, job: upstest.Job) -> PowerController.restore {
+  fn restore(self, job: Job) -> PowerController.restore {
     if job.string == "B" and Clock.now() - @canceled_at < @refuses_for { return :refused("busy") }
     PowerController.restore(job)
   }
@@ -135,9 +133,8 @@ test "whatever the other restores do, a canceled task restores a string that can
   refuses_for: Tenths,
   silent_for: Tenths,
   offset: Tenths,
-) with PowerController = upstest.FakeController.new(["A", "B", "C", "D"]) {
-  sim.set_max_delay(0ms)
-  end = Clock.now() + 10s
+) with PowerController = FakeController.new(["A", "B", "C", "D"]) {
+  end = begin_timing() + 10s
   canceled_at = end + offset * 100ms
   settings = Settings { strings: ["A", "B", "C", "D"], minimum_floating: 1 }
   with PowerController = Reluctant {
@@ -172,7 +169,7 @@ test "in any order of tasks, a canceled task restores a string beside one that's
 }
 
 test "a shutdown logs a restored string, even if one or another restore is always running"
-    with PowerController = upstest.FakeController.new(["A", "B", "C", "D"]) {
+    with PowerController = FakeController.new(["A", "B", "C", "D"]) {
   start = Clock.now()
   settings = Settings { strings: ["A", "B", "C", "D"], minimum_floating: 1, shutdown_limit: 1h }
   expect upstest.run(settings, (edit scheduler) => {

@@ -1,10 +1,9 @@
 // A test that's been stopped is judged in the same way, whatever stopped it.
-import sim
 import tasks
 import upstest {
   ActionFailed, Booking, BookingId, Event, Logbook, News, NotRestored, PowerController, Settings,
 }
-import ./helpers { keeping, long_booking }
+import ./helpers { begin_timing, keeping, long_booking }
 
 with upstest
 
@@ -41,8 +40,7 @@ fn shut_down(
   works_after: Duration,
   reports: [(Duration, Event)],
 ) -> List<Text> {
-  sim.set_max_delay(0ms)
-  start = Clock.now()
+  start = begin_timing()
   (left, _) = tasks.all(
     () => {
       upstest.run(Settings { ..keeping(2), shutdown_limit }, (edit scheduler) => {
@@ -83,8 +81,7 @@ test "so does a shutdown that gives up at once" {
 }
 
 test "so does a canceled task, even if the restore uses up all of its time" {
-  sim.set_max_delay(0ms)
-  start = Clock.now()
+  start = begin_timing()
   fault = each(Fault.all)
   gave_out = 1h + 30s + each(-10s, 0s, 3s)
   _ = tasks.all(
@@ -132,8 +129,7 @@ test "a stopped test falls short exactly if its string gave out in time, with th
   has_hanging_neighbor: Bool,
   has_slow_line: Bool,
 ) {
-  sim.set_max_delay(0ms)
-  start = Clock.now()
+  start = begin_timing()
   stop = each(Stop.all)
   gave_out = exhausted_in * 10s
   works_after = works_in.map(slot => slot * 10s + 5s) else 99h
