@@ -1,17 +1,8 @@
 // A string that's reported exhausted owes the recharge time, whatever drained it.
-import upstest { ActionFailed, Booking, Event, Kind, Logbook, Outcome, PowerController, Scheduler }
-import ./helpers { begin_timing, keeping, long_booking, time_of }
+import upstest { ActionFailed, Booking, Event, Kind, Logbook, Outcome, PowerController }
+import ./helpers { begin_timing, keeping, long_booking, lose_mains, time_of }
 
 with upstest
-
-// The mains is off for two hours, and these strings give out ten minutes before it's back.
-fn drain(edit scheduler: Scheduler, cause: Event, strings: [Text]) {
-  PowerController.report(cause)
-  scheduler.run_for(110m)
-  for string in strings { PowerController.report(:exhausted(string)) }
-  scheduler.run_for(10m)
-  PowerController.report(:mains_on)
-}
 
 test "no booking starts on a flat string, or relies on one, until it has had the recharge time" {
   flat = each<List<Text>>(["B", "C"], ["A"])
@@ -19,7 +10,7 @@ test "no booking starts on a flat string, or relies on one, until it has had the
   start = begin_timing()
   upstest.run(keeping(2, recharge_time: 10h), (edit scheduler) => {
     id = scheduler.book(long_booking("A", 1h, kind))
-    drain(edit scheduler, cause, flat)
+    lose_mains(edit scheduler, 2h, cause, flat)
     scheduler.run_for(1h)
     expect scheduler.recharging_strings() == flat
     scheduler.run_for(10h)
@@ -34,7 +25,7 @@ test "an outage holds no charge if no string gave out, there's no recharge time,
   start = begin_timing()
   upstest.run(keeping(minimum, recharge_time), (edit scheduler) => {
     id = scheduler.book(long_booking("A", 1h, :equalize_charge))
-    drain(edit scheduler, :mains_failed, flat)
+    lose_mains(edit scheduler, 2h, :mains_failed, flat)
     scheduler.step()
     expect time_of(id, :started) == start + 2h
   })
@@ -112,7 +103,7 @@ test "that time doesn't run while the booking still has the string, even if it's
 test "a flat string still counts for the 24 hours after an outage" {
   start = begin_timing()
   upstest.run(keeping(2, recharge_time: 10h), (edit scheduler) => {
-    drain(edit scheduler, :mains_failed, ["B"])
+    lose_mains(edit scheduler, 2h, :mains_failed, ["B"])
     id = scheduler.book(long_booking("A"))
     scheduler.run_for(5h)
     PowerController.report(:exhausted("C"))

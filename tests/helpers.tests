@@ -1,6 +1,9 @@
 // What the tests in this folder share.
 import sim
-import upstest { Booking, BookingId, Kind, Logbook, News, Settings }
+import tasks
+import upstest {
+  Booking, BookingId, Event, Kind, Logbook, News, PowerController, Scheduler, Settings,
+}
 
 with upstest
 
@@ -28,4 +31,44 @@ pub fn begin_timing() -> Moment {
 // When this was logged of a booking, if it has been.
 pub fn time_of(id: BookingId, news: News) -> Moment? {
   Logbook.entries.first_where(entry => entry.job.id == id and entry.news == news)?.at
+}
+
+// The load is on the batteries for this long, in a real outage unless the cause is a drill. Any
+// `flat` strings give out ten minutes before the mains is back.
+pub fn lose_mains(
+  edit scheduler: Scheduler,
+  length: Duration,
+  cause: Event = :mains_failed,
+  flat: [Text] = [],
+) {
+  PowerController.report(cause)
+  if flat.is_empty() {
+    scheduler.run_for(length)
+  } else {
+    scheduler.run_for(length - 10m)
+    for string in flat { PowerController.report(:exhausted(string)) }
+    scheduler.run_for(10m)
+  }
+
+  PowerController.report(:mains_on)
+}
+
+// A controller that takes commands at once. But from some time on, each request for events may be
+// slow to reach it, and the answer slow to come back.
+pub data SlowLine {
+  from: Moment = Moment.epoch(),
+  request_delay: Duration? = none,
+  answer_delay: Duration? = none,
+}
+
+pub SlowLine is PowerController {
+  fn events_after(self, count: Size) -> PowerController.events_after {
+    is_slow = Clock.now() >= @from
+    if is_slow and @request_delay is some(delay) { _ = tasks.sleep(delay) }
+    answer = PowerController.events_after(count)
+    if is_slow and @answer_delay is some(delay) { _ = tasks.sleep(delay) }
+    answer
+  }
+
+  forward isolate, start_discharge, start_equalize, restore
 }

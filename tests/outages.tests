@@ -1,20 +1,13 @@
 import clock { FakeClock }
-import upstest { Event, Logbook, PowerController, Scheduler }
-import ./helpers { booking, keeping }
+import upstest { Event, Kind, Logbook, PowerController }
+import ./helpers { booking, keeping, lose_mains }
 
 with upstest
-
-// The mains is lost for an hour.
-fn lose_mains(edit scheduler: Scheduler, cause: Event = :mains_failed) {
-  PowerController.report(cause)
-  scheduler.run_for(1h)
-  PowerController.report(:mains_on)
-}
 
 test "a test that falls due within 24 hours of an outage is dropped, and not run" {
   upstest.run(keeping(2), (edit scheduler) => {
     id = scheduler.book(booking("A", each(30m, 2h, 24h + 58m)))
-    lose_mains(edit scheduler)
+    lose_mains(edit scheduler, 1h)
     scheduler.run_for(48h)
     expect Logbook.news(id) == [:booked, :ended(:dropped)]
     expect PowerController.commands.is_empty()
@@ -24,7 +17,7 @@ test "a test that falls due within 24 hours of an outage is dropped, and not run
 test "tests run once the strings have floated for 24 hours, though the first breaks the float" {
   upstest.run(keeping(2), (edit scheduler) => {
     ids = ["A", "B"].map(string => scheduler.book(booking(string, 25h + 1m)))
-    lose_mains(edit scheduler)
+    lose_mains(edit scheduler, 1h)
     scheduler.run_for(25h)
     expect ids.all(id => Logbook.outcome(id) == :completed)
   })
@@ -33,7 +26,7 @@ test "tests run once the strings have floated for 24 hours, though the first bre
 test "the 24 hours have to be unbroken" {
   upstest.run(keeping(2), (edit scheduler) => {
     id = scheduler.book(booking("A", 40h))
-    lose_mains(edit scheduler)
+    lose_mains(edit scheduler, 1h)
     scheduler.run_for(20h)
     for event in [Event.off_float("C"), :floating("C")] { PowerController.report(event) }
     scheduler.run_for(20h)
@@ -42,11 +35,10 @@ test "the 24 hours have to be unbroken" {
 }
 
 test "a drill only delays a test, and an outage only delays an equalize charge" {
-  (cause, kind) =
-    each((Event.drill_began, upstest.Kind.capacity_test), (:mains_failed, :equalize_charge))
+  (cause, kind) = each((Event.drill_began, Kind.capacity_test), (:mains_failed, :equalize_charge))
   upstest.run(keeping(2), (edit scheduler) => {
     id = scheduler.book(booking("A", 30m, kind))
-    lose_mains(edit scheduler, cause)
+    lose_mains(edit scheduler, 1h, cause)
     scheduler.run_for(1h)
     expect Logbook.news(id) == [:booked, :waiting(:no_mains), :started, :ended(:completed)]
   })
@@ -79,7 +71,7 @@ test "an outage isn't missed because the controller was silent" {
 test "setting the clock forward doesn't count as time on float" with Clock = FakeClock.new() {
   upstest.run(keeping(2), (edit scheduler) => {
     id = scheduler.book(booking("A", 30h))
-    lose_mains(edit scheduler)
+    lose_mains(edit scheduler, 1h)
     Clock.jump_after(1h, 48h)
     scheduler.run_for(2h)
     expect Logbook.outcome(id) == :dropped

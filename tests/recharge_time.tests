@@ -2,7 +2,7 @@
 import clock { FakeClock }
 import tasks
 import upstest { ActionFailed, Booking, Event, Kind, Logbook, PowerController, Scheduler }
-import ./helpers { begin_timing, keeping, long_booking, time_of }
+import ./helpers { begin_timing, keeping, long_booking, lose_mains, time_of }
 
 with upstest
 
@@ -53,9 +53,7 @@ test "a drill holds the next test for a whole recharge time, unless that had run
     _ = scheduler.book(long_booking("A"))
     next = scheduler.book(long_booking("B", due))
     scheduler.run_for(drill)
-    PowerController.report(:drill_began)
-    scheduler.run_for(30m)
-    PowerController.report(:mains_on)
+    lose_mains(edit scheduler, 30m, :drill_began)
     run_until(edit scheduler, start + 17h)
     expect time_of(next, :started) == start + next_start
   })

@@ -2,7 +2,7 @@
 import upstest {
   Booking, BookingId, Event, Kind, Logbook, Obstacle, Outcome, PowerController, Settings,
 }
-import ./helpers { begin_timing, booking, keeping, long_booking, time_of }
+import ./helpers { begin_timing, booking, keeping, long_booking, lose_mains, time_of }
 
 with upstest
 
@@ -142,9 +142,7 @@ test "recharging is only given as the reason for waiting if being full would be 
 test "the 24 hours after an outage only begin once the strings are reported floating" {
   start = begin_timing()
   upstest.run(keeping(2), (edit scheduler) => {
-    PowerController.report(:mains_failed)
-    scheduler.run_for(1h)
-    PowerController.report(:mains_on)
+    lose_mains(edit scheduler, 1h)
     for string in ["A", "B", "C"] { PowerController.report(:recharging(string)) }
     scheduler.run_for(1m)
     id = scheduler.book(long_booking("A"))

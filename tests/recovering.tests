@@ -2,23 +2,21 @@
 import upstest {
   Booking, BookingId, Event, Logbook, Obstacle, PowerController, Scheduler, Settings,
 }
-import ./helpers { begin_timing, booking, keeping, time_of }
+import ./helpers { begin_timing, booking, keeping, long_booking, lose_mains, time_of }
 
 with upstest
 
 // The mains is lost for three hours. A minute later, a 2-hour test of A is booked, due at once.
-fn book_after(edit scheduler: Scheduler, cause: Event = :mains_failed) -> BookingId {
-  PowerController.report(cause)
-  scheduler.run_for(3h)
-  PowerController.report(:mains_on)
+fn book_after_losing_mains(edit scheduler: Scheduler, cause: Event = :mains_failed) -> BookingId {
+  lose_mains(edit scheduler, 3h, cause)
   scheduler.run_for(1m)
-  scheduler.book(Booking { ..booking("A"), duration: 2h })
+  scheduler.book(long_booking("A"))
 }
 
 test "a test that's booked after an outage waits for 24 hours of float, and says why once" {
   start = begin_timing()
   upstest.run(keeping(2), (edit scheduler) => {
-    id = book_after(edit scheduler)
+    id = book_after_losing_mains(edit scheduler)
     scheduler.run_for(27h)
     expect Logbook.news(id) == [:booked, :waiting(:recovering), :started, :ended(:completed)]
     expect time_of(id, :started) == start + 27h
@@ -29,7 +27,7 @@ test "a test that's booked after an outage waits for 24 hours of float, and says
 test "a test that's booked after a drill doesn't wait" {
   start = begin_timing()
   upstest.run(keeping(2), (edit scheduler) => {
-    id = book_after(edit scheduler, :drill_began)
+    id = book_after_losing_mains(edit scheduler, :drill_began)
     scheduler.run_for(3h)
     expect Logbook.news(id) == [:booked, :started, :ended(:completed)]
     expect time_of(id, :started) == start + 3h + 1m
@@ -39,7 +37,7 @@ test "a test that's booked after a drill doesn't wait" {
 test "a charge isn't held after an outage, and starts a waiting test's 24 hours again" {
   start = begin_timing()
   upstest.run(keeping(2), (edit scheduler) => {
-    id = book_after(edit scheduler)
+    id = book_after_losing_mains(edit scheduler)
     charge =
       scheduler.book(Booking { kind: :equalize_charge, string: "B", due: start + 5h, duration: 4h })
 
@@ -53,7 +51,7 @@ test "a charge isn't held after an outage, and starts a waiting test's 24 hours 
 test "another outage drops a test that's waiting for the strings to recover" {
   start = begin_timing()
   upstest.run(keeping(2), (edit scheduler) => {
-    id = book_after(edit scheduler)
+    id = book_after_losing_mains(edit scheduler)
     scheduler.run_for(6h + 59m)
     PowerController.report(:mains_failed)
     scheduler.run_for(1h)
@@ -70,7 +68,7 @@ test "recovery is only given as the reason for waiting when nothing else holds t
     (:off_float("A"), :floating("A"), :string_not_floating),
   )
   upstest.run(keeping(2), (edit scheduler) => {
-    id = book_after(edit scheduler)
+    id = book_after_losing_mains(edit scheduler)
     PowerController.report(trouble)
     scheduler.run_for(1h)
     expect Logbook.news(id) == [:booked, :waiting(obstacle)]
@@ -96,7 +94,7 @@ test "a string that's out of service holds tests for good, unless it's left out 
   strings: List<Text> = if is_listed { ["A", "B", "C"] } else { ["A", "B"] }
   PowerController.report(:off_float("C"))
   upstest.run(Settings { ..keeping(1), strings }, (edit scheduler) => {
-    id = book_after(edit scheduler)
+    id = book_after_losing_mains(edit scheduler)
     scheduler.run_for(50h)
     expect Logbook.news(id).last()
       == if is_listed { :waiting(:recovering) } else { :ended(:completed) }

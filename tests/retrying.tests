@@ -4,19 +4,13 @@ import upstest {
   ActionFailed, Booking, BookingId, Event, Job, Kind, Logbook, News, Outcome, PowerController,
   Scheduler,
 }
-import ./helpers { begin_timing, keeping, long_booking, time_of }
+import ./helpers { begin_timing, keeping, long_booking, lose_mains, time_of }
 
 with upstest
 
 // A two-hour booking of A that's due now.
 fn retried(retries: Int, kind: Kind = :capacity_test) -> Booking {
   Booking { ..long_booking("A", kind: kind), retries }
-}
-
-fn drill(edit scheduler: Scheduler, length: Duration) {
-  PowerController.report(:drill_began)
-  scheduler.run_for(length)
-  PowerController.report(:mains_on)
 }
 
 // All that's been logged of a booking, with how long after it was booked.
@@ -63,7 +57,7 @@ test "a booking has no retries unless they're set" {
   upstest.run(keeping(2), (edit scheduler) => {
     id = scheduler.book(long_booking("A"))
     scheduler.run_for(1h)
-    drill(edit scheduler, 30m)
+    lose_mains(edit scheduler, 30m, :drill_began)
     scheduler.run_for(5h)
     expect timeline(id) == [(0h, :booked), (0h, :started), (1h, :ended(:interrupted(:no_mains)))]
   })
@@ -81,7 +75,7 @@ test "each try runs the booking's own actions" {
     })
 
     scheduler.run_for(1h)
-    drill(edit scheduler, 30m)
+    lose_mains(edit scheduler, 30m, :drill_began)
     scheduler.run_for(5h)
   })
 
@@ -95,9 +89,9 @@ test "each interruption uses up a retry, and the reasons for waiting are logged 
   upstest.run(keeping(2), (edit scheduler) => {
     id = scheduler.book(retried(retries))
     scheduler.run_for(1h)
-    drill(edit scheduler, 30m)
+    lose_mains(edit scheduler, 30m, :drill_began)
     scheduler.run_for(30m)
-    drill(edit scheduler, 30m)
+    lose_mains(edit scheduler, 30m, :drill_began)
     scheduler.run_for(5h)
     expect timeline(id)[2..5]
       == [(1h, :retrying(:no_mains)), (1h, :waiting(:no_mains)), (90m, :started)]
@@ -136,7 +130,7 @@ test "a booking that's tried again keeps its place among ties" {
     id = scheduler.book(retried(1))
     charge = scheduler.book(long_booking("B", kind: :equalize_charge))
     scheduler.run_for(1h)
-    drill(edit scheduler, 30m)
+    lose_mains(edit scheduler, 30m, :drill_began)
     scheduler.run_for(5h)
     expect timeline(id).has((90m, :started)) and timeline(charge).has((210m, :started))
   })
@@ -151,7 +145,7 @@ test "a booking that's tried again stays behind those that it had overtaken" {
     tied_after = scheduler.book(long_booking("B"))
     earlier = scheduler.book(long_booking("B", -1h))
     scheduler.run_for(1h)
-    drill(edit scheduler, 30m)
+    lose_mains(edit scheduler, 30m, :drill_began)
     expect scheduler.waiting_jobs().map(job => job.id) == [earlier, tied_before, id, tied_after]
   })
 }
@@ -225,7 +219,7 @@ test "a restore that's reported as recharging doesn't fail the retry" {
   upstest.run(keeping(2), (edit scheduler) => {
     id = scheduler.book(retried(1))
     scheduler.run_for(1h)
-    drill(edit scheduler, 30m)
+    lose_mains(edit scheduler, 30m, :drill_began)
     scheduler.run_for(30m)
     PowerController.report(:floating("A"))
     scheduler.run_for(5h)
@@ -262,7 +256,7 @@ fn get_stuck(edit scheduler: Scheduler, retries: Int = 1) -> BookingId {
   })
 
   scheduler.run_for(1h)
-  drill(edit scheduler, 10m)
+  lose_mains(edit scheduler, 10m, :drill_began)
   scheduler.run_for(10m)
   id
 }
@@ -328,7 +322,7 @@ test "a booking isn't tried again if its task is canceled while its restore acti
     })
 
     scheduler.run_for(1h)
-    drill(edit scheduler, 30m)
+    lose_mains(edit scheduler, 30m, :drill_began)
   })) fails upstest.Canceled {}
 
   expect Logbook.news(BookingId(1)) == [:booked, :started, :ended(:interrupted(:no_mains))]

@@ -1,26 +1,13 @@
 // A controller's answer is already old when it arrives, and the scheduler mustn't take it for more.
 import tasks
 import upstest { Booking, Event, Logbook, PowerController, Scheduler }
-import ./helpers { begin_timing, booking, keeping }
+import ./helpers { SlowLine, begin_timing, booking, keeping }
 
 with upstest
 
-// Each request for events takes 4 s to reach the controller, and its answer takes 4 s to come back.
-type SlowLine {}
-
-SlowLine is PowerController {
-  fn events_after(self, count: Size) -> PowerController.events_after {
-    _ = tasks.sleep(4s)
-    answer = PowerController.events_after(count)
-    _ = tasks.sleep(4s)
-    answer
-  }
-
-  forward isolate, start_discharge, start_equalize, restore
-}
-
+// The request for events takes 4 s to reach the controller, and its answer takes 4 s to come back.
 fn step_slowly(edit scheduler: Scheduler) {
-  with PowerController = SlowLine {} { scheduler.step() }
+  with PowerController = SlowLine { request_delay: 4s, answer_delay: 4s } { scheduler.step() }
 }
 
 test "a slow controller doesn't lengthen the 24 hours of float" {

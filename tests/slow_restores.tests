@@ -4,7 +4,7 @@ import upstest {
   ActionFailed, Booking, BookingId, FakeController, Job, Logbook, NotRestored, PowerController,
   Settings,
 }
-import ./helpers { begin_timing, keeping, long_booking, time_of }
+import ./helpers { SlowLine, begin_timing, keeping, long_booking, time_of }
 
 with upstest
 
@@ -184,21 +184,9 @@ test "a shutdown logs a restored string, even if one or another restore is alway
   expect_b_restored_by(start + 2m + 5s)
 }
 
-// From some time on, it takes commands but leaves each request for events hanging.
-type Mute { from: Moment }
-
-Mute is PowerController {
-  fn events_after(self, count: Size) -> PowerController.events_after {
-    if Clock.now() >= @from { _ = tasks.sleep(forever) }
-    PowerController.events_after(count)
-  }
-
-  forward isolate, start_discharge, start_equalize, restore
-}
-
 test "a request for events that hangs doesn't keep a canceled task from repeating a restore" {
   for _ in 0..4 { PowerController.restore.answer_next(:refused("busy")) }
-  with PowerController = Mute { from: Clock.now() + 5m } {
+  with PowerController = SlowLine { from: Clock.now() + 5m, request_delay: forever } {
     expect tasks.limit_waits(5m, () => upstest.run(keeping(2), (edit scheduler) => {
       _ = scheduler.book(long_booking("A"))
       scheduler.run_for(forever)

@@ -3,7 +3,7 @@ import tasks
 import upstest {
   ActionFailed, Booking, BookingId, Event, Logbook, News, NotRestored, PowerController, Settings,
 }
-import ./helpers { begin_timing, keeping, long_booking }
+import ./helpers { SlowLine, begin_timing, keeping, long_booking }
 
 with upstest
 
@@ -138,7 +138,7 @@ test "a stopped test falls short exactly if its string gave out in time, with th
 
   shutdown_limit = if stop is :shutdown { 84s } else { 0s }
   settings = Settings { ..keeping(1), poll_interval: 1s, action_limit: 25s, shutdown_limit }
-  line = Line { slow_from: start + 11s, delay: if has_slow_line { 1500ms } else { 0s } }
+  line = SlowLine { from: start + 11s, answer_delay: if has_slow_line { 1500ms } else { 0s } }
   _ = tasks.all(
     () => with PowerController = line {
       upstest.run(settings, (edit scheduler) => {
@@ -170,17 +170,4 @@ test "a stopped test falls short exactly if its string gave out in time, with th
   } else {
     expect outcome == if stop is :cancel { :canceled } else { :shut_down }
   }
-}
-
-// From some time on, each answer to a request for events takes this long to come back.
-type Line { slow_from: Moment, delay: Duration }
-
-Line is PowerController {
-  fn events_after(self, count: Size) -> PowerController.events_after {
-    answer = PowerController.events_after(count)
-    if Clock.now() >= @slow_from { _ = tasks.sleep(@delay) }
-    answer
-  }
-
-  forward isolate, start_discharge, start_equalize, restore
 }
