@@ -2,7 +2,8 @@
 import sim
 import tasks
 import upstest {
-  Booking, BookingId, Event, Kind, Logbook, News, PowerController, Scheduler, Settings,
+  ActionFailed, Booking, BookingId, Event, Kind, Logbook, News, PowerController, Scheduler,
+  Settings,
 }
 
 with upstest
@@ -20,6 +21,48 @@ pub fn booking(string: Str, due_in: Duration = 0s, kind: Kind = :capacity_test) 
 // A booking that lasts for two hours.
 pub fn long_booking(string: Str, due_in: Duration = 0s, kind: Kind = :capacity_test) -> Booking {
   Booking { ..booking(string, due_in, kind), duration: 2h }
+}
+
+// The same booking, with a restore action that never returns by itself.
+pub fn hanging(take plain: Booking) -> Booking {
+  Booking { ..plain, restore: _ => { _ = tasks.sleep(forever) } }
+}
+
+// The same booking, with a restore action that waits for this long each time, and then works or
+// fails as "stuck".
+pub fn slow_to_restore(take plain: Booking, time: Duration, works: Bool) -> Booking {
+  Booking {
+    ..plain,
+    restore: job => {
+      _ = tasks.sleep(time)
+      if not works { fail ActionFailed { reason: "stuck" } }
+      upstest.restore(job)
+    },
+  }
+}
+
+// What a stuck restore action does until it can work.
+pub type Fault = fails_at_once | does_nothing | waits
+
+// The same booking, with a restore action that only works once this long has passed from now. If it
+// fails, the reason is "stuck".
+pub fn stuck(
+  take plain: Booking,
+  works_after: Duration = forever,
+  fault: Fault = :fails_at_once,
+) -> Booking {
+  works_at = Clock.now() + works_after
+  Booking {
+    ..plain,
+    restore: job => {
+      if fault is :waits { _ = tasks.sleep(max(works_at - Clock.now(), 0s)) }
+      if Clock.now() >= works_at {
+        upstest.restore(job)
+      } else if fault is not :does_nothing {
+        fail ActionFailed { reason: "stuck" }
+      }
+    },
+  }
 }
 
 // Returns the time now. From here on, each step is taken exactly on time.

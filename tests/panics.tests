@@ -1,8 +1,8 @@
 // The program outlives these panics, since `run` is called in a unit of work.
 import sim
 import tasks
-import upstest { Booking, BookingId, Logbook, PowerController, Scheduler }
-import ./helpers { booking, keeping }
+import upstest { Booking, BookingId, Job, Logbook, News, Outcome, PowerController, Scheduler }
+import ./helpers { booking, keeping, stuck }
 
 with upstest
 
@@ -37,21 +37,19 @@ test "a report of recharging confirms a restore after a panic, even one that was
   is_already_heard = each(true, false)
   panic_after((edit scheduler) => {
     _ = scheduler.book(Booking {
-      ..booking("A"),
+      ..stuck(booking("A")),
       isolate: job => {
         upstest.isolate(job)
         if is_already_heard { upstest.restore(job) }
       },
       start: _ => {},
-      restore: _ => fail upstest.ActionFailed { reason: "stuck" },
     })
 
     scheduler.step()
   })
 
   // Hearing the report fails the booking, which its own restore action then leaves open.
-  failure =
-    upstest.Outcome.failed("the string was reported recharging before its discharge had begun")
+  failure = Outcome.failed("the string was reported recharging before its discharge had begun")
   expect Logbook.news(BookingId(1))
     == if is_already_heard {
       [:booked, :started, :restore_failed("stuck"), :ended(failure)]
@@ -124,7 +122,7 @@ test "a panic ends an interrupted booking once, before or after it has gone back
 type StuckOnA { hangs: Bool }
 
 StuckOnA is PowerController {
-  fn restore(self, job: upstest.Job) -> PowerController.restore {
+  fn restore(self, job: Job) -> PowerController.restore {
     if job.string != "A" { return PowerController.restore(job) }
     if @hangs { _ = tasks.sleep(forever) }
     :done
@@ -178,7 +176,7 @@ BadParser is PowerController {
     answer
   }
 
-  fn restore(self, job: upstest.Job) -> PowerController.restore {
+  fn restore(self, job: Job) -> PowerController.restore {
     if job.string == "B" { _ = tasks.sleep(1s) }
     PowerController.restore(job)
   }
@@ -220,7 +218,7 @@ Breakable is PowerController {
     PowerController.events_after(count)
   }
 
-  fn restore(self, job: upstest.Job) -> PowerController.restore {
+  fn restore(self, job: Job) -> PowerController.restore {
     @use_part(:restore_of(job.string))
     if job.string == @slow_string { _ = tasks.sleep(1s) }
     PowerController.restore(job)
@@ -253,7 +251,7 @@ test "whichever call of a provider keeps panicking, the cleanup does all that do
     expect (PowerController.states[string] is :floating) == can_restore
     if part is :log { continue }
     is_confirmed = can_restore and part is not :events
-    ending: upstest.News = if is_confirmed { :ended(:shut_down) } else { :abandoned(:shut_down) }
+    ending: News = if is_confirmed { :ended(:shut_down) } else { :abandoned(:shut_down) }
     expect Logbook.news(BookingId(id)) == [:booked, :started, ending]
   }
 }

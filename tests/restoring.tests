@@ -1,7 +1,9 @@
 import sim
 import tasks
-import upstest { ActionFailed, Booking, BookingId, Logbook, NotRestored, PowerController }
-import ./helpers { booking, keeping }
+import upstest {
+  Booking, BookingId, Event, Kind, Logbook, NotRestored, Outcome, PowerController, Settings,
+}
+import ./helpers { booking, hanging, keeping, slow_to_restore, stuck }
 
 with upstest
 
@@ -26,7 +28,7 @@ test "a string is restored if its discharge is refused" {
 }
 
 test "a discharge or a charge that isn't confirmed hasn't begun, and its string is restored" {
-  kind = each(upstest.Kind.all)
+  kind = each(Kind.all)
   match kind {
     :capacity_test =>
       PowerController.start_discharge.answer_next(each(:timed_out, :canceled, :malformed))
@@ -55,16 +57,12 @@ test "a restore that isn't confirmed is repeated" {
 
 test "each action gets the configured time limit" {
   (time, is_in_time) = each((4m, true), (6m, false))
-  upstest.run(upstest.Settings { ..keeping(2), action_limit: 5m }, (edit scheduler) => {
+  upstest.run(Settings { ..keeping(2), action_limit: 5m }, (edit scheduler) => {
     id = scheduler.book(Booking {
-      ..booking("A"),
+      ..slow_to_restore(booking("A"), 4m, works: true),
       isolate: job => {
         upstest.isolate(job)
         _ = tasks.sleep(time)
-      },
-      restore: job => {
-        _ = tasks.sleep(4m)
-        upstest.restore(job)
       },
     })
 
@@ -85,7 +83,7 @@ test "a string is restored if an action panics" {
 
 test "a string is restored if an action loops without ever waiting" {
   sim.allow_panics(1)
-  upstest.run(upstest.Settings { ..keeping(2), action_limit: 300ms }, (edit scheduler) => {
+  upstest.run(Settings { ..keeping(2), action_limit: 300ms }, (edit scheduler) => {
     id = scheduler.book(Booking {
       ..booking("A"),
       start: job => {
@@ -126,13 +124,13 @@ test "strings are restored when the task is canceled" {
 test "a restore is repeated until it works, and the string isn't counted on until then" {
   for _ in 0..5 { PowerController.restore.answer_next(:refused("stuck")) }
   upstest.run(keeping(2), (edit scheduler) => {
-    stuck = scheduler.book(booking("A"))
+    first = scheduler.book(booking("A"))
     next = scheduler.book(booking("B"))
     scheduler.run_for(13m)
-    expect Logbook.news(stuck) == [:booked, :started, :restore_failed("stuck")]
+    expect Logbook.news(first) == [:booked, :started, :restore_failed("stuck")]
     expect Logbook.news(next) == [:booked, :waiting(:too_few_floating)]
     scheduler.run_for(1h)
-    expect Logbook.outcome(stuck) == :completed and Logbook.outcome(next) == :completed
+    expect Logbook.outcome(first) == :completed and Logbook.outcome(next) == :completed
   })
 }
 
@@ -162,13 +160,9 @@ test "a step still returns once a canceled task has no time left for restores" {
 }
 
 test "a string that can't be restored is reported, ahead of the caller's own failure" {
-  settings = upstest.Settings { ..keeping(1), shutdown_limit: 10m }
+  settings = Settings { ..keeping(1), shutdown_limit: 10m }
   expect tasks.limit_waits(each(5m, forever), () => upstest.run(settings, (edit scheduler) => {
-    _ = scheduler.book(Booking {
-      ..booking("A"),
-      restore: _ => fail ActionFailed { reason: "stuck" },
-    })
-
+    _ = scheduler.book(stuck(booking("A")))
     _ = scheduler.book(booking("B"))
     scheduler.step()
     if each(true, false) { fail Broken {} }
@@ -198,10 +192,10 @@ test "a restore that claims to have worked isn't believed while the string is re
 }
 
 test "a string that's never reported on float again is reported as not restored" {
-  settings = upstest.Settings { ..keeping(2), shutdown_limit: 10m }
-  (time, outcome) = each((5m, upstest.Outcome.shut_down), (1h, upstest.Outcome.completed))
+  settings = Settings { ..keeping(2), shutdown_limit: 10m }
+  (time, outcome) = each((5m, Outcome.shut_down), (1h, Outcome.completed))
   expect upstest.run(settings, (edit scheduler) => {
-    _ = scheduler.book(Booking { ..booking("A"), restore: _ => {} })
+    _ = scheduler.book(stuck(booking("A"), fault: :does_nothing))
     scheduler.run_for(time)
   }) fails NotRestored { strings: ["A"] }
 
@@ -229,11 +223,11 @@ test "a string that takes a while to float is waited for, without repeating its 
 }
 
 test "only the string's own latest report shows that it's been restored" {
-  settings = upstest.Settings { ..keeping(2), shutdown_limit: 0s }
+  settings = Settings { ..keeping(2), shutdown_limit: 0s }
   expect upstest.run(settings, (edit scheduler) => {
     _ = scheduler.book(Booking {
       ..booking("A"),
-      restore: _ => for event in [upstest.Event.floating("A"), :off_float("A"), :floating("B")] {
+      restore: _ => for event in [Event.floating("A"), :off_float("A"), :floating("B")] {
         PowerController.report(event)
       },
     })
@@ -244,7 +238,7 @@ test "only the string's own latest report shows that it's been restored" {
 
 test "a string isn't taken as restored on old news, or on no news" {
   lost_answers = each(2, 5)  // Those before the restore, or all of them.
-  settings = upstest.Settings { ..keeping(2), shutdown_limit: 0s }
+  settings = Settings { ..keeping(2), shutdown_limit: 0s }
   expect upstest.run(settings, (edit scheduler) => {
     // The last that the scheduler hears of A before its restore is that it's floating.
     _ = scheduler.book(Booking {
@@ -262,7 +256,7 @@ test "a string isn't taken as restored on old news, or on no news" {
 
 test "a restore that hangs doesn't keep another string off float" {
   expect tasks.limit_waits(5m, () => upstest.run(keeping(1), (edit scheduler) => {
-    _ = scheduler.book(Booking { ..booking("A"), restore: _ => { _ = tasks.sleep(forever) } })
+    _ = scheduler.book(hanging(booking("A")))
     _ = scheduler.book(booking("B"))
     scheduler.run_for(forever)
   })) fails NotRestored { strings: ["A"] }

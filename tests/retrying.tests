@@ -1,10 +1,11 @@
 // A booking that's interrupted with a retry left goes back to waiting.
 import tasks
 import upstest {
-  ActionFailed, Booking, BookingId, Event, Job, Kind, Logbook, News, Outcome, PowerController,
-  Scheduler,
+  Booking, BookingId, Event, Job, Kind, Logbook, News, Outcome, PowerController, Scheduler,
 }
-import ./helpers { begin_timing, keeping, long_booking, lose_mains, time_of }
+import ./helpers {
+  begin_timing, keeping, long_booking, lose_mains, slow_to_restore, stuck, time_of,
+}
 
 with upstest
 
@@ -247,14 +248,7 @@ test "after a real outage, a charge is tried again, but a test is dropped" {
 // Returns at 1:20.
 fn get_stuck(edit scheduler: Scheduler, retries: Int = 1) -> BookingId {
   _ = begin_timing()
-  id = scheduler.book(Booking {
-    ..retried(retries),
-    restore: job => {
-      if Clock.now() < job.due + 90m { fail ActionFailed { reason: "stuck" } }
-      upstest.restore(job)
-    },
-  })
-
+  id = scheduler.book(stuck(retried(retries), works_after: 90m))
   scheduler.run_for(1h)
   lose_mains(edit scheduler, 10m, :drill_began)
   scheduler.run_for(10m)
@@ -313,14 +307,7 @@ test "so does a deadline for `run_for`, even if the scheduler then goes on" {
 test "a booking isn't tried again if its task is canceled while its restore action is running" {
   _ = begin_timing()
   expect tasks.limit_waits(1h + 1s, () => upstest.run(keeping(2), (edit scheduler) => {
-    _ = scheduler.book(Booking {
-      ..retried(1),
-      restore: job => {
-        _ = tasks.sleep(2s)
-        upstest.restore(job)
-      },
-    })
-
+    _ = scheduler.book(slow_to_restore(retried(1), 2s, works: true))
     scheduler.run_for(1h)
     lose_mains(edit scheduler, 30m, :drill_began)
   })) fails upstest.Canceled {}

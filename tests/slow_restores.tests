@@ -1,10 +1,11 @@
 // When the scheduler is stopping, each string is restored however long another's restore takes.
 import tasks
 import upstest {
-  ActionFailed, Booking, BookingId, FakeController, Job, Logbook, NotRestored, PowerController,
-  Settings,
+  Booking, BookingId, FakeController, Job, Logbook, NotRestored, PowerController, Settings,
 }
-import ./helpers { SlowLine, begin_timing, keeping, long_booking, time_of }
+import ./helpers {
+  SlowLine, begin_timing, booking, hanging, keeping, long_booking, slow_to_restore, time_of,
+}
 
 with upstest
 
@@ -26,28 +27,18 @@ fn expect_b_restored_by(deadline: Moment) {
 test "a cancel during one string's slow restore has the other restored too" {
   start = begin_timing()
   (time, works, canceled_at) = each((30s, false, 90m), (8s, true, 1h + 2s))
-  cancel_two_tests(canceled_at, () => Booking {
-    ..long_booking("A"),
-    duration: 1h,
-    restore: job => {
-      _ = tasks.sleep(time)
-      if not works { fail ActionFailed { reason: "no answer" } }
-      upstest.restore(job)
-    },
+  cancel_two_tests(canceled_at, () => {
+    slow_to_restore(Booking { ..booking("A"), duration: 1h }, time, works)
   })
 
   expect_b_restored_by(start + canceled_at + 5s)
   expect Logbook.news(BookingId(1)).last() == :abandoned(:completed)
 }
 
-fn hanging(string: Str) -> Booking {
-  Booking { ..long_booking(string), restore: _ => { _ = tasks.sleep(forever) } }
-}
-
 test "in a canceled task, a refused restore is repeated while another hangs" {
   start = begin_timing()
   PowerController.restore.answer_next(:refused("busy"))
-  cancel_two_tests(1h, () => hanging("A"))
+  cancel_two_tests(1h, () => hanging(long_booking("A")))
   expect_b_restored_by(start + 1h + 5s)
 }
 
@@ -55,7 +46,7 @@ test "in a canceled task, a string that's reported floating late is waited for w
   start = begin_timing()
   PowerController.restore.answer_next(:done)
   _ = tasks.all(
-    () => cancel_two_tests(1h, () => hanging("A")),
+    () => cancel_two_tests(1h, () => hanging(long_booking("A"))),
     () => {
       _ = tasks.sleep(1h + 500ms)
       upstest.restore(Logbook.entries[1].job)
@@ -69,7 +60,7 @@ test "a restore that hangs past the shutdown limit doesn't leave another string 
   start = begin_timing()
   PowerController.restore.answer_next(:refused("busy"))
   expect upstest.run(Settings { ..keeping(1), shutdown_limit: 10s }, (edit scheduler) => {
-    _ = scheduler.book(hanging("A"))
+    _ = scheduler.book(hanging(long_booking("A")))
     _ = scheduler.book(long_booking("B"))
     scheduler.step()
   }) fails NotRestored { strings: ["A"] }
@@ -97,15 +88,7 @@ fn Neighbor.booking(self, string: Str, canceled_at: Moment) -> Booking {
     :hangs => forever
   }
 
-  works = @works
-  Booking {
-    ..ending_before(canceled_at, string, @head_start),
-    restore: job => {
-      _ = tasks.sleep(time)
-      if not works { fail ActionFailed { reason: "stuck" } }
-      upstest.restore(job)
-    },
-  }
+  slow_to_restore(ending_before(canceled_at, string, @head_start), time, @works)
 }
 
 // It refuses to restore B at first, and gives no events for a while after the cancel.
@@ -173,11 +156,9 @@ test "a shutdown logs a restored string, even if one or another restore is alway
   start = Clock.now()
   settings = Settings { strings: ["A", "B", "C", "D"], minimum_floating: 1, shutdown_limit: 1h }
   expect upstest.run(settings, (edit scheduler) => {
-    _ = scheduler.book(hanging("A"))
+    _ = scheduler.book(hanging(long_booking("A")))
     _ = scheduler.book(long_booking("B"))
-    _ = scheduler.book(
-      Neighbor { head_start: none, pace: :takes(35), works: false }.booking("C", start)
-    )
+    _ = scheduler.book(slow_to_restore(long_booking("C"), 3500ms, works: false))
     scheduler.step()
   }) fails NotRestored { strings: ["A", "C"] }
 

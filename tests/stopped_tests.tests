@@ -1,29 +1,9 @@
 // A test that's been stopped is judged in the same way, whatever stopped it.
 import tasks
-import upstest {
-  ActionFailed, Booking, BookingId, Event, Logbook, News, NotRestored, PowerController, Settings,
-}
-import ./helpers { SlowLine, begin_timing, keeping, long_booking }
+import upstest { Booking, BookingId, Event, Logbook, News, NotRestored, PowerController, Settings }
+import ./helpers { Fault, SlowLine, begin_timing, booking, hanging, keeping, long_booking, stuck }
 
 with upstest
-
-// What a restore action does until it can work.
-type Fault = fails_at_once | does_nothing | waits
-
-fn stuck_until(works_at: Moment, fault: Fault, duration: Duration = 2h) -> Booking {
-  Booking {
-    ..long_booking("A"),
-    duration,
-    restore: job => {
-      if fault is :waits { _ = tasks.sleep(max(works_at - Clock.now(), 0s)) }
-      if Clock.now() >= works_at {
-        upstest.restore(job)
-      } else if fault is not :does_nothing {
-        fail ActionFailed { reason: "stuck" }
-      }
-    },
-  }
-}
 
 // Reports each event this long after the start, if A is still discharging then.
 fn report_all(start: Moment, reports: [(Duration, Event)]) {
@@ -44,7 +24,7 @@ fn shut_down(
   (left, _) = tasks.all(
     () => {
       upstest.run(Settings { ..keeping(2), shutdown_limit }, (edit scheduler) => {
-        _ = scheduler.book(stuck_until(start + works_after, fault))
+        _ = scheduler.book(stuck(long_booking("A"), works_after, fault))
         scheduler.run_for(1h)
         _ = tasks.sleep(2ms)
       }) catch NotRestored(failure) {
@@ -87,7 +67,7 @@ test "so does a canceled task, even if the restore uses up all of its time" {
   _ = tasks.all(
     () => {
       expect tasks.limit_waits(1h + 30s, () => upstest.run(keeping(2), (edit scheduler) => {
-        _ = scheduler.book(stuck_until(start + 99h, fault))
+        _ = scheduler.book(stuck(long_booking("A"), 99h, fault))
         scheduler.run_for(forever)
       })) fails NotRestored { strings: ["A"] }
     },
@@ -143,11 +123,8 @@ test "a stopped test falls short exactly if its string gave out in time, with th
     () => with PowerController = line {
       upstest.run(settings, (edit scheduler) => {
         ids = [
-          scheduler.book(stuck_until(start + works_after, fault, duration: 45s)),
-          scheduler.book(Booking {
-            ..long_booking("B", if has_hanging_neighbor { 0s } else { 99h }),
-            restore: _ => { _ = tasks.sleep(forever) },
-          }),
+          scheduler.book(stuck(Booking { ..booking("A"), duration: 45s }, works_after, fault)),
+          scheduler.book(hanging(long_booking("B", if has_hanging_neighbor { 0s } else { 99h }))),
         ]
 
         scheduler.step()
