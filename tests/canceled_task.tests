@@ -1,25 +1,13 @@
 // A canceled task starts nothing, and logs only the ends of its bookings.
 import tasks
 import upstest { ActionFailed, Booking, BookingId, Job, Kind, Logbook, PowerController, Settings }
-import ./helpers { begin_timing, booking, keeping }
+import ./helpers { begin_timing, booking, keeping, run_and_cancel }
 
 with upstest
 
-data Plan { string: Text, due_in: Duration, kind: Kind = :capacity_test }
-
-fn run_until(deadline: Duration, poll_interval: Duration, plans: [Plan]) {
-  settings = Settings { ..keeping(2), poll_interval }
-  expect tasks.limit_waits(deadline, () => upstest.run(settings, (edit scheduler) => {
-    for plan in plans {
-      _ = scheduler.book(booking(plan.string, plan.due_in, plan.kind))
-    }
-
-    scheduler.run_for(forever)
-  })) fails upstest.Canceled {}
-}
-
 test "a task that reaches its deadline doesn't blame the controller for a booking that's due" {
-  run_until(30m, poll_interval: 1h, plans: [Plan { string: "A", due_in: 10m }])
+  settings = Settings { ..keeping(2), poll_interval: 1h }
+  expect run_and_cancel(30m, settings, () => [booking("A", 10m)]) fails upstest.Canceled {}
   expect Logbook.news(BookingId(1)) == [:booked, :ended(:shut_down)]
   expect PowerController.commands.is_empty()
 }
@@ -27,11 +15,10 @@ test "a task that reaches its deadline doesn't blame the controller for a bookin
 test "whenever a task reaches its deadline, all that follows is the shutdown of its bookings" {
   start = begin_timing()
   deadline = each(1..45) * 1m
-  run_until(deadline, poll_interval: each(1m, 7m, 1h), plans: [
-    Plan { string: "A", due_in: 0s },
-    Plan { string: "B", due_in: 5m, kind: :equalize_charge },
-    Plan { string: "C", due_in: 30m },
-  ])
+  settings = Settings { ..keeping(2), poll_interval: each(1m, 7m, 1h) }
+  expect run_and_cancel(deadline, settings, () => {
+    [booking("A"), booking("B", 5m, :equalize_charge), booking("C", 30m)]
+  }) fails upstest.Canceled {}
 
   expect Logbook.entries.all(
     entry => entry.at < start + deadline or entry.news == :ended(:shut_down)
@@ -41,11 +28,8 @@ test "whenever a task reaches its deadline, all that follows is the shutdown of 
 }
 
 // Runs one booking, in a task that reaches its deadline after 10 s.
-fn run_briefly(plan: scope fn() -> Booking) {
-  expect tasks.limit_waits(10s, () => upstest.run(keeping(2), (edit scheduler) => {
-    _ = scheduler.book(plan())
-    scheduler.run_for(forever)
-  })) fails upstest.Canceled {}
+fn run_briefly(make_booking: scope fn() -> Booking) {
+  expect run_and_cancel(10s, keeping(2), () => [make_booking()]) fails upstest.Canceled {}
 }
 
 // It carries out each command at once, but takes 20 s to confirm one of them.

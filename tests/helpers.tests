@@ -71,6 +71,16 @@ pub fn begin_timing() -> Moment {
   Clock.now()
 }
 
+pub fn run_until(edit scheduler: Scheduler, end: Moment) { scheduler.run_for(end - Clock.now()) }
+
+// Runs these bookings in a task that's canceled after this long. It fails as `run` then does.
+pub fn run_and_cancel(after: Duration, settings: Settings, bookings: scope fn() -> List<Booking>) {
+  tasks.limit_waits(after, () => upstest.run(settings, (edit scheduler) => {
+    for each in take bookings() { _ = scheduler.book(each) }
+    scheduler.run_for(forever)
+  }))
+}
+
 // When this was logged of a booking, if it has been.
 pub fn time_of(id: BookingId, news: News) -> Moment? {
   Logbook.entries.first_where(entry => entry.job.id == id and entry.news == news)?.at

@@ -1,12 +1,10 @@
 // A string that a test may have discharged is recharging for the time that the settings give.
 import clock { FakeClock }
 import tasks
-import upstest { ActionFailed, Booking, Event, Kind, Logbook, PowerController, Scheduler }
-import ./helpers { begin_timing, keeping, long_booking, lose_mains, time_of }
+import upstest { ActionFailed, Booking, Event, Kind, Logbook, PowerController }
+import ./helpers { begin_timing, keeping, long_booking, lose_mains, run_until, time_of }
 
 with upstest
-
-fn run_until(edit scheduler: Scheduler, end: Moment) { scheduler.run_for(end - Clock.now()) }
 
 test "tests that are due together each wait for the last one's string to recharge" {
   start = begin_timing()

@@ -3,7 +3,7 @@ import tasks
 import upstest {
   Booking, BookingId, Event, Kind, Logbook, NotRestored, Outcome, PowerController, Settings,
 }
-import ./helpers { booking, hanging, keeping, slow_to_restore, stuck }
+import ./helpers { booking, hanging, keeping, run_and_cancel, slow_to_restore, stuck }
 
 with upstest
 
@@ -112,10 +112,9 @@ test "strings are restored when the caller's code fails" {
 }
 
 test "strings are restored when the task is canceled" {
-  expect tasks.limit_waits(5m, () => upstest.run(keeping(1), (edit scheduler) => {
-    for string in ["A", "B", "C"] { _ = scheduler.book(booking(string)) }
-    scheduler.run_for(forever)
-  })) fails upstest.Canceled {}
+  expect run_and_cancel(5m, keeping(1), () => {
+    [booking("A"), booking("B"), booking("C")]
+  }) fails upstest.Canceled {}
 
   expect PowerController.commands.size == 6 and PowerController.is_all_floating()
   expect [1, 2, 3].all(id => Logbook.outcome(BookingId(id)) == :shut_down)
@@ -255,11 +254,9 @@ test "a string isn't taken as restored on old news, or on no news" {
 }
 
 test "a restore that hangs doesn't keep another string off float" {
-  expect tasks.limit_waits(5m, () => upstest.run(keeping(1), (edit scheduler) => {
-    _ = scheduler.book(hanging(booking("A")))
-    _ = scheduler.book(booking("B"))
-    scheduler.run_for(forever)
-  })) fails NotRestored { strings: ["A"] }
+  expect run_and_cancel(5m, keeping(1), () => {
+    [hanging(booking("A")), booking("B")]
+  }) fails NotRestored { strings: ["A"] }
 
   expect PowerController.states["B"] is :floating
 }

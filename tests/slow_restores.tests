@@ -4,19 +4,19 @@ import upstest {
   Booking, BookingId, FakeController, Job, Logbook, NotRestored, PowerController, Settings,
 }
 import ./helpers {
-  SlowLine, begin_timing, booking, hanging, keeping, long_booking, slow_to_restore, time_of,
+  SlowLine, begin_timing, booking, hanging, keeping, long_booking, run_and_cancel, slow_to_restore,
+  time_of,
 }
 
 with upstest
 
-// Tests A with this duration and restore action, and B for two hours, until the task is canceled.
-fn cancel_two_tests(canceled_at: Duration, plan_a: scope fn() -> Booking) {
+// Runs this booking of A, which can't be restored, and a two-hour test of B, until the task is
+// canceled.
+fn cancel_two_tests(canceled_at: Duration, booking_of_a: scope fn() -> Booking) {
   settings = Settings { ..keeping(1), poll_interval: 1s }
-  expect tasks.limit_waits(canceled_at, () => upstest.run(settings, (edit scheduler) => {
-    _ = scheduler.book(plan_a())
-    _ = scheduler.book(long_booking("B"))
-    scheduler.run_for(forever)
-  })) fails NotRestored { strings: ["A"] }
+  expect run_and_cancel(canceled_at, settings, () => {
+    [booking_of_a(), long_booking("B")]
+  }) fails NotRestored { strings: ["A"] }
 }
 
 fn expect_b_restored_by(deadline: Moment) {
@@ -125,12 +125,9 @@ test "whatever the other restores do, a canceled task restores a string that can
     refuses_for: refuses_for * 100ms,
     silent_for: silent_for * 100ms,
   } {
-    tasks.limit_waits(canceled_at - Clock.now(), () => upstest.run(settings, (edit scheduler) => {
-      _ = scheduler.book(a.booking("A", end))
-      _ = scheduler.book(ending_before(end, "B", head_start))
-      _ = scheduler.book(c.booking("C", end))
-      scheduler.run_for(forever)
-    })) catch e {
+    run_and_cancel(canceled_at - Clock.now(), settings, () => {
+      [a.booking("A", end), ending_before(end, "B", head_start), c.booking("C", end)]
+    }) catch e {
       expect e is upstest.Canceled(_) or (e is NotRestored(left) and not left.strings.has("B"))
     }
   }
@@ -168,10 +165,9 @@ test "a shutdown logs a restored string, even if one or another restore is alway
 test "a request for events that hangs doesn't keep a canceled task from repeating a restore" {
   for _ in 0..4 { PowerController.restore.answer_next(:refused("busy")) }
   with PowerController = SlowLine { from: Clock.now() + 5m, request_delay: forever } {
-    expect tasks.limit_waits(5m, () => upstest.run(keeping(2), (edit scheduler) => {
-      _ = scheduler.book(long_booking("A"))
-      scheduler.run_for(forever)
-    })) fails NotRestored { strings: ["A"] }
+    expect run_and_cancel(5m, keeping(2), () => { [long_booking("A")] }) fails NotRestored {
+      strings: ["A"],
+    }
   }
 
   expect PowerController.is_all_floating()

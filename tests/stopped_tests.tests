@@ -1,7 +1,10 @@
 // A test that's been stopped is judged in the same way, whatever stopped it.
 import tasks
 import upstest { Booking, BookingId, Event, Logbook, News, NotRestored, PowerController, Settings }
-import ./helpers { Fault, SlowLine, begin_timing, booking, hanging, keeping, long_booking, stuck }
+import ./helpers {
+  Fault, SlowLine, begin_timing, booking, hanging, keeping, long_booking, run_and_cancel, run_until,
+  stuck,
+}
 
 with upstest
 
@@ -66,10 +69,9 @@ test "so does a canceled task, even if the restore uses up all of its time" {
   gave_out = 1h + 30s + each(-10s, 0s, 3s)
   _ = tasks.all(
     () => {
-      expect tasks.limit_waits(1h + 30s, () => upstest.run(keeping(2), (edit scheduler) => {
-        _ = scheduler.book(stuck(long_booking("A"), 99h, fault))
-        scheduler.run_for(forever)
-      })) fails NotRestored { strings: ["A"] }
+      expect run_and_cancel(1h + 30s, keeping(2), () => {
+        [stuck(long_booking("A"), 99h, fault)]
+      }) fails NotRestored { strings: ["A"] }
     },
     () => report_all(start, [(gave_out, :exhausted("A"))]),
   )
@@ -131,7 +133,7 @@ test "a stopped test falls short exactly if its string gave out in time, with th
         _ = tasks.sleep(11s)
         if stop is :cancel {
           for id in ids { _ = scheduler.cancel(id) }
-          scheduler.run_for(start + 95s - Clock.now())
+          run_until(edit scheduler, start + 95s)
         }
       }) catch NotRestored(_) {}
     },
