@@ -125,3 +125,8 @@ pub SlowLine is PowerController {
 
   forward isolate, start_discharge, start_equalize, restore
 }
+
+// The request for events takes 4 s to reach the controller, and its answer takes 4 s to come back.
+pub fn step_slowly(edit scheduler: Scheduler) {
+  with PowerController = SlowLine { request_delay: 4s, answer_delay: 4s } { scheduler.step() }
+}

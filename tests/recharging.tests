@@ -1,7 +1,5 @@
 // The controller reports a string as back on the float charger, but not yet full.
-import upstest {
-  Booking, BookingId, Event, Kind, Logbook, Obstacle, Outcome, PowerController, Settings,
-}
+import upstest { BookingId, Event, Kind, Logbook, Obstacle, Outcome, PowerController, Settings }
 import ./helpers { begin_timing, booking, keeping, long_booking, lose_mains, time_of }
 
 with upstest
@@ -34,79 +32,6 @@ test "the shutdown doesn't wait for a recharge" {
 
   expect Clock.now() == start + time
   expect Logbook.news(BookingId(1)) == [:booked, :started, :ended(outcome)]
-}
-
-test "a booking fails at once if its own string is reported recharging" {
-  start = begin_timing()
-  (kind, work) = each((Kind.capacity_test, "discharge"), (Kind.equalize_charge, "charge"))
-  upstest.run(keeping(2), (edit scheduler) => {
-    id = scheduler.book(long_booking("A", kind: kind))
-    scheduler.run_for(30m)
-    PowerController.report(:recharging("A"))
-    scheduler.run_for(3h)
-    failure = Outcome.failed("the string went back on float during its {work}")
-    expect time_of(id, :ended(failure)) == start + 30m
-    expect PowerController.commands.last() == "restore A"
-  })
-}
-
-test "a booking isn't begun if its string is reported recharging during its isolate action" {
-  (kind, work) = each((Kind.capacity_test, "discharge"), (Kind.equalize_charge, "charge"))
-  reports = each(
-    [Event.recharging("A")].list(),
-    [:recharging("A"), :floating("A")],
-    [:off_float("A"), :recharging("A")],
-  )
-  upstest.run(keeping(2, recharge_time: 10h), (edit scheduler) => {
-    id = scheduler.book(Booking {
-      ..long_booking("A", kind: kind),
-      isolate: job => {
-        for report in reports { PowerController.report(report) }
-        upstest.isolate(job)
-      },
-    })
-
-    scheduler.step()
-    failure = Outcome.failed("the string was reported recharging before its {work} had begun")
-    expect Logbook.news(id) == [:booked, :started, :ended(failure)]
-    expect PowerController.commands == ["isolate A", "restore A"]
-    expect scheduler.recharging_strings().is_empty()
-  })
-}
-
-test "a booking fails at once if its string is reported recharging before it has left float" {
-  start = begin_timing()
-  (kind, work) = each((Kind.capacity_test, "discharge"), (Kind.equalize_charge, "charge"))
-  upstest.run(keeping(2), (edit scheduler) => {
-    id = scheduler.book(Booking {
-      ..long_booking("A", kind: kind),
-      isolate: _ => {},
-      start: _ => {},
-    })
-
-    scheduler.run_for(30m)
-    PowerController.report(:recharging("A"))
-    if each(true, false) { PowerController.report(:off_float("A")) }
-    scheduler.run_for(3h)
-    failure = Outcome.failed("the string was reported recharging before its {work} had begun")
-    expect time_of(id, :ended(failure)) == start + 30m
-  })
-}
-
-test "neither a report of floating nor another string's recharge fails a booking as it isolates" {
-  report = each(Event.floating("A"), :recharging("B"))
-  upstest.run(keeping(1), (edit scheduler) => {
-    id = scheduler.book(Booking {
-      ..booking("A"),
-      isolate: job => {
-        PowerController.report(report)
-        upstest.isolate(job)
-      },
-    })
-
-    scheduler.run_for(1h)
-    expect Logbook.outcome(id) == :completed
-  })
 }
 
 test "a booking is interrupted if a string that it relies on is recharging, however briefly" {

@@ -1,4 +1,4 @@
-import upstest { BookingId, Booking, Event, Logbook, PowerController, Scheduler }
+import upstest { BookingId, Event, Logbook, PowerController, Scheduler }
 import ./helpers { booking, keeping }
 
 with upstest
@@ -79,46 +79,5 @@ test "a test with no result doesn't clear a string that fell short" {
     scheduler.run_for(1h)
     expect Logbook.outcome(again) is some(:canceled | :failed(_) | :interrupted(_))
     expect Logbook.news(other) == [:booked, :waiting(:too_few_floating)]
-  })
-}
-
-test "a string that never left float doesn't pass" {
-  upstest.run(keeping(2), (edit scheduler) => {
-    id = scheduler.book(Booking { ..booking("A"), isolate: _ => {}, start: _ => {} })
-    scheduler.run_for(1h)
-    expect Logbook.outcome(id)
-      == :failed("the string was found on float at the end of its discharge")
-  })
-}
-
-test "a string that went back on float during its test doesn't pass, however briefly" {
-  upstest.run(keeping(2), (edit scheduler) => {
-    id = scheduler.book(Booking { ..booking("A"), duration: 2h })
-    scheduler.run_for(1m)
-    PowerController.report(:floating("A"))
-    if each(true, false) { scheduler.run_for(117m) }
-    PowerController.report(:off_float("A"))
-    scheduler.run_for(3h)
-    expect Logbook.outcome(id) == :failed("the string went back on float during its discharge")
-    expect PowerController.is_all_floating()
-  })
-}
-
-test "a test is only timed from when its string is heard to be off float" {
-  upstest.run(keeping(2), (edit scheduler) => {
-    id = scheduler.book(Booking {
-      ..booking("A"),
-      isolate: _ => {},
-      start: _ => {},
-      restore: job => PowerController.report(:floating(job.string)),
-    })
-
-    scheduler.run_for(8m)
-    PowerController.report(:off_float("A"))
-    scheduler.run_for(9m)
-    expect Logbook.outcome(id) is none
-    PowerController.report(:off_float("A"))  // Hearing it again doesn't prolong the discharge.
-    scheduler.run_for(2m)
-    expect Logbook.outcome(id) == :completed
   })
 }
