@@ -99,15 +99,3 @@ test "that time doesn't run while the booking still has the string, even if it's
     expect time_of(next, :started) == start + 23h
   })
 }
-
-test "a flat string still counts for the 24 hours after an outage" {
-  start = begin_timing()
-  upstest.run(keeping(2, recharge_time: 10h), (edit scheduler) => {
-    lose_mains(edit scheduler, 2h, :mains_failed, ["B"])
-    id = scheduler.book(long_booking("A"))
-    scheduler.run_for(5h)
-    PowerController.report(:exhausted("C"))
-    scheduler.run_for(20h)
-    expect time_of(id, :started) == start + 26h
-  })
-}

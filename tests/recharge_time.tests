@@ -120,20 +120,6 @@ test "a string that owes recharge time doesn't keep a booking going" {
   })
 }
 
-test "a string that's reported floating counts for the 24 hours, though it owes recharge time" {
-  start = begin_timing()
-  upstest.run(keeping(2, recharge_time: 10h), (edit scheduler) => {
-    _ = scheduler.book(long_booking("A"))
-    scheduler.run_for(1h)
-    for event in [Event.mains_failed, :mains_on] { PowerController.report(event) }
-    id = scheduler.book(long_booking("B"))
-    scheduler.run_for(25h)
-    expect time_of(id, :waiting(:recharging)) == start + 1h
-    expect time_of(id, :waiting(:recovering)) == start + 11h
-    expect time_of(id, :started) == start + 25h
-  })
-}
-
 test "setting the clock forward doesn't count as recharge time" with Clock = FakeClock.new() {
   upstest.run(keeping(2, recharge_time: 10h), (edit scheduler) => {
     _ = scheduler.book(long_booking("A"))

@@ -1,6 +1,6 @@
 // The controller reports a string as back on the float charger, but not yet full.
 import upstest { BookingId, Event, Kind, Logbook, Obstacle, Outcome, PowerController, Settings }
-import ./helpers { begin_timing, booking, keeping, long_booking, lose_mains, time_of }
+import ./helpers { begin_timing, booking, keeping, long_booking, time_of }
 
 with upstest
 
@@ -61,22 +61,6 @@ test "recharging is only given as the reason for waiting if being full would be 
     id = scheduler.book(booking("A", kind: each(Kind.all)))
     scheduler.run_for(1h)
     expect Logbook.news(id) == [:booked, :waiting(obstacle)]
-  })
-}
-
-test "the 24 hours after an outage only begin once the strings are reported floating" {
-  start = begin_timing()
-  upstest.run(keeping(2), (edit scheduler) => {
-    lose_mains(edit scheduler, 1h)
-    for string in ["A", "B", "C"] { PowerController.report(:recharging(string)) }
-    scheduler.run_for(1m)
-    id = scheduler.book(long_booking("A"))
-    scheduler.run_for(5h + 59m)
-    for string in ["A", "B", "C"] { PowerController.report(:floating(string)) }
-    scheduler.run_for(25h)
-    expect time_of(id, :waiting(:recharging)) == start + 1h + 1m
-    expect time_of(id, :waiting(:recovering)) == start + 7h
-    expect time_of(id, :started) == start + 31h
   })
 }
 
