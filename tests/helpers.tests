@@ -130,3 +130,13 @@ pub SlowLine is PowerController {
 pub fn step_slowly(edit scheduler: Scheduler) {
   with PowerController = SlowLine { request_delay: 4s, answer_delay: 4s } { scheduler.step() }
 }
+
+// Tests a string, which gives out after four minutes.
+pub fn fail_test(edit scheduler: Scheduler, string: Str) -> BookingId {
+  id = scheduler.book(booking(string))
+  scheduler.step()  // The four minutes begin once the discharge has.
+  scheduler.run_for(4m)
+  PowerController.report(:exhausted(string))
+  scheduler.step()
+  id
+}

@@ -1,8 +1,41 @@
-// What it takes for a string that fell short to be counted on again.
-import upstest { Booking, Logbook, PowerController, Scheduler }
-import ./helpers { begin_timing, booking, keeping, time_of }
+// A string that fell short isn't counted on until it has passed a test at least as long.
+import upstest { Booking, Event, Logbook, PowerController, Scheduler }
+import ./helpers { begin_timing, booking, fail_test, keeping, time_of }
 
 with upstest
+
+test "a string that fell short doesn't protect the load until it has passed a test" {
+  upstest.run(keeping(2), (edit scheduler) => {
+    _ = fail_test(edit scheduler, "A")
+    PowerController.report(:healthy("A"))
+    other = scheduler.book(booking("B"))
+    equalize = scheduler.book(booking("A", kind: :equalize_charge))
+    scheduler.run_for(1h)
+    expect Logbook.outcome(equalize) == :completed
+    expect Logbook.news(other) == [:booked, :waiting(:too_few_floating)]
+    _ = scheduler.book(booking("A"))
+    scheduler.run_for(1h)
+    expect Logbook.outcome(other) == :completed
+  })
+}
+
+test "a test with no result doesn't clear a string that fell short" {
+  upstest.run(keeping(2), (edit scheduler) => {
+    _ = fail_test(edit scheduler, "A")
+    again = scheduler.book(booking("A"))
+    scheduler.run_for(5m)
+    match each(0..3) {
+      0 => _ = scheduler.cancel(again)
+      1 => PowerController.report(:floating("A"))
+      else => for event in [Event.drill_began, :mains_on] { PowerController.report(event) }
+    }
+
+    other = scheduler.book(booking("B"))
+    scheduler.run_for(1h)
+    expect Logbook.outcome(again) is some(:canceled | :failed(_) | :interrupted(_))
+    expect Logbook.news(other) == [:booked, :waiting(:too_few_floating)]
+  })
+}
 
 // Tests A, which either lasts or gives out at once.
 fn test_a(edit scheduler: Scheduler, duration: Duration, passes: Bool) {
