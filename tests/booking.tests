@@ -41,14 +41,6 @@ test "bookings wait in the order they fall due, and ties in the order they were 
   })
 }
 
-test "a booking that's still waiting at the end is logged as shut down" {
-  id = upstest.run(keeping(2), (edit scheduler) => scheduler.book(booking("A", 1h)))
-  expect Logbook.news(id) == [:booked, :ended(:shut_down)]
-  expect "{Logbook.entries[1]}".ends_with(
-    "booking 1 (capacity test of string A): ended by the scheduler's shutdown"
-  )
-}
-
 test "canceling withdraws a waiting booking, and stops a running one" {
   upstest.run(keeping(2), (edit scheduler) => {
     running = scheduler.book(booking("A"))

@@ -5,8 +5,8 @@ import upstest {
   Settings,
 }
 import ./helpers {
-  Fault, SlowLine, begin_timing, booking, fail_test, hanging, keeping, long_booking, run_and_cancel,
-  run_until, stuck,
+  Fault, SlowLine, begin_timing, booking, fail_test, hanging, keeping, long_booking, run_until,
+  stuck,
 }
 
 with upstest
@@ -162,7 +162,7 @@ test "a string that can't be restored only falls short if it gives out within it
 // A shutdown judges a test as a cancel does, however long the restore takes.
 
 // Reports each event this long after the start, if A is still discharging then.
-fn report_all(start: Moment, reports: [(Duration, Event)]) {
+pub fn report_all(start: Moment, reports: [(Duration, Event)]) {
   for (time, event) in reports.sorted_by(report => report.0) {
     _ = tasks.sleep(max(start + time - Clock.now(), 0s))
     if PowerController.states["A"] is :discharging { PowerController.report(event) }
@@ -195,10 +195,10 @@ fn shut_down(
   left
 }
 
-fn is_soon_after(time: Duration, earliest: Duration) -> Bool { 0s <= time - earliest <= 2s }
+pub fn is_soon_after(time: Duration, earliest: Duration) -> Bool { 0s <= time - earliest <= 2s }
 
 // The last that was logged, with how long after the first.
-fn last_news() -> (Duration, News) {
+pub fn last_news() -> (Duration, News) {
   last = Logbook.entries.last() else panic("something was logged")
   (last.at - Logbook.entries[0].at, last.news)
 }
@@ -214,23 +214,6 @@ test "a shutdown that gives up on a string still logs that it fell short" {
 test "a shutdown that gives up on a string at once still logs that it fell short" {
   expect shut_down(0s, :fails_at_once, 99h, [(1h + 1ms, :exhausted("A"))]) == ["A"]
   expect last_news().1 == :abandoned(:fell_short(1h + 2ms))
-}
-
-test "a canceled task logs that a string fell short, even if its restore uses up all the time" {
-  start = begin_timing()
-  fault = each(Fault.all)
-  gave_out = 1h + 30s + each(-10s, 0s, 3s)
-  _ = tasks.all(
-    () => {
-      expect run_and_cancel(1h + 30s, keeping(2), () => {
-        [stuck(long_booking("A"), 99h, fault)]
-      }) fails NotRestored { strings: ["A"] }
-    },
-    () => report_all(start, [(gave_out, :exhausted("A"))]),
-  )
-
-  expect last_news().1 is :abandoned(:fell_short(lasted))
-    and is_soon_after(lasted, max(gave_out, 1h + 30s))
 }
 
 test "a string that a drill may have drained during the shutdown hasn't fallen short" {

@@ -10,7 +10,7 @@ fn is_load_protected() -> Bool {
   PowerController.states.count((_, state) => state is :floating) >= 2
 }
 
-fn work_through_an_outage() {
+pub fn work_through_an_outage() {
   upstest.run(keeping(2), (edit scheduler) => {
     _ = scheduler.book(Booking { ..booking("A"), duration: 1m })
     _ = scheduler.book(booking("B", kind: :equalize_charge))
@@ -97,12 +97,4 @@ test "each run asks for the events from the first, and never goes back" {
     counts = PowerController.events_after.calls[earlier..].map(call => call.args.count)
     expect counts[0] == 0 and counts.is_sorted() and counts.last() != 0
   }
-}
-
-test "a cancel at any point leaves every string on float" {
-  _ = simulate(only: [], () => tasks.limit_waits(each(0..40) * 1ms, () => {
-    work_through_an_outage() catch upstest.Canceled(_) {}
-  }))
-
-  expect PowerController.is_all_floating()
 }

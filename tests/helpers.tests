@@ -140,3 +140,9 @@ pub fn fail_test(edit scheduler: Scheduler, string: Str) -> BookingId {
   scheduler.step()
   id
 }
+
+// B has to be the string of the second booking.
+pub fn expect_b_restored_by(deadline: Moment) {
+  expect PowerController.states["B"] is :floating
+  expect time_of(BookingId(2), :ended(:shut_down)) is some(end) and end <= deadline
+}

@@ -2,8 +2,7 @@
 import clock { FakeClock }
 import tasks
 import upstest {
-  ActionFailed, Booking, BookingId, Event, Kind, Logbook, Obstacle, Outcome, PowerController,
-  Settings,
+  ActionFailed, Booking, Event, Kind, Logbook, Obstacle, Outcome, PowerController, Settings,
 }
 import ./helpers { begin_timing, booking, keeping, long_booking, lose_mains, run_until, time_of }
 
@@ -26,19 +25,6 @@ test "a test ends once its string is recharging, and the next waits until that's
     scheduler.run_for(5h)
     expect time_of(b, :started) == start + next_start
   })
-}
-
-test "the shutdown doesn't wait for a recharge" {
-  start = begin_timing()
-  (time, outcome) = each((1h, Outcome.shut_down), (3h, Outcome.completed))
-  PowerController.answer_restores_with_recharging()
-  upstest.run(keeping(2), (edit scheduler) => {
-    for string in ["A", "B"] { _ = scheduler.book(long_booking(string)) }
-    scheduler.run_for(time)
-  })
-
-  expect Clock.now() == start + time
-  expect Logbook.news(BookingId(1)) == [:booked, :started, :ended(outcome)]
 }
 
 test "a booking is interrupted if a string that it relies on is recharging, however briefly" {

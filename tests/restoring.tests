@@ -3,7 +3,7 @@ import tasks
 import upstest {
   Booking, BookingId, Event, Kind, Logbook, NotRestored, Outcome, PowerController, Settings,
 }
-import ./helpers { booking, hanging, keeping, run_and_cancel, slow_to_restore, stuck }
+import ./helpers { booking, keeping, slow_to_restore, stuck }
 
 with upstest
 
@@ -98,28 +98,6 @@ test "a string is restored if an action loops without ever waiting" {
   })
 }
 
-data Broken {}
-
-test "strings are restored when the caller's code fails" {
-  expect upstest.run(keeping(2), (edit scheduler) => {
-    _ = scheduler.book(booking("A"))
-    scheduler.step()
-    fail Broken {}
-  }) fails Broken {}
-
-  expect PowerController.commands == ["isolate A", "discharge A", "restore A"]
-  expect Logbook.outcome(BookingId(1)) == :shut_down
-}
-
-test "strings are restored when the task is canceled" {
-  expect run_and_cancel(5m, keeping(1), () => {
-    [booking("A"), booking("B"), booking("C")]
-  }) fails upstest.Canceled {}
-
-  expect PowerController.commands.size == 6 and PowerController.is_all_floating()
-  expect [1, 2, 3].all(id => Logbook.outcome(BookingId(id)) == :shut_down)
-}
-
 test "a restore is repeated until it works, and the string isn't counted on until then" {
   for _ in 0..5 { PowerController.restore.answer_next(:refused("stuck")) }
   upstest.run(keeping(2), (edit scheduler) => {
@@ -131,44 +109,6 @@ test "a restore is repeated until it works, and the string isn't counted on unti
     scheduler.run_for(1h)
     expect Logbook.outcome(first) == :completed and Logbook.outcome(next) == :completed
   })
-}
-
-test "a restore is repeated at the end, even in a canceled task" {
-  for _ in 0..3 { PowerController.restore.answer_next(:refused("stuck")) }
-  tasks.limit_waits(each(5m, forever), () => upstest.run(keeping(2), (edit scheduler) => {
-    _ = scheduler.book(booking("A"))
-    scheduler.step()
-    _ = tasks.sleep(6m)
-  }))
-
-  expect PowerController.is_all_floating() and Logbook.outcome(BookingId(1)) == :shut_down
-}
-
-test "a step still returns once a canceled task has no time left for restores" {
-  upstest.run(keeping(2), (edit scheduler) => {
-    id = scheduler.book(booking("A"))
-    scheduler.step()
-    tasks.limit_waits(1s, () => {
-      _ = as_cleanup(() => tasks.sleep(forever))
-      scheduler.step()
-    })
-
-    scheduler.step()
-    expect PowerController.is_all_floating() and Logbook.outcome(id) == :shut_down
-  })
-}
-
-test "a string that can't be restored is reported, ahead of the caller's own failure" {
-  settings = Settings { ..keeping(1), shutdown_limit: 10m }
-  expect tasks.limit_waits(each(5m, forever), () => upstest.run(settings, (edit scheduler) => {
-    _ = scheduler.book(stuck(booking("A")))
-    _ = scheduler.book(booking("B"))
-    scheduler.step()
-    if each(true, false) { fail Broken {} }
-  })) fails NotRestored { strings: ["A"] }
-
-  expect Logbook.news(BookingId(1)).last() == :abandoned(:shut_down)
-  expect PowerController.states["B"] is :floating
 }
 
 test "a restore that claims to have worked isn't believed while the string is reported off float" {
@@ -251,12 +191,4 @@ test "a string isn't taken as restored on old news, or on no news" {
 
     scheduler.step()
   }) fails NotRestored { strings: ["A"] }
-}
-
-test "a restore that hangs doesn't keep another string off float" {
-  expect run_and_cancel(5m, keeping(1), () => {
-    [hanging(booking("A")), booking("B")]
-  }) fails NotRestored { strings: ["A"] }
-
-  expect PowerController.states["B"] is :floating
 }

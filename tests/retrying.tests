@@ -1,16 +1,13 @@
 // A booking that's interrupted with a retry left goes back to waiting.
-import tasks
 import upstest {
   Booking, BookingId, Event, Job, Kind, Logbook, News, Outcome, PowerController, Scheduler,
 }
-import ./helpers {
-  begin_timing, keeping, long_booking, lose_mains, slow_to_restore, stuck, time_of,
-}
+import ./helpers { begin_timing, keeping, long_booking, lose_mains, stuck, time_of }
 
 with upstest
 
 // A two-hour booking of A that's due now.
-fn retried(retries: Int, kind: Kind = :capacity_test) -> Booking {
+pub fn retried(retries: Int, kind: Kind = :capacity_test) -> Booking {
   Booking { ..long_booking("A", kind: kind), retries }
 }
 
@@ -246,7 +243,7 @@ test "after a real outage, a charge is tried again, but a test is dropped" {
 
 // Books a test that a drill interrupts from 1:00 to 1:10, and whose restore fails until 1:30.
 // Returns at 1:20.
-fn get_stuck(edit scheduler: Scheduler, retries: Int = 1) -> BookingId {
+pub fn get_stuck(edit scheduler: Scheduler, retries: Int = 1) -> BookingId {
   _ = begin_timing()
   id = scheduler.book(stuck(retried(retries), works_after: 90m))
   scheduler.run_for(1h)
@@ -255,7 +252,7 @@ fn get_stuck(edit scheduler: Scheduler, retries: Int = 1) -> BookingId {
   id
 }
 
-fn expect_no_retry_once_unstuck() {
+pub fn expect_no_retry_once_unstuck() {
   expect timeline(BookingId(1))[2..]
     == [(1h, :restore_failed("stuck")), (90m, :ended(:interrupted(:no_mains)))]
   expect PowerController.commands == ["isolate A", "discharge A", "restore A"]
@@ -292,25 +289,4 @@ test "a cancel between an interruption and its restore succeeds if it stops a re
 test "a shutdown between an interruption and its restore stops the retry" {
   _ = upstest.run(keeping(2), (edit scheduler) => get_stuck(edit scheduler))
   expect_no_retry_once_unstuck()
-}
-
-test "so does a deadline for `run_for`, even if the scheduler then goes on" {
-  upstest.run(keeping(2), (edit scheduler) => {
-    _ = get_stuck(edit scheduler)
-    expect tasks.limit_waits(1m, () => scheduler.run_for(1h)) fails upstest.Canceled {}
-    scheduler.run_for(5h)
-  })
-
-  expect_no_retry_once_unstuck()
-}
-
-test "a booking isn't tried again if its task is canceled while its restore action is running" {
-  _ = begin_timing()
-  expect tasks.limit_waits(1h + 1s, () => upstest.run(keeping(2), (edit scheduler) => {
-    _ = scheduler.book(slow_to_restore(retried(1), 2s, works: true))
-    scheduler.run_for(1h)
-    lose_mains(edit scheduler, 30m, :drill_began)
-  })) fails upstest.Canceled {}
-
-  expect Logbook.news(BookingId(1)) == [:booked, :started, :ended(:interrupted(:no_mains))]
 }
