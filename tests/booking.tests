@@ -1,3 +1,4 @@
+// The settings, and making and canceling bookings.
 import tasks
 import upstest { Booking, Logbook, PowerController, Settings }
 import ./helpers { booking, keeping }

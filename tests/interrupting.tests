@@ -1,3 +1,4 @@
+// A running booking is interrupted as soon as the load may need its string.
 import tasks
 import upstest { Booking, Event, Kind, Logbook, Obstacle, PowerController, Settings }
 import ./helpers { begin_timing, booking, keeping }

@@ -1,4 +1,5 @@
-// The program outlives these panics, since `run` is called in a unit of work.
+// The caller's code or a provider panics. The program outlives that, since `run` is called in a
+// unit of work.
 import sim
 import tasks
 import upstest { Booking, BookingId, Job, Logbook, News, Outcome, PowerController, Scheduler }

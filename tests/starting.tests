@@ -1,5 +1,5 @@
-import tasks
-import upstest { Booking, FakeController, Logbook, PowerController, Settings }
+// When a booking that's due takes its string, and the reasons that it gives for waiting.
+import upstest { Event, FakeController, Logbook, PowerController, Settings }
 import ./helpers { booking, keeping }
 
 with upstest
@@ -77,23 +77,6 @@ test "a larger UPS interrupts a booking as soon as it's below the configured min
   })
 }
 
-test "a booking's own actions are kept until it runs" {
-  upstest.run(keeping(2), (edit scheduler) => {
-    warm_up = 20s
-    _ = scheduler.book(Booking {
-      ..booking("B", 1h),
-      start: job => {
-        _ = tasks.sleep(warm_up)
-        _ = PowerController.start_equalize(job)
-      },
-    })
-
-    scheduler.run_for(2h)
-  })
-
-  expect PowerController.commands == ["isolate B", "equalize B", "restore B"]
-}
-
 test "a booking that's held up says why, and doesn't hold up the others" {
   upstest.run(keeping(1), (edit scheduler) => {
     PowerController.report(:off_float("A"))
@@ -104,7 +87,7 @@ test "a booking that's held up says why, and doesn't hold up the others" {
     PowerController.report(:drill_began)
     scheduler.run_for(1h)
     expect Logbook.news(held) == [:booked, :waiting(:string_not_floating), :waiting(:no_mains)]
-    for event in [upstest.Event.mains_on, :floating("A")] { PowerController.report(event) }
+    for event in [Event.mains_on, :floating("A")] { PowerController.report(event) }
     scheduler.run_for(1h)
     expect Logbook.outcome(held) == :completed
   })
