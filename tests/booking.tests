@@ -1,7 +1,7 @@
 // The settings, and making and canceling bookings.
 import tasks
-import upstest { Booking, Logbook, PowerController, Settings }
-import ./helpers { booking, keeping }
+import upstest { Booking, BookingId, Logbook, PowerController, Settings }
+import ./helpers { booking, defaults, keeping, long_booking }
 
 with upstest
 
@@ -29,6 +29,18 @@ test "a booking needs a known string and a duration, and its retries can't be ne
   })
 
   expect Logbook.entries.is_empty()
+}
+
+test "a booking that's refused says why, and uses up no id" {
+  upstest.run(defaults(2), (edit scheduler) => {
+    var refusals = List<Text>()
+    for refused in [long_booking("Z"), Booking { ..booking("A"), duration: 0s }] {
+      _ = scheduler.book(refused) catch e { refusals.push("{e}") }
+    }
+
+    expect refusals == ["there's no string named Z", "a booking's duration has to be above zero"]
+    expect scheduler.book(long_booking("A")) == BookingId(1)
+  })
 }
 
 test "bookings wait in the order they fall due, and ties in the order they were booked" {

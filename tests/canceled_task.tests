@@ -8,8 +8,8 @@ import upstest {
 import ./falling_short { is_soon_after, last_news, report_all }
 import ./faults { work_through_an_outage }
 import ./helpers {
-  Fault, SlowLine, begin_timing, booking, expect_b_restored_by, hanging, keeping, long_booking,
-  lose_mains, run_and_cancel, slow_to_restore, stuck,
+  Fault, SlowLine, begin_timing, booking, defaults, expect_b_restored_by, hanging, keeping,
+  long_booking, lose_mains, run_and_cancel, slow_to_restore, stuck,
 }
 import ./retrying { expect_no_retry_once_unstuck, get_stuck, retried }
 
@@ -138,6 +138,20 @@ test "strings are restored when the task is canceled" {
   expect [1, 2, 3].all(id => Logbook.outcome(BookingId(id)) == :shut_down)
 }
 
+test "a call of `cancel` in a canceled task shuts the other running bookings down too" {
+  upstest.run(defaults(1), (edit scheduler) => {
+    a = scheduler.book(long_booking("A"))
+    b = scheduler.book(long_booking("B"))
+    scheduler.run_for(1h)
+    tasks.limit_waits(1ms, () => {
+      _ = tasks.sleep(forever)
+      expect scheduler.cancel(a)
+      expect PowerController.is_all_floating()
+      expect Logbook.outcome(a) == :canceled and Logbook.outcome(b) == :shut_down
+    })
+  })
+}
+
 test "a restore is repeated at the end, even in a canceled task" {
   for _ in 0..3 { PowerController.restore.answer_next(:refused("stuck")) }
   tasks.limit_waits(each(5m, forever), () => upstest.run(keeping(2), (edit scheduler) => {
@@ -190,6 +204,29 @@ test "a canceled task logs that a string fell short, even if its restore uses up
     and is_soon_after(lasted, max(gave_out, 1h + 30s))
 }
 
+test "a completed test's restore asks for no events, until a cancel stops a test that may fall short" {
+  start = begin_timing()
+  _ = tasks.all(
+    () => {
+      expect run_and_cancel(1h + 10s, defaults(1), () => {
+        [hanging(Booking { ..booking("A"), duration: 1h }), hanging(long_booking("B"))]
+      }) fails NotRestored { strings: ["A", "B"] }
+    },
+    () => {
+      // The one request that's still to come is that of the step which ends A's test.
+      _ = tasks.sleep(1h - 1ms)
+      requests = PowerController.events_after.calls.size
+      _ = tasks.sleep(10s)
+      expect PowerController.events_after.calls.size == requests + 1
+      _ = tasks.sleep(start + 1h + 12s - Clock.now())
+      PowerController.report(:exhausted("B"))
+    },
+  )
+
+  expect Logbook.news(BookingId(1)).last() == :abandoned(:completed)
+  expect Logbook.news(BookingId(2)).last() is some(:abandoned(:fell_short(_)))
+}
+
 test "a deadline for `run_for` stops a retry that waits for its restore, even if the run goes on" {
   upstest.run(keeping(2), (edit scheduler) => {
     _ = get_stuck(edit scheduler)
@@ -224,7 +261,7 @@ test "in a canceled task, a restore that hangs doesn't keep another string off f
 // Runs this booking of A, which can't be restored, and a two-hour test of B, until the task is
 // canceled.
 fn cancel_two_tests(canceled_at: Duration, booking_of_a: scope fn() -> Booking) {
-  settings = Settings { ..keeping(1), poll_interval: 1s }
+  settings = defaults(1)
   expect run_and_cancel(canceled_at, settings, () => {
     [booking_of_a(), long_booking("B")]
   }) fails NotRestored { strings: ["A"] }

@@ -5,8 +5,8 @@ import upstest {
   Settings,
 }
 import ./helpers {
-  Fault, SlowLine, begin_timing, booking, fail_test, hanging, keeping, long_booking, run_until,
-  stuck,
+  Fault, SlowLine, begin_timing, booking, defaults, fail_test, hanging, keeping, long_booking,
+  run_until, stuck,
 }
 
 with upstest
@@ -233,6 +233,24 @@ test "a string that gives out during the shutdown lasted until then, and not unt
   expect last_news().1 is :ended(:fell_short(lasted)) and is_soon_after(lasted, 90m)
 }
 
+// The request that's made at 115 s is answered at 123 s, when the test's time is up.
+test "a slow answer during the shutdown doesn't hide that a string gave out in its last second" {
+  start = begin_timing()
+  var reports: List<(Duration, Event)> = [(119s, :exhausted("A"))]
+  if each(true, false) { reports.push((110s, :healthy("C"))) }
+  _ = tasks.all(
+    () => with PowerController = SlowLine { from: start + 1m + 1ms, answer_delay: 8s } {
+      expect upstest.run(Settings { ..defaults(2), shutdown_limit: 5m }, (edit scheduler) => {
+        _ = scheduler.book(stuck(Booking { ..booking("A"), duration: 2m }))
+        scheduler.run_for(1m)
+      }) fails NotRestored { strings: ["A"] }
+    },
+    () => report_all(start, reports),
+  )
+
+  expect last_news().1 is :abandoned(:fell_short(_))
+}
+
 type Stop = cancel | shutdown
 
 // In tens of seconds from the start.
@@ -255,7 +273,7 @@ test "a stopped test falls short exactly if its string gave out in time, with th
   if drill_in is some(slot) { reports.push((slot * 10s + 3s, :drill_began)) }
 
   shutdown_limit = if stop is :shutdown { 84s } else { 0s }
-  settings = Settings { ..keeping(1), poll_interval: 1s, action_limit: 25s, shutdown_limit }
+  settings = Settings { ..defaults(1), action_limit: 25s, shutdown_limit }
   line = SlowLine { from: start + 11s, answer_delay: if has_slow_line { 1500ms } else { 0s } }
   _ = tasks.all(
     () => with PowerController = line {

@@ -8,9 +8,14 @@ import upstest {
 
 with upstest
 
-// For the fake controller's three strings.
+// The default settings, for the fake controller's three strings.
+pub fn defaults(minimum_floating: Int) -> Settings {
+  Settings { strings: ["A", "B", "C"], minimum_floating }
+}
+
+// The same with a step only every minute, so that hours pass quickly.
 pub fn keeping(minimum_floating: Int, recharge_time: Duration = 0s) -> Settings {
-  Settings { strings: ["A", "B", "C"], minimum_floating, poll_interval: 1m, recharge_time }
+  Settings { ..defaults(minimum_floating), poll_interval: 1m, recharge_time }
 }
 
 // A booking that lasts for ten minutes.
@@ -145,4 +150,12 @@ pub fn fail_test(edit scheduler: Scheduler, string: Str) -> BookingId {
 pub fn expect_b_restored_by(deadline: Moment) {
   expect PowerController.states["B"] is :floating
   expect time_of(BookingId(2), :ended(:shut_down)) is some(end) and end <= deadline
+}
+
+// All that's been logged of a booking, with how long after it was booked.
+pub fn timeline(id: BookingId) -> List<(Duration, News)> {
+  booked_at = time_of(id, :booked) else panic("it was booked")
+  Logbook.entries
+    .filter(entry => entry.job.id == id)
+    .map(entry => (entry.at - booked_at, entry.news))
 }

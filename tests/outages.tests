@@ -5,7 +5,10 @@ import tasks
 import upstest {
   Booking, BookingId, Event, Kind, Logbook, Obstacle, PowerController, Scheduler, Settings,
 }
-import ./helpers { begin_timing, booking, keeping, long_booking, lose_mains, step_slowly, time_of }
+import ./helpers {
+  begin_timing, booking, defaults, keeping, long_booking, lose_mains, step_slowly, time_of,
+  timeline,
+}
 
 with upstest
 
@@ -59,6 +62,25 @@ test "an outage isn't missed because the controller was silent" {
     PowerController.events_after.answer_next(:timed_out)
     scheduler.run_for(1h)
     expect Logbook.news(id) == [:booked, :waiting(:controller_silent), :ended(:dropped)]
+  })
+}
+
+test "a test that's booked while the controller is silent counts an outage that hadn't been heard of" {
+  _ = begin_timing()
+  is_answered = each(true, false)
+  upstest.run(defaults(2), (edit scheduler) => {
+    scheduler.step()
+    for event in [Event.mains_failed, :mains_on] { PowerController.report(event) }
+    if not is_answered { PowerController.events_after.answer_next(:timed_out) }
+    id = scheduler.book(long_booking("A"))
+    scheduler.step()
+    if is_answered {
+      scheduler.run_for(26h)
+      expect timeline(id)[1..]
+        == [(0h, :waiting(:recovering)), (24h, :started), (26h, :ended(:completed))]
+    } else {
+      expect Logbook.news(id) == [:booked, :ended(:dropped)]
+    }
   })
 }
 

@@ -4,7 +4,9 @@ import tasks
 import upstest {
   ActionFailed, Booking, Event, Kind, Logbook, Obstacle, Outcome, PowerController, Settings,
 }
-import ./helpers { begin_timing, booking, keeping, long_booking, lose_mains, run_until, time_of }
+import ./helpers {
+  begin_timing, booking, defaults, keeping, long_booking, lose_mains, run_until, time_of, timeline,
+}
 
 with upstest
 
@@ -290,5 +292,17 @@ test "a flat string's recharge time doesn't run while a booking has it, even if 
     PowerController.report(:exhausted("A"))
     scheduler.run_for(23h)
     expect time_of(next, :started) == start + 23h
+  })
+}
+
+test "a report of exhaustion that's first heard at startup counts, however old it is" {
+  _ = begin_timing()
+  PowerController.report(:exhausted("B"))
+  _ = tasks.sleep(48h)
+  upstest.run(Settings { ..defaults(2), recharge_time: 10h }, (edit scheduler) => {
+    id = scheduler.book(long_booking("A"))
+    scheduler.run_for(12h)
+    expect timeline(id)[1..]
+      == [(0h, :waiting(:recharging)), (10h, :started), (12h, :ended(:completed))]
   })
 }

@@ -1,22 +1,14 @@
 // A booking that's interrupted with a retry left goes back to waiting.
 import upstest {
-  Booking, BookingId, Event, Job, Kind, Logbook, News, Outcome, PowerController, Scheduler,
+  Booking, BookingId, Event, Job, Kind, Logbook, Outcome, PowerController, Scheduler,
 }
-import ./helpers { begin_timing, keeping, long_booking, lose_mains, stuck, time_of }
+import ./helpers { begin_timing, keeping, long_booking, lose_mains, stuck, timeline }
 
 with upstest
 
 // A two-hour booking of A that's due now.
 pub fn retried(retries: Int, kind: Kind = :capacity_test) -> Booking {
   Booking { ..long_booking("A", kind: kind), retries }
-}
-
-// All that's been logged of a booking, with how long after it was booked.
-fn timeline(id: BookingId) -> List<(Duration, News)> {
-  booked_at = time_of(id, :booked) else panic("it was booked")
-  Logbook.entries
-    .filter(entry => entry.job.id == id)
-    .map(entry => (entry.at - booked_at, entry.news))
 }
 
 fn count_starts(id: BookingId) -> Int { Logbook.news(id).count(news => news is :started) }

@@ -1,6 +1,6 @@
 // When a booking that's due takes its string, and the reasons that it gives for waiting.
 import upstest { Event, FakeController, Logbook, PowerController, Settings }
-import ./helpers { booking, keeping }
+import ./helpers { booking, defaults, keeping, long_booking }
 
 with upstest
 
@@ -15,6 +15,14 @@ test "a test waits until it's due, runs for its duration, and is restored" {
     scheduler.run_for(3m)
     expect PowerController.commands == ["isolate A", "discharge A", "restore A"]
     expect Logbook.news(id) == [:booked, :started, :ended(:completed)]
+  })
+}
+
+test "running for no time at all still takes a step" {
+  upstest.run(defaults(2), (edit scheduler) => {
+    id = scheduler.book(long_booking("A"))
+    scheduler.run_for(0s)
+    expect Logbook.news(id) == [:booked, :started]
   })
 }
 
