@@ -4,6 +4,9 @@ part of upstest
 // most 5 s. These end the bookings then. They can't hold a booking's own actions, so they go
 // straight to the controller.
 
+// How soon a string gets another `restore`, if it hasn't been reported on float.
+const rescue_interval = 1s
+
 // A waiting booking that the log is still owed an end for.
 unique type Unended { job: Job } cleanup log(job, :ended(:shut_down))
 
@@ -48,16 +51,16 @@ fn keep_restoring(rescue: Rescue, events_heard: Size) -> News {
   loop {
     is_restored = tasks.isolated(() => restore_directly(rescue, events_heard)) catch _ { false }
     if is_restored { return :ended(rescue.outcome) }
-    if tasks.sleep(shutdown_retry_interval) is not :woke { return :abandoned(rescue.outcome) }
+    if tasks.sleep(rescue_interval) is not :woke { return :abandoned(rescue.outcome) }
   }
 }
 
 // Returns whether the string was then reported on float.
 fn restore_directly(rescue: Rescue, events_heard: Size) -> Bool {
   claim PowerController.restore(rescue.job) called
-  claim result == (is_on_float(_, rescue.job.string, _) returned true)
+  claim result == (is_on_float_after(_, rescue.job.string, _) returned true)
 
   PowerController.restore(rescue.job) is :done
     and unheard_events(events_heard) is some(events)
-    and is_on_float(events, rescue.job.string, rescue.was_on_float)
+    and is_on_float_after(events, rescue.job.string, rescue.was_on_float)
 }

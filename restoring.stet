@@ -1,6 +1,7 @@
 part of upstest
 
-const shutdown_retry_interval = 1s
+// How soon a restore is tried or checked again, when there may be no next step to do that.
+const turn_interval = 1s
 
 // Restores the strings of the bookings that have ended, and returns whether there were any. Each is
 // tried at least once, and then until it's restored or the time is up.
@@ -17,7 +18,7 @@ fn Scheduler.restore_ending(edit self, keep_trying_for: Duration = 0s) -> Bool {
         @restore_until(Clock.monotonic() + keep_trying_for)
         Overheard.close()
       },
-      () => keep_asking(events_heard, has_undecided_test),
+      () => keep_overhearing(events_heard, has_undecided_test),
     )
 
     answers = Overheard.answers()
@@ -29,19 +30,6 @@ fn Scheduler.restore_ending(edit self, keep_trying_for: Duration = 0s) -> Bool {
 
 fn Scheduler.has_undecided_test(self) -> Bool { @started.any(started => started.is_undecided()) }
 
-// Asks for events every second until the restores are over. It does so if a test is undecided, or
-// from when the task is canceled, which may leave one so. In a task of its own, it neither waits
-// for a restore that hangs, nor holds one up if the controller is slow.
-fn keep_asking(events_heard: Size, has_undecided_test: Bool) {
-  closed = Overheard.key()
-  if not has_undecided_test { _ = closed.wait_until(forever, () => Overheard.is_closed()) }
-  as_cleanup(() => tasks.cancel_on_wake(closed, () => {
-    while not Overheard.is_closed() and tasks.sleep(shutdown_retry_interval) is :woke {
-      _ = overhear(events_heard)
-    }
-  }))
-}
-
 fn Scheduler.restore_until(edit self, deadline: MonotonicTime) {
   loop {
     began = Clock.monotonic()
@@ -52,7 +40,7 @@ fn Scheduler.restore_until(edit self, deadline: MonotonicTime) {
     if @started.is_empty() or now >= deadline { return }
 
     // This is counted from the round's start, so that a slow restore doesn't cost the others a try.
-    pause = max(shutdown_retry_interval - (now - began), 0s)
+    pause = max(turn_interval - (now - began), 0s)
     if as_cleanup(() => tasks.sleep(pause)) is not :woke { return }
   }
 }
@@ -124,7 +112,7 @@ fn take_turns(
     Round.end_turn()
     if started.stage is :restored(_) { return }
     has_turn = if tasks.is_canceled() or Clock.monotonic() < repeat_until {
-      round.next_turn_after(shutdown_retry_interval)
+      round.next_turn_after(turn_interval)
     } else {
       round.next_turn_if_canceled()
     }
@@ -142,8 +130,8 @@ fn restore_string(edit started: Started, was_on_float: Bool, events_heard: Size,
 
   // An action's word isn't enough. The controller has to report the string on float after it.
   claim (started.stage is :restored(_))
-    == (old started.stage is :restored(_) or is_on_float returned true)
-  claim before is_on_float(events, name, _) {
+    == (old started.stage is :restored(_) or is_on_float_after returned true)
+  claim before is_on_float_after(events, name, _) {
     name == (old started).job().string and unheard_events(events_heard) returned some(events)
   }
 
@@ -155,57 +143,10 @@ fn restore_string(edit started: Started, was_on_float: Bool, events_heard: Size,
   if as_cleanup(() => overhear(events_heard)) is some(events) {
     // The booking may be over before `listen` hears these.
     started.review(Overheard.answers())
-    if is_on_float(events, job.string, was_on_float) { started.confirm_restore() }
+    if is_on_float_after(events, job.string, was_on_float) { started.confirm_restore() }
   }
 
   if started.doubt_restore(Clock.monotonic(), limit) is some(problem) {
     log(job, :restore_failed(problem))
   }
-}
-
-// Asks for the latest events, and notes when they were heard.
-fn overhear(events_heard: Size) -> List<Event>? {
-  asked_at = Clock.monotonic()
-  events = try unheard_events(events_heard)
-  Overheard.note(events, asked_at, Clock.monotonic())
-  events
-}
-
-// Asks for the latest events. They're left for `listen` to hear.
-fn unheard_events(events_heard: Size) -> List<Event>? {
-  claim (result is not none) == (PowerController.events_after returned :events(_))
-  claim if result is some(events) {
-    PowerController.events_after(events_heard) returned :events(events)
-  }
-
-  :events(events) = PowerController.events_after(events_heard) else return none
-  events
-}
-
-// Whether a string is on float after these events. `was_on_float` is what the earlier ones came to.
-fn is_on_float(events: [Event], name: Str, was_on_float: Bool) -> Bool {
-  claim result == ends_on_float(events, name, was_on_float)
-
-  var is_on = was_on_float
-  for event in events {
-    if event is :floating(string) | :recharging(string) | :off_float(string) and string == name {
-      is_on = event is not :off_float(_)
-    }
-  }
-
-  is_on
-}
-
-// Whether the string was floating or recharging at some point, and hasn't been reported off float
-// since.
-spec fn ends_on_float(events: [Event], name: Str, was_on_float: Bool) -> Bool {
-  (was_on_float and stays_on_float(events, 0, name)) or any at in 0..events.size {
-    events[at] is :floating(string) | :recharging(string)
-      and string == name
-      and stays_on_float(events, at, name)
-  }
-}
-
-spec fn stays_on_float(events: [Event], from: Size, name: Str) -> Bool {
-  every at in from..events.size { not (events[at] is :off_float(string) and string == name) }
 }

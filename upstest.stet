@@ -2,7 +2,7 @@
 
 pub module
 
-part booking, controller, logbook, panics, restoring, running, scheduler, settings
+part booking, controller, logbook, panics, peeking, restoring, running, scheduler, settings
 
 import runs
 import tasks
