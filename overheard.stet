@@ -6,7 +6,7 @@ import ./plant { Event }
 // These events were first heard at `heard_at`, and with them all that came before `heard_until`.
 pub data Answer { events: List<Event>, heard_at: MonotonicTime, heard_until: MonotonicTime }
 
-pub shared port Overheard = Record { note, answers, close, is_closed, key }
+pub shared port Overheard = Record { note, answers, close, is_closed, wakeup }
 
 pub type Record {
   noted: List<Answer> = [],
@@ -44,4 +44,10 @@ fn Record.close(edit self) {
 
 fn Record.is_closed(self) -> Bool { not @is_open }
 
-fn Record.key(self) -> tasks.Notify { @closed }
+// What's woken when it's closed. A shared value's methods can't wait, so tasks wait on this.
+fn Record.wakeup(self) -> tasks.Notify { @closed }
+
+// Any wait ends when its task is canceled, so this needs no time limit.
+pub fn wait_until_closed_or_canceled() {
+  _ = Overheard.wakeup().wait_until(() => Overheard.is_closed())
+}

@@ -9,9 +9,10 @@ const overhearing_interval = 1s
 // undecided, or from when the task is canceled, which may leave one so. In a task of its own, it
 // neither waits for a restore that hangs, nor holds one up if the controller is slow.
 fn keep_overhearing(events_heard: Size, has_undecided_test: Bool) {
-  closed = Overheard.key()
-  if not has_undecided_test { _ = closed.wait_until(forever, () => Overheard.is_closed()) }
-  as_cleanup(() => tasks.cancel_on_wake(closed, () => {
+  if not has_undecided_test { overheard.wait_until_closed_or_canceled() }
+
+  // The task's cancel doesn't stop this, but the end of the restores does, even in mid-request.
+  as_cleanup(() => tasks.cancel_on_wake(Overheard.wakeup(), () => {
     while not Overheard.is_closed() and tasks.sleep(overhearing_interval) is :woke {
       _ = overhear(events_heard)
     }

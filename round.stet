@@ -1,8 +1,8 @@
-// A round of restores, in which each started booking has a task of its own.
+// A round of restores, in which each started booking has a task of its own. See restoring.stet.
 import tasks
 
 // A round goes on for as long as any booking is taking a turn at its restore.
-pub shared port Round = Turns { begin_turn, end_turn, is_over, key }
+pub shared port Round = Turns { begin_turn, end_turn, is_over, wakeup }
 
 pub type Turns { under_way: Size, over: tasks.Notify }
 
@@ -25,21 +25,17 @@ fn Turns.end_turn(edit self) {
 
 fn Turns.is_over(self) -> Bool { @under_way == 0 }
 
-fn Turns.key(self) -> tasks.Notify { @over }
+// What's woken when the round is over. A shared value's methods can't wait, so tasks wait on this.
+fn Turns.wakeup(self) -> tasks.Notify { @over }
 
-// Begins another turn after this pause, and returns true, unless the round is over first or a
+// Waits for this long, or until the round is over. A cancel doesn't shorten it. Returns false if a
 // canceled task has used up its 5 s.
-pub fn next_turn_after(pause: Duration) -> Bool {
-  has_time = as_cleanup(() => {
-    _ = Round.key().wait_until(pause, () => Round.is_over())
+pub fn pause_between_turns(pause: Duration) -> Bool {
+  as_cleanup(() => {
+    _ = Round.wakeup().wait_until(pause, () => Round.is_over())
     not tasks.is_canceled()
   })
-
-  has_time and Round.begin_turn()
 }
 
-// Begins another turn, and returns true, if the task is canceled before the round is over.
-pub fn next_turn_if_canceled() -> Bool {
-  _ = Round.key().wait_until(forever, () => Round.is_over())
-  Round.begin_turn()
-}
+// Any wait ends when its task is canceled, so this needs no time limit.
+pub fn wait_until_over_or_canceled() { _ = Round.wakeup().wait_until(() => Round.is_over()) }

@@ -38,7 +38,7 @@ fn Scheduler.tend(edit self) {
   claim not @owes_restore()
 
   @listen()
-  while @restore_ending() {
+  while @restore_ended() {
     // What happened during those restores may have ended more bookings.
     @listen()
     if not @owes_restore() { return }

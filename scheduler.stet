@@ -132,7 +132,7 @@ pub fn Scheduler.cancel(edit self, id: BookingId) -> Bool
   }
 
   @started[position].end(:canceled)
-  _ = @restore_ending()
+  _ = @restore_ended()
   true
 }
 
@@ -172,7 +172,7 @@ fn Scheduler.close(take self) fails NotRestored {
 // Ends the started bookings, and keeps trying to restore their strings for as long as it may.
 fn Scheduler.restore_all(edit self) {
   for edit started in @started { started.end(:shut_down) }
-  _ = @restore_ending(keep_trying_for: @settings.shutdown_limit)
+  _ = @restore_ended(keep_trying_for: @settings.shutdown_limit)
 
   // No later step will hear whether a string that's given up on has given out.
   if @has_undecided_test() { as_cleanup(() => @listen()) }

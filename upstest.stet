@@ -24,7 +24,7 @@ pub type Outcome = started_bookings.Outcome
 pub type Obstacle = plants.Obstacle
 
 // Nothing else may decide that a string is back on float.
-claim never uses Started.confirm_restore except [restore_string]
+claim never uses Started.confirm_restore except [Restorer.take_turn]
 
 // Nor that it has passed or failed a test.
 claim never uses Plant.record_test except [Started.finish]
