@@ -34,7 +34,7 @@ fn Scheduler.restore_ended(edit self, keep_trying_for: Duration = 0s) -> Bool {
     )
 
     answers = Overheard.answers()
-    for edit started in @started { started.review(answers) }
+    for edit started in @started { started.judge_overheard(answers) }
   }
 
   true
@@ -131,7 +131,7 @@ fn Restorer.take_turn(self, edit started: Started) {
   if started.stage is not :returning(_, _) { return }
   if as_cleanup(() => overhear(@events_heard)) is some(events) {
     // The booking may be over before `listen` hears these.
-    started.review(Overheard.answers())
+    started.judge_overheard(Overheard.answers())
     was_on_float = @plant.is_reported_on_float(job.string)
     if is_on_float_after(events, job.string, was_on_float) { started.confirm_restore() }
   }

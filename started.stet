@@ -16,8 +16,8 @@ pub type Outcome =
 
 pub type Stage =
   | preparing
-  | leaving_float(MonotonicTime)  // It has begun, but its string is still reported on float.
-  | running(MonotonicTime)
+  | leaving_float  // It has begun, but its string is still reported on float.
+  | running
   | ending(Outcome)
   | returning(Outcome, MonotonicTime)  // Its restore action succeeded at this time.
   | restored(Outcome)                  // The controller has since reported its string on float.
@@ -31,16 +31,25 @@ pub unique type Started {
   pub readonly plan: Plan,
   pub readonly stage: Stage = :preparing,
   last_problem: Text? = none,
-  // When the discharge began, for a test that has ended with no result but may yet fall short.
-  undecided_since: MonotonicTime? = none,
+  // When its work began. That's moved on if its string is only later heard to leave float. Both its
+  // duration and how long its string lasted are counted from here.
+  timed_from: MonotonicTime? = none,
+  // Whether the string's exhaustion would be this test's doing. That outlasts a test that's
+  // stopped, since the string discharges until it's restored, and news of it may come late.
+  can_fall_short: Bool = false,
   pub readonly has_tried_start: Bool = false,
   // It's been canceled or shut down, perhaps after it had ended for another reason.
   pub readonly is_called_off: Bool = false,
 }
-  claim if @undecided_since is not none {
+  // A test can fall short all the while that it's going on, and never once it has a result.
+  claim if @stage is :leaving_float | :running {
+    @timed_from is not none and @can_fall_short == (@off_float.job.kind is :capacity_test)
+  }
+  claim if @can_fall_short {
     @off_float.job.kind is :capacity_test
-      and @outcome() is some(outcome)
-      and outcome is not :completed | :fell_short(_)
+      and @timed_from is not none
+      and @stage is not :preparing
+      and @outcome() is not some(:completed | :fell_short(_))
   }
 
   claim every method { @off_float.job == old @off_float.job }
@@ -68,10 +77,10 @@ pub unique type Started {
 
   // Its time is only counted once it has begun, and never backdated.
   claim every method except [begin] {
-    if @stage is :leaving_float(_) | :running(_) { old @stage is :leaving_float(_) | :running(_) }
+    if @stage is :leaving_float | :running { old @stage is :leaving_float | :running }
   }
-  claim every method except [begin, hear] {
-    if @stage is :running(since) { old @stage == :running(since) }
+  claim every method except [begin, hear, follow_float] {
+    if @stage is :running { old @stage is :running and @timed_from == old @timed_from }
   }
 
   // A booking only completes by lasting until its time is up.
@@ -82,8 +91,7 @@ pub unique type Started {
   // Once a booking has an outcome, that's final, unless an undecided test turns out to fall short.
   claim every method {
     if (old self).outcome() is some(outcome) {
-      @outcome() == outcome
-        or (old @undecided_since is not none and @outcome() is some(:fell_short(_)))
+      @outcome() == outcome or (old @can_fall_short and @outcome() is some(:fell_short(_)))
     }
   }
 
@@ -101,7 +109,7 @@ pub fn Started.job(self) -> read Job { @off_float.job }
 // How it ended, or none while it's going on.
 pub fn Started.outcome(self) -> Outcome? {
   match @stage {
-    :preparing | :leaving_float(_) | :running(_) => none
+    :preparing | :leaving_float | :running => none
     :ending(outcome) | :returning(outcome, _) | :restored(outcome) => outcome
   }
 }
@@ -115,13 +123,16 @@ pub fn Started.will_retry(self) -> Bool {
 pub fn Started.is_owed_restore(self) -> Bool { @stage is :ending(_) and @last_problem is none }
 
 // Whether it's a test that has ended with no result, but may yet fall short.
-pub fn Started.is_undecided(self) -> Bool { @undecided_since is not none }
+pub fn Started.is_undecided(self) -> Bool { @can_fall_short and @outcome() is not none }
 
 // Whether the time that's passing counts toward its duration.
-pub spec fn Started.is_counting(self) -> Bool { @stage is :running(_) }
+pub spec fn Started.is_counting(self) -> Bool { @stage is :running }
 
 pub fn Started.begin(edit self, plant: Plant, now: MonotonicTime) {
-  claim if @stage is :running(since) { old @stage == :running(since) or since == now }
+  claim if @is_counting() {
+    @timed_from == now or ((old self).is_counting() and @timed_from == old @timed_from)
+  }
+
   claim if @is_counting() {
     (old self).is_counting() or not plant.is_reported_on_float(@job().string)
   }
@@ -130,11 +141,12 @@ pub fn Started.begin(edit self, plant: Plant, now: MonotonicTime) {
 
   @has_tried_start = true
   if @stage is not :preparing { return }
-  @stage = if @is_on_float(plant) { :leaving_float(now) } else { :running(now) }
-}
 
-// A string on float is being neither discharged nor equalized, so that time doesn't count.
-fn Started.is_on_float(self, plant: Plant) -> Bool { plant.is_reported_on_float(@job().string) }
+  // A string on float is being neither discharged nor equalized, so that time doesn't count.
+  @stage = if plant.is_reported_on_float(@job().string) { :leaving_float } else { :running }
+  @timed_from = now
+  @can_fall_short = @off_float.job.kind is :capacity_test
+}
 
 table work_of(kind: Kind) -> Str {
   :capacity_test   => "discharge"
@@ -145,15 +157,11 @@ table work_of(kind: Kind) -> Str {
 pub fn Started.end(edit self, outcome: Outcome) {
   proved require outcome is not :completed | :fell_short(_)
 
-  claim @can_fall_short() == (old self).can_fall_short()
+  claim @can_fall_short == old @can_fall_short
   claim if outcome is :canceled | :shut_down { not @will_retry() }
 
   if outcome is :canceled | :shut_down { @is_called_off = true }
-  if @stage is :leaving_float(since) | :running(since) and @job().kind is :capacity_test {
-    @undecided_since = since
-  }
-
-  if @stage is :preparing | :leaving_float(_) | :running(_) { @stage = :ending(outcome) }
+  if @stage is :preparing | :leaving_float | :running { @stage = :ending(outcome) }
 }
 
 // A start action that failed, or was cut off, may still have begun the discharge.
@@ -163,18 +171,15 @@ pub fn Started.fail_to_start(edit self, outcome: Outcome, tried_at: MonotonicTim
   @has_tried_start = true
   if @stage is not :preparing { return }
   @stage = :ending(outcome)
-  if @job().kind is :capacity_test { @undecided_since = tried_at }
-}
-
-// Whether the string's exhaustion would be this test's doing.
-pub spec fn Started.can_fall_short(self) -> Bool {
-  @undecided_since is not none
-    or (@off_float.job.kind is :capacity_test and @stage is :leaving_float(_) | :running(_))
+  @timed_from = tried_at
+  @can_fall_short = @off_float.job.kind is :capacity_test
 }
 
 // Ends the booking if this event does, which the plant has just heard. Even a danger or a float
 // that has since passed spoils it.
 pub fn Started.hear(edit self, event: Event, plant: Plant, now: MonotonicTime) {
+  proved require if is_loss_of_mains(event) { plant.danger_without(@job().string) is not none }
+
   // No booking goes on counting once its string has floated, nor a test once it has given out.
   claim if @is_counting() {
     not plant.is_reported_on_float(@job().string)
@@ -182,12 +187,14 @@ pub fn Started.hear(edit self, event: Event, plant: Plant, now: MonotonicTime) {
   }
 
   // Nor is it credited with any time from before that.
-  claim if @stage is :running(since) { old @stage == :running(since) or since == now }
+  claim if @is_counting() {
+    @timed_from == now or ((old self).is_counting() and @timed_from == old @timed_from)
+  }
 
   // A string that gives out fails its test, even one that was being stopped, and no other does.
   claim (@outcome() is some(:fell_short(_)))
     == ((old self).outcome() is some(:fell_short(_))
-      or ((old self).can_fall_short() and event == :exhausted(@job().string)))
+      or (old @can_fall_short and event == :exhausted(@job().string)))
 
   // However early it comes, a report that its string is recharging fails a try that's going on.
   claim if (old self).outcome() is none
@@ -197,86 +204,95 @@ pub fn Started.hear(edit self, event: Event, plant: Plant, now: MonotonicTime) {
   }
 
   // No booking goes on while the load may need its string.
-  claim if @stage is :preparing | :leaving_float(_) | :running(_) {
+  claim if @stage is :preparing | :leaving_float | :running {
     plant.danger_without(@job().string) is none
   }
 
-  if @stage is :leaving_float(since) | :running(since)
-      and @job().kind is :capacity_test
-      and event == :exhausted(@job().string) {
-    @stage = :ending(:fell_short(now - since))
-  }
-
-  if @is_on_float(plant) {
-    if @stage is :running(_) {
-      @end(:failed("the string went back on float during its {work_of(@job().kind)}"))
-    }
-  } else if @stage is :leaving_float(_) {
-    @stage = :running(now)
-  }
-
-  if @stage is :preparing | :leaving_float(_) and event == :recharging(@job().string) {
-    @end(:failed("the string was reported recharging before its {work_of(@job().kind)} had begun"))
-  }
-
+  // The first reason for ending stands, so a string that's back on float fails its booking, and a
+  // danger can't turn that into a retry. Judging comes last, since exhaustion overrides either, and
+  // a loss of mains has to stop a test before it can excuse the string.
+  @follow_float(event, plant, now)
   if plant.danger_without(@job().string) is some(danger) { @end(:interrupted(danger)) }
-  @reconsider(event, now)
+  @judge_capacity(event, now)
 }
 
-// A test can be stopped before its string's exhaustion has been heard of, and it discharges until
-// its restore has worked. It's safe to pass the same run of events again.
-fn Started.reconsider(edit self, event: Event, now: MonotonicTime) {
-  claim @stage.name == old @stage.name
+// Begins the count once the string has left float, and fails the booking if it's back there.
+fn Started.follow_float(edit self, event: Event, plant: Plant, now: MonotonicTime) {
+  claim if @is_counting() {
+    @timed_from == now or ((old self).is_counting() and @timed_from == old @timed_from)
+  }
+
+  is_on_float = plant.is_reported_on_float(@job().string)
+  match @stage {
+    :leaving_float if not is_on_float => {
+      @stage = :running
+      @timed_from = now
+    }
+    :running if is_on_float =>
+      @end(:failed("the string went back on float during its {work_of(@job().kind)}"))
+    :preparing | :leaving_float if event == :recharging(@job().string) => @end(
+      :failed("the string was reported recharging before its {work_of(@job().kind)} had begun")
+    )
+    else => {}
+  }
+}
+
+// This is the one place where a test falls short, whether it's going on or has been stopped. It's
+// safe to pass the same run of events again.
+fn Started.judge_capacity(edit self, event: Event, now: MonotonicTime) {
+  proved require if is_loss_of_mains(event) { @outcome() is not none }
+
+  claim if (old self).outcome() is not none { @stage.name == old @stage.name }
   claim (@outcome() is some(:fell_short(_)))
     == ((old self).outcome() is some(:fell_short(_))
-      or (old @undecided_since is not none and event == :exhausted(@job().string)))
+      or (old @can_fall_short and event == :exhausted(@job().string)))
 
-  since = @undecided_since else return
-  if event is :mains_failed | :drill_began {
-    @undecided_since = none  // From now on, it may be the load that drains the string.
+  if not @can_fall_short { return }
+  if is_loss_of_mains(event) {
+    @can_fall_short = false  // From now on, it may be the load that drains the string.
   } else if event == :exhausted(@job().string) {
-    @undecided_since = none
+    since = @timed_from else panic("a test that can fall short has begun")
     outcome = Outcome.fell_short(now - since)
+    @can_fall_short = false
     @stage = match @stage {
-      :ending(_) => :ending(outcome)
+      :preparing | :leaving_float | :running | :ending(_) => :ending(outcome)
       :returning(_, restored_at) => :returning(outcome, restored_at)
       :restored(_) => :restored(outcome)
-      :preparing | :leaving_float(_) | :running(_) => panic("an undecided test has ended")
     }
   }
 }
+
+fn is_loss_of_mains(event: Event) -> Bool { event is :mains_failed | :drill_began }
 
 // Ends the booking if its time is up. Every event from before `heard_until` has been heard.
 pub fn Started.catch_up(edit self, heard_until: MonotonicTime) {
   claim (@stage == :ending(:completed))
     == (old @stage == :ending(:completed)
-      or (old @stage is :running(since) and heard_until - since >= @job().duration))
+      or (old @stage is :running
+        and old @timed_from is some(since)
+        and heard_until - since >= @job().duration))
 
+  since = @timed_from else return
+  if heard_until - since < @job().duration { return }
   match @stage {
-    :running(since) if heard_until - since >= @job().duration => @stage = :ending(:completed)
-    :leaving_float(since) if heard_until - since >= @job().duration =>
+    :running => @stage = :ending(:completed)
+    :leaving_float =>
       @end(:failed("the string was found on float at the end of its {work_of(@job().kind)}"))
     else => {}
   }
 
-  @clear_if_lasted(heard_until)
-}
-
-// A string that gives out after its time is up hasn't fallen short.
-fn Started.clear_if_lasted(edit self, heard_until: MonotonicTime) {
-  if @undecided_since is some(since) and heard_until - since >= @job().duration {
-    @undecided_since = none
-  }
+  @can_fall_short = false  // A string that gives out after its time is up hasn't fallen short.
 }
 
 // Judges an undecided test as `hear` and `catch_up` would have, had there been a step for each of
-// these answers. It's safe to pass the same ones again.
-pub fn Started.review(edit self, answers: [Answer]) {
+// these answers. It's safe to pass the same ones again. A test that's going on waits for `hear`.
+pub fn Started.judge_overheard(edit self, answers: [Answer]) {
   claim @stage.name == old @stage.name
 
+  if not @is_undecided() { return }
   for answer in answers {
-    for event in answer.events { @reconsider(event, answer.heard_at) }
-    @clear_if_lasted(answer.heard_until)
+    for event in answer.events { @judge_capacity(event, answer.heard_at) }
+    @catch_up(answer.heard_until)
   }
 }
 
