@@ -1,7 +1,7 @@
 // What the controller says while strings are being restored, when the scheduler can't listen to it.
 // A test that's been stopped is judged on this, since its string discharges until it's restored.
 import tasks
-import ./plant { Event }
+import ./event { Event }
 
 // These events were first heard at `heard_at`, and with them all that came before `heard_until`.
 pub data Answer { events: List<Event>, heard_at: MonotonicTime, heard_until: MonotonicTime }

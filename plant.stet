@@ -1,19 +1,9 @@
-// What's known about the UPS and its strings, and the rules for taking one off float. This module
-// uses no ports.
+// What's known about the whole UPS, and the rules for taking a string off float. This module uses
+// no ports.
+import ./battery_string { BatteryString, Recharge, Report }
+import ./event { Event, string_named_in }
 import ./job { Job }
 import ./recovery { Condition, Mark, Period, Recovery }
-
-// A change that the power controller reports. The texts are the names of strings.
-pub type Event =
-  | mains_on
-  | mains_failed  // This is a real outage.
-  | drill_began   // The load was put on the batteries on purpose, until the next `mains_on`.
-  | floating(Text)
-  | recharging(Text)  // It's back on the float charger, but isn't yet full.
-  | off_float(Text)
-  | healthy(Text)
-  | unhealthy(Text)
-  | exhausted(Text)  // A discharge has brought it down to its end voltage.
 
 // Why a booking can't start, or can't go on.
 pub table Obstacle    | description: Str {
@@ -33,39 +23,6 @@ pub type Verdict = start | wait(Obstacle) | drop
 pub unique type OffFloat { pub readonly job: Job } must finish
 
 type Mains = unknown | on | drill | failed
-
-// The latest of these that the controller has said of a string. The first two are both on float.
-type Report = floating | recharging | off_float
-
-// Where a string is with the recharge time that a test or its exhaustion leaves it owing.
-type Recharge = not_owed | owed | counting(MonotonicTime)
-
-// A string is neither floating nor healthy until the controller has said that it is.
-type BatteryString {
-  report: Report = :off_float,
-  is_reported_healthy: Bool = false,
-  is_taken: Bool = false,
-  // The duration of the longest test that it has failed since it was last cleared.
-  longest_failed: Duration? = none,
-  recharge: Recharge = :not_owed,
-}
-
-// A string that's been taken doesn't count, though the controller may not have said so yet.
-fn BatteryString.is_floating(self) -> Bool { @report is :floating and not @is_taken }
-
-fn BatteryString.is_on_float(self) -> Bool { @report is not :off_float and not @is_taken }
-
-fn BatteryString.is_recharging(self) -> Bool {
-  @report is :recharging or @recharge is not :not_owed
-}
-
-fn BatteryString.is_taking_charge(self, mains: Mains) -> Bool { mains is :on and @is_on_float() }
-
-fn BatteryString.protects_load_if_full(self) -> Bool {
-  @is_on_float() and @is_reported_healthy and @longest_failed is none
-}
-
-fn BatteryString.protects_load(self) -> Bool { @protects_load_if_full() and not @is_recharging() }
 
 pub type Plant {
   pub readonly minimum_floating: Int,
@@ -93,8 +50,14 @@ pub type Plant {
       if (old self).is_taken(name) { @is_taken(name) }
     }
   }
+  claim every method except [take_off_float, put_back] {
+    every name: Text { @is_taken(name) == (old self).is_taken(name) }
+  }
   claim every method except [hear] {
-    every name: Text { @report(name) == (old self).report(name) }
+    every name: Text {
+      @report(name) == (old self).report(name)
+        and @is_reported_healthy(name) == (old self).is_reported_healthy(name)
+    }
   }
   claim every method except [record_test] {
     every name: Text { @longest_failed(name) == (old self).longest_failed(name) }
@@ -118,6 +81,10 @@ pub spec fn Plant.is_taken(self, name: Str) -> Bool {
 }
 
 spec fn Plant.report(self, name: Str) -> Report? { @strings.get(name)?.report }
+
+spec fn Plant.is_reported_healthy(self, name: Str) -> Bool {
+  @strings.get(name) is some(string) and string.is_reported_healthy
+}
 
 spec fn Plant.recharge(self, name: Str) -> Recharge? { @strings.get(name)?.recharge }
 
@@ -156,7 +123,7 @@ pub fn Plant.new(
 ) -> Plant {
   claim result.minimum_floating == minimum_floating and result.recharge_time == recharge_time
 
-  strings = Map<Text, BatteryString>.of(names, name => (name, BatteryString {}))
+  strings = Map<Text, BatteryString>.of(names, name => (name, BatteryString.new()))
   Plant { minimum_floating, recharge_time, strings, recovery: Recovery.new(), period_start: now }
 }
 
@@ -165,27 +132,27 @@ pub fn Plant.hear(edit self, event: Event) {
   claim (@mains is :on)
     == (event is :mains_on or (old @mains is :on and event is not :mains_failed | :drill_began))
 
-  // A string's state is whatever was last reported of that string. No event makes a recharge time
-  // run out, only exhaustion brings one back, and only that or a break starts it again.
+  // A string's state is whatever was last reported of that string.
   claim every name, string in old @strings {
-    @strings.get(name) == BatteryString {
-      ..string,
-      report: match event {
-        :floating(reported) if reported == name => :floating
-        :recharging(reported) if reported == name => :recharging
-        :off_float(reported) if reported == name => :off_float
-        else => string.report
-      },
-      is_reported_healthy: event == :healthy(name)
-        or (string.is_reported_healthy and event != :unhealthy(name)),
-      recharge: if (event == :exhausted(name) and @recharge_time > 0s)
-          or (string.recharge is :counting(_)
-            and (@mains is not :on or event == :off_float(name))) {
-        :owed
-      } else {
-        string.recharge
-      },
+    @report(name) == match event {
+      :floating(reported) if reported == name => :floating
+      :recharging(reported) if reported == name => :recharging
+      :off_float(reported) if reported == name => :off_float
+      else => string.report
     }
+  }
+
+  claim every name, string in old @strings {
+    @is_reported_healthy(name)
+      == (event == :healthy(name) or (string.is_reported_healthy and event != :unhealthy(name)))
+  }
+
+  // No event makes a recharge time run out, only exhaustion brings one back, and only that or a
+  // break starts it again.
+  claim every name, string in old @strings {
+    is_drained = event == :exhausted(name) and @recharge_time > 0s
+    is_broken = string.recharge is :counting(_) and (@mains is not :on or event == :off_float(name))
+    @recharge(name) == if is_drained or is_broken { :owed } else { string.recharge }
   }
 
   claim @strings.size == old @strings.size
@@ -202,23 +169,12 @@ pub fn Plant.hear(edit self, event: Event) {
     :mains_on => @mains = :on
     :mains_failed => @mains = :failed
     :drill_began => if @mains is not :failed { @mains = :drill }
-    :floating(name) => if edit @strings.get(name) is some(string) { string.report = :floating }
-    :recharging(name) => if edit @strings.get(name) is some(string) { string.report = :recharging }
-    :off_float(name) => if edit @strings.get(name) is some(string) { string.report = :off_float }
-    :healthy(name) | :unhealthy(name) => if edit @strings.get(name) is some(string) {
-      string.is_reported_healthy = event is :healthy(_)
-    }
-    :exhausted(name) => if edit @strings.get(name) is some(string) {
-      if @recharge_time > 0s { string.recharge = :owed }
+    else => if string_named_in(event) is some(name) and edit @strings.get(name) is some(string) {
+      string.hear(event, @recharge_time)
     }
   }
 
-  for _, edit string in @strings {
-    if string.recharge is :counting(_) and not string.is_taking_charge(@mains) {
-      string.recharge = :owed
-    }
-  }
-
+  for _, edit string in @strings { string.restart_recharge_if_broken(@mains is :on) }
   @period_condition = worse(@period_condition, condition_of(@mains, @strings))
 }
 
@@ -233,14 +189,11 @@ pub fn Plant.catch_up(edit self, asked_at: MonotonicTime, answered_at: Monotonic
 
   // A recharge time is never backdated, and runs out exactly when all of it has been counted.
   claim every name, string in old @strings {
-    @strings.get(name) == BatteryString {
-      ..string,
-      recharge: match string.recharge {
-        :owed if @mains is :on and string.report is not :off_float and not string.is_taken =>
-          :counting(answered_at)
-        :counting(since) if asked_at - since >= @recharge_time => :not_owed
-        else => string.recharge
-      },
+    @recharge(name) == match string.recharge {
+      :owed if @mains is :on and string.report is not :off_float and not string.is_taken =>
+        :counting(answered_at)
+      :counting(since) if asked_at - since >= @recharge_time => :not_owed
+      else => string.recharge
     }
   }
 
@@ -249,11 +202,7 @@ pub fn Plant.catch_up(edit self, asked_at: MonotonicTime, answered_at: Monotonic
   @period_condition = condition_of(@mains, @strings)
   @is_in_touch = true
   for _, edit string in @strings {
-    if string.recharge is :counting(since) and asked_at - since >= @recharge_time {
-      string.recharge = :not_owed
-    } else if string.recharge is :owed and string.is_taking_charge(@mains) {
-      string.recharge = :counting(answered_at)
-    }
+    string.count_recharge(@mains is :on, @recharge_time, asked_at, answered_at)
   }
 }
 
@@ -279,15 +228,13 @@ pub fn Plant.record_test(edit self, name: Str, duration: Duration, has_passed: B
       or (not has_passed and longest == duration)
   }
 
-  edit string = @strings[name]
-  if string.longest_failed is some(longest) and longest > duration { return }
-  string.longest_failed = if has_passed { none } else { duration }
+  @strings[name].record_test(duration, has_passed)
 }
 
 pub fn Plant.is_reported_on_float(self, name: Str) -> Bool {
   claim result == (@report(name) is some(:floating | :recharging))
 
-  @strings.get(name) is some(string) and string.report is not :off_float
+  @strings.get(name) is some(string) and string.is_reported_on_float()
 }
 
 pub fn Plant.is_recharging(self, name: Str) -> Bool {
@@ -300,7 +247,7 @@ pub fn Plant.mark(self) -> Mark { @recovery.mark() }
 
 fn condition_of(mains: Mains, strings: Map<Text, BatteryString>) -> Condition {
   if mains is :failed { return :real_outage }
-  is_settled = mains is :on and strings.all((_, string) => string.is_floating())
+  is_settled = mains is :on and strings.all((_, string) => string.is_free_and_floating())
   if is_settled { :all_floating } else { :unsettled }
 }
 
@@ -365,7 +312,7 @@ pub fn Plant.verdict(self, job: Job, booked: Mark) -> Verdict {
   // What would hold it even if the recharging strings were full comes first.
   others = @strings.count((name, other) => name != job.string and other.protects_load_if_full())
   if others < @minimum_floating { return :wait(:too_few_floating) }
-  if not string.is_on_float() { return :wait(:string_not_floating) }
+  if not string.is_reported_on_float() { return :wait(:string_not_floating) }
   if string.is_recharging() or @danger_without(job.string) is not none { return :wait(:recharging) }
   if job.kind is :capacity_test and @recovery.is_under_way() { :wait(:recovering) } else { :start }
 }
@@ -381,7 +328,7 @@ pub fn Plant.take_off_float(edit self, job: Job, booked: Mark) -> OffFloat {
   // No test is run on drained batteries, whenever it was booked.
   claim if job.kind is :capacity_test { not @recovery.is_under_way() }
 
-  @strings[job.string].is_taken = true
+  @strings[job.string].take_off_float()
   @period_condition = worse(@period_condition, :unsettled)
   OffFloat { job }
 }
@@ -401,9 +348,7 @@ pub fn Plant.put_back(edit self, take off_float: OffFloat, may_be_discharged: Bo
   }
 
   OffFloat { job } = take off_float
-  edit string = @strings[job.string]
-  string.is_taken = false
-  if may_be_discharged and @recharge_time > 0s { string.recharge = :owed }
+  @strings[job.string].put_back(may_be_discharged, @recharge_time)
 }
 
 // Leaves the string taken for good, and returns its name.

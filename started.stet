@@ -1,9 +1,10 @@
 // One try of a booking, from when it takes its string off float until that's been restored.
 import ./action { attempt }
+import ./event { Event }
 import ./job { Job, Kind }
 import ./overheard { Answer }
 import ./plan { Plan }
-import ./plant { Event, Obstacle, OffFloat, Plant }
+import ./plant { Obstacle, OffFloat, Plant }
 
 pub type Outcome =
   | completed  // Its string was off float for its whole duration. For a test, that's a pass.

@@ -7,6 +7,7 @@ part booking, controller, logbook, panics, peeking, restoring, running, schedule
 import runs
 import tasks
 import ./action { attempt }
+import ./event
 import ./job as jobs
 import ./overheard { Overheard }
 import ./plan { Plan }
@@ -17,7 +18,7 @@ import ./started as started_bookings { Started }
 pub type BookingId = jobs.BookingId
 pub type Kind = jobs.Kind
 pub type Job = jobs.Job
-pub type Event = plants.Event
+pub type Event = event.Event
 pub type Action = action.Action
 pub type ActionFailed = action.ActionFailed
 pub type Outcome = started_bookings.Outcome
