@@ -99,7 +99,7 @@ pub fn FakeLogbook.news(self, id: BookingId) -> List<News> {
   @entries.filter(entry => entry.job.id == id).map(entry => entry.news)
 }
 
-// How a booking ended, or none if it hasn't.
+// How a booking ended. It's none if it hasn't, and also if it was abandoned, which `news` shows.
 pub fn FakeLogbook.outcome(self, id: BookingId) -> Outcome? {
   :ended(outcome) = try @news(id).last() else return none
   outcome
