@@ -95,7 +95,7 @@ A booking that's due starts once the mains is on, no other booking has its strin
 After a real outage, no test starts until all the strings have floated for 24 unbroken hours. A test that was booked before the outage ended is dropped if it falls due in that time, and one that was booked later waits. Charges are neither dropped nor held.
 
 - Any loss of mains is a real outage, however short, unless the controller reports it as a drill.
-- The 24 hours start again with a drill, a charge, or a report that any string is off float or recharging.
+- The 24 hours start again with a drill, a charge or any other booking, or a report that any string is off float or recharging.
 - Leave a string that's out of service out of the settings, since otherwise the 24 hours never come.
 
 ### Results

@@ -1,5 +1,5 @@
 // Compares the scheduler with a slow model that keeps the whole history, and goes by the words of
-// SPEC.md and NOTES.md.
+// SPEC.md, README.md and NOTES.md.
 import tasks
 import upstest { Booking, BookingId, Event, Kind, Logbook, PowerController, Scheduler }
 import ./helpers { begin_timing, keeping }
